@@ -1,0 +1,193 @@
+// Reads the words of one line as a clause, such as `self deals 2 damage to target creature as x`.
+import ./effects { Clause, Description, Entity, Role, Term }
+import ./english
+import ./outline { Entry, Mistake }
+import ./vocabulary { Phrase, PhraseKind, Slot, Vocabulary }
+
+// What the lines of an ability have brought in so far.
+pub data Scope { labels: Map<Text, Term> = Map(), entities: List<Entity> = [] }
+
+pub fn Scope.add_entity(edit self, role: Role, description: Description) -> Term {
+  entity = Entity { id: @entities.size, role, description }
+  @entities.push(entity)
+  :entity(entity)
+}
+
+pub fn Scope.add_label(edit self, entry: Entry, label: Str, term: Term) {
+  if vocabulary.is_reserved(label) or english.read_number(label) is not none or @labels.has(label) {
+    fail entry.mistake("`{label}` already means something here, so choose another label")
+  }
+
+  @labels[label] = term
+}
+
+pub data Reader { vocabulary: read Vocabulary, entry: read Entry, at: Int = 0 }
+
+fn Reader.peek(self) -> Str {
+  if @at < @entry.words.size { @entry.words[@at] } else { "" }
+}
+
+fn Reader.eat(edit self, word: Str) -> Bool {
+  if @peek() != word { return false }
+  @at += 1
+  true
+}
+
+fn Reader.expected(self, what: Str) -> Mistake {
+  found: Text = if @peek().is_empty() { "the line ends" } else { "found `{@peek()}`" }
+  @entry.mistake("expected {what}, but {found}")
+}
+
+pub fn Reader.expect_end(self) {
+  if not @peek().is_empty() { fail @expected("the end of the line") }
+}
+
+fn Reader.description(edit self, starts_with_another: Bool) -> Description {
+  var is_other = starts_with_another, adjectives = List<Text>()
+  loop {
+    if @eat("other") { is_other = true }
+    adjective = @vocabulary.find_word("adjective", @peek()) else break
+    adjectives.push_unique(adjective.plain)
+    @at += 1
+  }
+
+  noun: Text = if @peek() is "player" | "opponent" {
+    @peek()
+  } else {
+    (@vocabulary.find_word("type", @peek()) else fail @expected("a known adjective or type")).plain
+  }
+
+  @at += 1
+  description = Description { is_other, adjectives: adjectives.sorted(), noun }
+  if is_other and description.is_player() {
+    fail @entry.mistake("`other` means other than this card. For a player, write `opponent`")
+  }
+
+  description
+}
+
+fn Reader.entity(edit self, edit scope: Scope, role: Role, is_other: Bool = false) -> Term {
+  term = scope.add_entity(role, @description(is_other))
+  if @eat("as") {
+    if @peek().is_empty() { fail @expected("a label") }
+    scope.add_label(@entry, @peek(), term)
+    @at += 1
+  }
+
+  term
+}
+
+// Reads a bonus such as +2/-1 into its one spelling.
+fn read_bonus(word: Str) -> Text? {
+  var sides = List<Text>()
+  for side in word.split('/') {
+    if not side.starts_with("+") and not side.starts_with("-") { return none }
+    amount = try side.to_int()
+    sides.push(if amount < 0 { "{amount}" } else { "+{amount}" })
+  }
+
+  sides.join("/")
+}
+
+fn Reader.one_word_term(self, scope: Scope, slot: Slot) -> Term? {
+  word = @peek()
+  if scope.labels.get(word) is some(term) and term.fits(slot) { return term }
+  match slot {
+    :number | :count => :number(try english.read_number(word))
+    :bonus => :bonus(try read_bonus(word))
+    :word(list) => :word(list, try @vocabulary.find_word(list, word))
+    :player | :anyone if word == "you" => :you
+    :thing | :anyone if word == "self" => :this_card
+    :player | :thing | :anyone => none
+  }
+}
+
+fn describe(slot: Slot) -> Text {
+  match slot {
+    :player => "a player, such as `you`, `target opponent` or a label"
+    :thing => "a thing, such as `self`, `target creature` or a label"
+    :anyone => "a player or a thing, such as `you`, `target creature` or a label"
+    :number | :count => "a whole number"
+    :bonus => "a bonus, such as `+2/-1`"
+    :word(list) => "a word that's listed by `words {list}`"
+  }
+}
+
+// In a trigger, `a creature` is the one that set it off, and can be labeled.
+pub fn Reader.term(edit self, edit scope: Scope, slot: Slot, is_trigger: Bool = false) -> Term {
+  if @one_word_term(scope, slot) is some(term) {
+    @at += 1
+    return term
+  }
+
+  is_other = @peek() == "another"
+  term: Term = if @eat("target") {
+    @entity(edit scope, :target)
+  } else if @eat("each") {
+    @entity(edit scope, :each)
+  } else if @eat("a") or @eat("an") or @eat("another") {
+    if is_trigger { @entity(edit scope, :trigger, is_other) } else { :any(@description(is_other)) }
+  } else {
+    fail @expected(describe(slot))
+  }
+
+  if not term.fits(slot) {
+    fail @entry.mistake("expected a {slot.name()}, but found a {term.kind().name()}")
+  }
+
+  term
+}
+
+// Reads what follows the verb, to the end of the line.
+fn Reader.objects(edit self, edit scope: Scope, phrase: Phrase, subject: Term) -> List<Term> {
+  if not subject.fits(phrase.subject) {
+    fail @entry.mistake("the subject has to be {describe(phrase.subject)}")
+  }
+
+  var objects = List<Term>()
+  for part in phrase.parts {
+    match part {
+      :slot(slot) => objects.push(@term(edit scope, slot, phrase.kind == :event))
+      :fixed(word) => if not @eat(word.plain) and not @eat(word.inflected) {
+        fail @expected("`{word.inflected}`")
+      }
+      :their => if not @eat(subject.possessive()) { fail @expected("`{subject.possessive()}`") }
+    }
+  }
+
+  @expect_end()
+  objects
+}
+
+// Reads the rest of the line. Several phrases may share a verb, but only one may fit the line.
+pub fn Reader.clause(edit self, edit scope: Scope, kind: PhraseKind) -> Clause {
+  subject = @term(edit scope, :anyone, kind == :event)
+  var readings = List<(Clause, Scope)>(), misses = List<(Int, Text)>()
+  for phrase in @vocabulary.phrases {
+    if phrase.kind != kind or not phrase.verb.has(@peek()) { continue }
+    var attempt = Reader { ..self, at: @at + 1 }, scope_after = copy scope
+    objects = attempt.objects(edit scope_after, phrase.value, subject) catch mistake {
+      misses.push((attempt.at, "{mistake.message}. The phrase is `{phrase.pattern}`"))
+      continue
+    }
+
+    readings.push((Clause { phrase, subject, objects }, scope_after))
+  }
+
+  if readings is [(first, _), (second, _), ..] {
+    fail @entry.mistake(
+      "this line fits both `{first.phrase.pattern}` and `{second.phrase.pattern}`"
+    )
+  }
+
+  (clause, scope_after) = readings.pop() else {
+    if misses.max_by(miss => miss.0) is some((_, message)) { fail @entry.mistake(message) }
+    verbs = Set.of(
+      @vocabulary.phrases.filter(phrase => phrase.kind == kind).map(phrase => phrase.verb.plain)
+    )
+    fail @expected("a known {kind} ({verbs.keys().sorted().join(", ")})")
+  }
+
+  scope = scope_after
+  clause
+}

@@ -1,0 +1,52 @@
+fn read_line(line: Str, kind: PhraseKind = :action, declarations: Str = "") -> Clause {
+  var known = vocabulary.standard()
+  known.learn(outline.parse(declarations))
+  entries = outline.parse(line)
+  var reader = Reader { vocabulary: known, entry: entries[0] }, scope = Scope {}
+  reader.clause(edit scope, kind)
+}
+
+fn complaint(line: Str, declarations: Str = "") -> Text {
+  _ = read_line(line, :action, declarations) catch mistake { return mistake.message }
+  "accepted"
+}
+
+test "a line fills a phrase's slots" {
+  expect read_line("self deals 2 damage to you").terms() == [Term.this_card, :number(2), :you]
+  expect read_line("you gain control of self").objects == [Term.this_card]
+}
+
+test "different spellings of a clause are the same clause" {
+  expect read_line(each("you draw a card", "you draws one cards")) == read_line("you draw 1 card")
+  expect read_line("self gets +02/-0 until end of turn")
+    == read_line("self gets +2/+0 until end of turn")
+  expect read_line("you tap target tapped other enemy enemy creature as x")
+    == read_line("you tap target other enemy tapped creature")
+}
+
+test "only a trigger remembers which creature `a creature` was" {
+  expect read_line("a creature dies", :event).subject is :entity(Entity { role: :trigger, .. })
+  expect read_line("you sacrifice another creature").objects
+    is [:any(Description { is_other: true, .. })]
+}
+
+test "a mistake is explained by the phrase that came closest" {
+  expect complaint("you gain 2 health")
+    == "expected a word that's listed by `words resource`, but found `health`. "
+      + "The phrase is `<player> gain|gains <number> <resource>`"
+  expect complaint("you gain control of target player")
+    .starts_with("expected a thing, but found a player")
+  expect complaint("self draws a card").starts_with("the subject has to be a player")
+  expect complaint("you dance").starts_with("expected a known action (banish, create, ")
+  expect complaint("you tap it").starts_with("expected a thing, such as")
+  expect complaint("you draw -1 cards").starts_with("expected a whole number")
+  expect complaint("you draw 2 cards twice").starts_with("expected the end of the line")
+  expect complaint("target player reveals your hand").starts_with("expected `their`")
+  expect complaint("you tap target creature as self").starts_with("`self` already means")
+  expect complaint("each other player wins the game").starts_with("`other` means")
+}
+
+test "a line that fits two phrases is refused" {
+  expect complaint("you draw a card", "action <player> draw a card")
+    .starts_with("this line fits both")
+}
