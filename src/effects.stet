@@ -59,3 +59,38 @@ pub fn Term.possessive(self) -> Str {
 pub data Clause { phrase: Frozen<Phrase>, subject: Term, objects: List<Term> }
 
 pub fn Clause.terms(self) -> List<Term> { [@subject] + @objects }
+
+pub type Effect =
+  | clause(Clause)  // an action, or in an `always` ability a trait
+
+// When an ability's effects happen.
+pub type Opening = on_play | always | when(Clause) | at(Text) | activate(costs: List<Clause>)
+
+// Costs are paid together, so the order that they were typed in is dropped.
+pub fn activation(costs: [Clause]) -> Opening {
+  :activate(costs.sorted_by(cost => {
+    terms = cost.terms()
+    (cost.phrase.rank, "{terms.filter(term => term.kind() != :number)}", "{terms}")
+  }))
+}
+
+pub data Ability { opening: Opening, effects: List<Effect> }
+
+// Every term in the effects, once for each time that it's used, in reading order.
+pub fn terms_in(effects: [Effect]) -> List<Term> { effects.flat_map(effect => effect.terms()) }
+
+pub fn Effect.terms(self) -> List<Term> {
+  match self {
+    :clause(clause) => clause.terms()
+  }
+}
+
+pub fn Opening.terms(self) -> List<Term> {
+  match self {
+    :on_play | :always | :at(_) => []
+    :when(event) => event.terms()
+    :activate(costs) => costs.flat_map(cost => cost.terms())
+  }
+}
+
+pub fn Ability.terms(self) -> List<Term> { @opening.terms() + terms_in(@effects) }

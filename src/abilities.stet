@@ -1,0 +1,111 @@
+// Reads an ability: a line that says when it happens, and the effects indented below that.
+import ./clauses { Reader, Scope }
+import ./effects { Ability, Clause, Effect, Opening }
+import ./outline { Entry }
+import ./vocabulary { PhraseKind, Vocabulary }
+
+// The state of reading one ability.
+type Parser {
+  vocabulary: read Vocabulary,
+  scope: Scope = Scope {},
+  step_kind: PhraseKind = :action,
+}
+
+fn Parser.clause(edit self, entry: Entry, start: Int, kind: PhraseKind) -> Clause {
+  var reader = Reader { vocabulary: @vocabulary, entry, at: start }
+  clause = reader.clause(edit @scope, kind)
+  if kind is :action | :trait and clause.subject is :any(_) {
+    fail entry.mistake("say which one does this, with `target`, `each` or a label")
+  }
+
+  clause
+}
+
+// Reads `target creature as NAME`, and returns false if the line is anything else.
+fn Parser.declare_target(edit self, entry: Entry) -> Bool {
+  if entry.head() != "target" { return false }
+  var reader = Reader { vocabulary: @vocabulary, entry }, scope = copy @scope
+  _ = reader.term(edit scope, :anyone)
+  if reader.at < entry.words.size { return false }
+
+  entry.expect_no_children()
+  @scope = scope
+  true
+}
+
+fn Parser.step(edit self, entry: Entry) -> Effect {
+  entry.expect_no_children()
+  :clause(@clause(entry, 0, @step_kind))
+}
+
+fn Parser.block(edit self, parent: Entry, entries: [Entry]) -> List<Effect> {
+  var block = List<Effect>()
+  for entry in entries {
+    if not @declare_target(entry) { block.push(@step(entry)) }
+  }
+
+  if block.is_empty() {
+    fail parent.mistake("this line needs an effect indented below it")
+  }
+
+  block
+}
+
+fn Parser.cost(edit self, entry: Entry) -> Clause {
+  entry.expect_no_children()
+  cost = @clause(entry, 1, :action)
+  if not @scope.entities.is_empty() {
+    fail entry.mistake(
+      "a cost can't have `target` or `each`. Use `self`, or `a` as in `a creature`"
+    )
+  }
+
+  cost
+}
+
+fn Parser.opening(edit self, entry: Entry, costs: [Entry]) -> Opening {
+  match entry.words {
+    ["on", "play"] => :on_play
+    ["always"] => :always
+    ["when", ..] => :when(@clause(entry, 1, :event))
+    ["at", ..] => {
+      moment = entry.rest().join(" ")
+      if not @vocabulary.moments.has(moment) {
+        fail entry.mistake("expected a known moment ({@vocabulary.moments.join(", ")})")
+      }
+
+      :at(moment)
+    }
+    ["activate"] => {
+      if costs.is_empty() {
+        fail entry.mistake("`activate` needs a `cost` indented below it")
+      }
+
+      effects.activation(costs.map(cost => @cost(cost)))
+    }
+    else =>
+      fail entry.mistake("expected an ability: `on play`, `when …`, `at …`, `activate` or `always`")
+  }
+}
+
+// A target that nothing uses would silently vanish from the text.
+fn Parser.refuse_unused_targets(self, entry: Entry, used: [effects.Term]) {
+  if @scope.entities.first_where(entity => not used.has(:entity(entity))) is some(unused) {
+    fail entry.mistake("nothing below this line uses the target {unused.description.noun}")
+  }
+}
+
+pub fn read_ability(entry: Entry, known: Vocabulary) -> Ability {
+  var parser = Parser { vocabulary: known }
+  cost_count = if entry.head() != "activate" {
+    0
+  } else {
+    entry.children.find_where(child => child.head() != "cost") else entry.children.size
+  }
+
+  opening = parser.opening(entry, entry.children[..cost_count])
+  if opening is :always { parser.step_kind = :trait }
+  ability = Ability { opening, effects: parser.block(entry, entry.children[cost_count..]) }
+  parser.refuse_unused_targets(entry, ability.terms())
+  ability
+}

@@ -1,0 +1,57 @@
+import ./helpers { unfold_outline }
+
+fn complaint(folded: Str) -> Text {
+  _ = parse(unfold_outline(folded)) catch mistake {
+    return "{mistake.line_number}: {mistake.message}"
+  }
+
+  "accepted"
+}
+
+fn abilities_of(folded: Str) -> List<Ability> {
+  parse(unfold_outline("card A [ {folded} ]")).cards[0].abilities
+}
+
+test "a card's fields are kept as typed" {
+  expect parse(
+    unfold_outline("card Ember Imp [ type Creature - Imp; cost 2; stats 2/1; copies 3 ]")
+  ).cards
+    == [Card { name: "Ember Imp", type_line: "Creature - Imp", cost: "2", stats: "2/1", copies: 3 }]
+}
+
+test "a target is the same whatever its label, and wherever it's declared" {
+  expect abilities_of("on play [ target creature as x; you tap x; you destroy x ]")
+    == abilities_of("on play [ you tap target creature as y; you destroy y ]")
+}
+
+test "the order of costs doesn't matter" {
+  expect abilities_of(
+    "activate [ cost you tap self; cost you pay 2 life; cost you pay 3 gold; you win the game ]"
+  )
+    == abilities_of(
+      "activate [ cost you pay 3 gold; cost you pay 2 life; cost you tap self; you win the game ]"
+    )
+}
+
+test "mistakes in a card name their line" {
+  expect complaint("card") == "1: a card needs a name"
+  expect complaint("card Imp; card IMP") == "2: there's already a card called IMP"
+  expect complaint("card A [ cost 1; cost 2 ]") == "3: this card already has its cost"
+  expect complaint("card A [ copies 0 ]") == "2: expected a number of copies, from 1 up"
+  expect complaint("card A; cost 1").starts_with("2: expected `card`")
+  expect complaint("card A [ you draw a card ]").starts_with("2: expected an ability")
+}
+
+test "mistakes in an ability name their line" {
+  expect complaint("card A [ on play ]") == "2: this line needs an effect indented below it"
+  expect complaint("card A [ at dawn [ you tap self ] ]").starts_with("2: expected a known moment")
+  expect complaint("card A [ activate [ you tap self ] ]").starts_with("2: `activate` needs")
+  expect complaint("card A [ activate [ cost you tap target card ] ]")
+    .starts_with("3: a cost can't")
+  expect complaint("card A [ always [ you draw a card ] ]").starts_with("3: expected a known trait")
+  expect complaint("card A [ on play [ a player wins the game ] ]").starts_with("3: say which one")
+  expect complaint("card A [ on play [ you tap self [ x ] ] ]")
+    .starts_with("4: this line is indented")
+  expect complaint("card A [ on play [ target spell as x; you tap self ] ]")
+    == "2: nothing below this line uses the target spell"
+}
