@@ -1,0 +1,139 @@
+// Decides what to call a thing or a player, from what the ability's reader has been told so far.
+import unicode
+import ./effects { Description, Entity, Term }
+import ./english
+
+pub type Mention =
+  | spoken(Term)
+  | noun(Text)  // any other word that may name something, such as the card in "draw a card"
+
+// Words that "it" can't be taken to mean. Any other word might name a thing, since a deck can
+// bring in its own.
+const harmless_words: Set<Text> = Set.of(
+  "a an the of to on in into from with at for by and or no your their be until start end turn".words()
+    .map(word => "{word}")
+)
+
+fn Mention.term(self) -> Term? {
+  match self {
+    :spoken(term) => term
+    :noun(_) => none
+  }
+}
+
+fn Mention.is_rival_of(self, term: Term) -> Bool {
+  other = @term() else return true
+  other != term and other.kind() is :thing | :anyone
+}
+
+// Whether "that NOUN" could be taken to mean this.
+fn Mention.answers_to(self, description: Description) -> Bool {
+  noun = match (self, @term()) {
+    (:noun(word), _) => word
+    (_, some(:entity(Entity { description: own, .. }) | :any(own))) => own.noun
+    else => return false
+  }
+
+  noun == description.noun or (description.is_player() and noun is "player" | "opponent")
+}
+
+// What one ability has said, in order of first mention.
+pub type Context { mentions: List<Mention> }
+
+pub fn Context.new() -> Context { Context { mentions: [] } }
+
+pub fn Context.has_spoken_of(self, term: Term) -> Bool { @mentions.has(:spoken(term)) }
+
+fn Context.add(edit self, mention: Mention) {
+  // Each "a creature" is a new one.
+  if mention.term() is some(:any(_)) or not @mentions.has(mention) { @mentions.push(mention) }
+}
+
+// Takes note of words that the deck's vocabulary puts in the text.
+pub fn Context.hear(edit self, text: Str) {
+  for word in text.words() {
+    bare = unicode.trim_where(word, c => unicode.is_punctuation_or_symbol(c))
+    if not harmless_words.has(bare) { @add(:noun(bare)) }
+  }
+}
+
+fn Context.has_rival(self, term: Term) -> Bool {
+  @mentions.any(mention => mention.is_rival_of(term))
+}
+
+pub fn Context.can_say_it(self, term: Term) -> Bool {
+  // "It" is a thing that was named, when no other thing or noun has come up.
+  claim if result { @mentions.has(:spoken(term)) and term.kind() == :thing }
+  claim if result {
+    every mention in @mentions {
+      mention is :spoken(other) and (other == term or other.kind() is not :thing | :anyone)
+    }
+  }
+
+  term is :this_card | :entity(_)
+    and term.kind() == :thing
+    and @has_spoken_of(term)
+    and not @has_rival(term)
+}
+
+// At no point in a text could "it" stand for either of two things.
+pub proof fn it_has_one_meaning(context: Context, first: Term, second: Term) {
+  claim if context.can_say_it(first) and context.can_say_it(second) { first == second }
+}
+
+// Returns the words for a thing or a player, and takes note that they were said.
+pub fn Context.name(edit self, term: Term) -> Text {
+  if @can_say_it(term) { return "it" }
+  words: Text = match term {
+    :you => "you"
+    :this_card => "this card"
+    :entity(entity) if @has_spoken_of(term) => @recall(entity)
+    :entity(Entity { role: :target, description, .. }) => @introduce(:target, description)
+    :entity(Entity { role: :each, description, .. }) => @introduce(:each, description)
+    :entity(Entity { role: :trigger, description, .. }) | :any(description) =>
+      @introduce(:a, description)
+    :number(_) | :bonus(_) | :word(_, _) => panic("only things and players are named")
+  }
+
+  @add(:spoken(term))
+  words
+}
+
+type Determiner = a | target | each
+
+fn Context.introduce(edit self, determiner: Determiner, description: Description) -> Text {
+  noun = (description.adjectives + [description.noun]).join(" ")
+
+  // Once anything else has come up, a bare "other" could mean other than that.
+  says_other = description.is_other and not @has_rival(:this_card)
+  words: Text = match (determiner, says_other) {
+    (:a, false) => english.with_article(noun)
+    (:a, true) => "another {noun}"
+    (:target, false) => "target {noun}"
+    (:target, true) => "another target {noun}"
+    (:each, false) => "each {noun}"
+    (:each, true) => "each other {noun}"
+  }
+
+  if says_other or not description.is_other { return words }
+  @add(:spoken(:this_card))
+  "{words} other than this card"
+}
+
+// Names an entity again, in the fewest words that tell it from the others.
+fn Context.recall(self, entity: Entity) -> Text {
+  noun = entity.description.noun
+  alike = @mentions.filter(mention => mention.answers_to(entity.description))
+  own = Mention.spoken(:entity(entity))
+  if alike.size == 1 { return "that {noun}" }
+  if entity.role == :each {
+    return if alike.last() == own { "that {noun}" } else { "the {noun} in question" }
+  }
+
+  peers =
+    alike.filter(mention => mention.term() is some(:entity(peer)) and peer.role == entity.role)
+  role = if entity.role == :target { "targeted" } else { "triggering" }
+  if peers.size == 1 { return "the {role} {noun}" }
+  position = peers.find(own) else panic("a recalled entity has been mentioned")
+  "the {english.ordinal(position + 1)} {role} {noun}"
+}
