@@ -1,0 +1,39 @@
+// Collects words into sentences, and sentences into lines.
+import ./english
+
+pub table Bullet | mark: Str {
+  plain          | ""
+  option         | "•"
+  step           | "–"
+}
+
+// A paragraph, before it's wrapped. Depth 0 is the margin, and has no bullet.
+pub data Line { depth: Int = 0, bullet: Bullet = :plain, text: Text }
+
+pub fn Line.indented(self) -> Text {
+  if @depth == 0 { return @text }
+  mark = if @bullet == :plain { " " } else { @bullet.mark }
+  "{"  ".repeat(@depth - 1)}{mark} {@text}"
+}
+
+pub type Prose { finished: List<Line>, line: Line, starts_sentence: Bool }
+
+pub fn Prose.new() -> Prose {
+  Prose { finished: [], line: Line { text: "" }, starts_sentence: true }
+}
+
+pub fn Prose.say(edit self, words: Str) {
+  if not @line.text.is_empty() { @line.text += " " }
+  @line.text += if @starts_sentence { english.capitalized(words) } else { words }
+  @starts_sentence = false
+}
+
+pub fn Prose.comma(edit self) { @line.text += "," }
+
+// Ends a sentence with a period, or the costs or a heading with a colon.
+pub fn Prose.stop(edit self, mark: Str = ".") {
+  @line.text += mark
+  @starts_sentence = true
+}
+
+pub fn Prose.lines(self) -> List<Line> { @finished + [@line] }
