@@ -38,10 +38,37 @@ fn Parser.step(edit self, entry: Entry) -> Effect {
   :clause(@clause(entry, 0, @step_kind))
 }
 
+// Reads an `if` or a `may`, with the `else` that follows it if there's one.
+fn Parser.branch(edit self, entry: Entry, following: [Entry]) -> Effect {
+  is_optional = entry.head() == "may"
+  test = @clause(entry, 1, if is_optional { :action } else { :condition })
+  var yes = List<Effect>(), no = List<Effect>()
+  if not is_optional or not entry.children.is_empty() { yes = @block(entry, entry.children) }
+  if following.first() is some(next) and next.head() == "else" { no = @block(next, next.children) }
+  :branch(test, yes, no)
+}
+
+// An `else` is read along with the branch before it, so there has to be one.
+fn check_else(entry: Entry, earlier: [Entry]) {
+  follows_branch = earlier.last() is some(previous) and previous.head() is "if" | "may"
+  if not follows_branch or not entry.rest().is_empty() {
+    fail entry.mistake("`else` goes on a line of its own, in line with an `if` or a `may`")
+  }
+}
+
 fn Parser.block(edit self, parent: Entry, entries: [Entry]) -> List<Effect> {
   var block = List<Effect>()
-  for entry in entries {
-    if not @declare_target(entry) { block.push(@step(entry)) }
+  for index, entry in entries {
+    if @step_kind == :trait and entry.head() is "may" {
+      fail entry.mistake("`{entry.head()}` can't go below `always`, which only takes traits")
+    }
+
+    match entry.head() {
+      "if" | "may" => block.push(@branch(entry, entries[index + 1..]))
+      "else" => check_else(entry, entries[..index])
+      "cost" => fail entry.mistake("an ability's costs go first below `activate`")
+      else => if not @declare_target(entry) { block.push(@step(entry)) }
+    }
   }
 
   if block.is_empty() {

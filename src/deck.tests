@@ -55,3 +55,12 @@ test "mistakes in an ability name their line" {
   expect complaint("card A [ on play [ target spell as x; you tap self ] ]")
     == "2: nothing below this line uses the target spell"
 }
+
+test "misplaced branches are refused" {
+  expect complaint("card A [ on play [ you tap self; else [ you tap self ] ] ]")
+    .starts_with("4: `else` goes")
+  expect complaint("card A [ on play [ may you tap self; else if [ you tap self ] ] ]")
+    .starts_with("4: `else` goes")
+  expect complaint("card A [ on play [ if self is tapped ] ]").starts_with("3: this line needs")
+  expect complaint("card A [ always [ may you tap self ] ]").starts_with("3: `may` can't")
+}

@@ -62,6 +62,8 @@ pub fn Clause.terms(self) -> List<Term> { [@subject] + @objects }
 
 pub type Effect =
   | clause(Clause)  // an action, or in an `always` ability a trait
+  // The test is a condition that may hold, or an action that a player may take.
+  | branch(test: Clause, yes: List<Effect>, no: List<Effect>)
 
 // When an ability's effects happen.
 pub type Opening = on_play | always | when(Clause) | at(Text) | activate(costs: List<Clause>)
@@ -82,6 +84,7 @@ pub fn terms_in(effects: [Effect]) -> List<Term> { effects.flat_map(effect => ef
 pub fn Effect.terms(self) -> List<Term> {
   match self {
     :clause(clause) => clause.terms()
+    :branch(test, yes, no) => test.terms() + terms_in(yes) + terms_in(no)
   }
 }
 

@@ -36,4 +36,15 @@ pub fn Prose.stop(edit self, mark: Str = ".") {
   @starts_sentence = true
 }
 
+pub fn Prose.start_line(edit self, depth: Int, bullet: Bullet) {
+  @finished.push(replace(edit @line, Line { depth, bullet, text: "" }))
+}
+
+// Comes back to this depth after a list. Returns whether there was a list to come back from.
+pub fn Prose.leave_list(edit self, depth: Int) -> Bool {
+  if @line.depth == depth { return false }
+  @start_line(depth, :plain)
+  true
+}
+
 pub fn Prose.lines(self) -> List<Line> { @finished + [@line] }

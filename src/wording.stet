@@ -1,4 +1,7 @@
 // Writes an ability as English.
+//
+// A reader has to see where a nested effect ends. So whatever a heading such as "If …" covers is
+// either the rest of that one sentence, or an indented list.
 import ./effects { Ability, Clause, Effect, Opening, Term }
 import ./english
 import ./mentions { Context }
@@ -7,12 +10,12 @@ import ./prose { Line, Prose }
 // More steps than this in one sentence are hard to follow.
 const steps_per_sentence = 3
 
-type Writer { prose: Prose = Prose(), context: Context = Context() }
+type Writer { is_ongoing: Bool, prose: Prose = Prose(), context: Context = Context() }
 
 pub fn rules_text(ability: Ability) -> List<Line> {
-  var writer = Writer {}
+  var writer = Writer { is_ongoing: ability.opening is :always }
   writer.opening(ability.opening)
-  writer.sentences(ability.effects)
+  writer.sentences(ability.effects, depth: 0, is_list: false)
   writer.prose.lines()
 }
 
@@ -112,30 +115,51 @@ fn Writer.opening(edit self, opening: Opening) {
   }
 }
 
-// Writes steps within one sentence, and leaves out a subject that's the same as the last one.
+// Writes an action that a player may take, and returns that player.
+fn Writer.offer(edit self, action: Clause) -> Term {
+  chooser: Term = if action.subject.kind() == :player { action.subject } else { :you }
+  @name(chooser)
+  @prose.say("may")
+  if not is_command(action) {
+    @prose.say("decide that")
+    @clause(action)
+    return chooser
+  }
+
+  if chooser != action.subject {
+    @prose.say("have")
+    @name(action.subject)
+  }
+
+  @prose.say(action.phrase.verb.plain)
+  @predicate(action)
+  chooser
+}
+
 // Actions are joined by "then", since "and" would lose their order.
+fn Writer.conjunction(edit self) {
+  if @is_ongoing { return @prose.say("and") }
+  @prose.comma()
+  @prose.say("then")
+}
+
+// Writes steps to the end of a sentence, and leaves out a subject that's the same as the last one.
 fn Writer.series(edit self, steps: [Effect]) {
   for index, step in steps {
-    :clause(clause) = step
-    if index == 0 {
-      @instruction(clause)
-      continue
+    if index > 0 { @conjunction() }
+    match step {
+      :clause(clause) if index == 0 => @instruction(clause)
+      :clause(clause) => @clause(clause, says_subject: not share_subject(steps[index - 1], step))
+      :branch(action, [], []) => _ = @offer(action)
+      else => panic("a nested effect has sentences of its own")
     }
-
-    if clause.phrase.kind == :trait {
-      @prose.say("and")
-    } else {
-      @prose.comma()
-      @prose.say("then")
-    }
-
-    @clause(clause, says_subject: not share_subject(steps[index - 1], step))
   }
+
+  @prose.stop()
 }
 
 fn share_subject(first: Effect, second: Effect) -> Bool {
-  (:clause(earlier), :clause(later)) = (first, second)
-  is_same(earlier.subject, later.subject)
+  (first, second) is (:clause(earlier), :clause(later)) and is_same(earlier.subject, later.subject)
 }
 
 // How many of the steps, from the first, go in one sentence.
@@ -148,12 +172,69 @@ fn sentence_size(steps: [Effect]) -> Int {
   size
 }
 
-fn Writer.sentences(edit self, steps: [Effect]) {
+// A "you may" can only come last, and with no "otherwise" after it, or it would seem to cover that.
+fn fits_one_sentence(steps: [Effect], has_otherwise: Bool) -> Bool {
+  ends_with_offer = not has_otherwise and steps.last() is some(:branch(_, [], []))
+  others = if ends_with_offer { steps[..steps.size - 1] } else { steps }
+  steps.size <= steps_per_sentence and others.all(step => step is :clause(_))
+}
+
+// Writes the steps that the heading just written covers.
+fn Writer.nested(edit self, steps: [Effect], depth: Int, has_otherwise: Bool = false) {
+  if fits_one_sentence(steps, has_otherwise) {
+    @prose.comma()
+    @series(steps)
+  } else {
+    @prose.stop(":")
+    @sentences(steps, depth + 1, is_list: true)
+  }
+}
+
+fn Writer.conditional(edit self, condition: Clause, yes: [Effect], no: [Effect], depth: Int) {
+  @prose.say(if @is_ongoing { "as long as" } else { "if" })
+  @clause(condition)
+  @nested(yes, depth, has_otherwise: not no.is_empty())
+  if no.is_empty() { return }
+
+  _ = @prose.leave_list(depth)
+  @prose.say("otherwise")
+  @nested(no, depth)
+}
+
+fn Writer.optional(edit self, action: Clause, yes: [Effect], no: [Effect], depth: Int) {
+  chooser = @offer(action)
+  @prose.stop()
+  does = if chooser is :you { "do" } else { "does" }
+  if not yes.is_empty() {
+    @prose.say("if {@context.name(chooser)} {does}")
+    @nested(yes, depth, has_otherwise: not no.is_empty())
+  }
+
+  if not no.is_empty() {
+    _ = @prose.leave_list(depth)
+    @prose.say("if {@context.name(chooser)} {does}n't")
+    @nested(no, depth)
+  }
+}
+
+// Writes steps one after another, or as a list with a line for each.
+fn Writer.sentences(edit self, steps: [Effect], depth: Int, is_list: Bool) {
   var at = 0
   while at < steps.size {
+    if is_list {
+      @prose.start_line(depth, :step)
+    } else if @prose.leave_list(depth) {
+      // Without this word, the new line would look like a new ability.
+      @prose.say(if @is_ongoing { "also," } else { "then" })
+    }
+
     size = sentence_size(steps[at..])
-    @series(steps[at..at + size])
-    @prose.stop()
+    match steps[at] {
+      :clause(_) => @series(steps[at..at + size])
+      :branch(test, yes, no) if test.phrase.kind == :action => @optional(test, yes, no, depth)
+      :branch(test, yes, no) => @conditional(test, yes, no, depth)
+    }
+
     at += size
   }
 }

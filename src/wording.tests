@@ -62,3 +62,45 @@ test "a subject that's also the object is reflexive" {
     == "Target creature deals 1 damage to itself."
   expect played("you put a poison counter on you") == "Put a poison counter on yourself."
 }
+
+test "a condition covers one sentence" {
+  expect played("if you control an artifact [ you draw a card; you gain 1 life ]")
+    == "If you control an artifact, draw a card, then gain 1 life."
+  expect played("if you control an artifact [ you draw a card ]; you gain 1 life")
+    == "If you control an artifact, draw a card. Gain 1 life."
+  expect played("if target creature as c is tapped [ you destroy c ]; else [ you tap c ]")
+    == "If target creature is tapped, destroy it. Otherwise, tap it."
+  expect text("always [ if self is damaged [ self can't block ] ]")
+    == "As long as this card is damaged, it can't block."
+}
+
+test "you is said when the subject changes within a sentence" {
+  expect played("if self is tapped [ target player draws a card; you draw a card ]")
+    == "If this card is tapped, target player draws a card, then you draw a card."
+}
+
+test "an optional action says who decides" {
+  expect played("may you discard a card [ you draw a card ]")
+    == "You may discard a card. If you do, draw a card."
+  expect played("may target opponent as o pays 2 gold; else [ o loses 2 life ]")
+    == "Target opponent may pay 2 gold. If that opponent doesn't, that opponent loses 2 life."
+  expect played("may self deals 1 damage to you; you draw a card")
+    == "You may have this card deal 1 damage to you. Draw a card."
+}
+
+test "nesting that one sentence would blur becomes a list" {
+  expect played("if self is tapped [ may you draw a card ]")
+    == "If this card is tapped, you may draw a card."
+  expect played("if self is tapped [ may you draw a card; you gain 1 life ]; you win the game")
+    == """
+      If this card is tapped:
+      – You may draw a card.
+      – Gain 1 life.
+      Then win the game.
+      """
+  expect played("may you pay 1 gold [ may you draw a card ]; else [ you lose 1 life ]") == """
+    You may pay 1 gold. If you do:
+    – You may draw a card.
+    If you don't, lose 1 life.
+    """
+}
