@@ -1,6 +1,6 @@
 // Reads an ability: a line that says when it happens, and the effects indented below that.
 import ./clauses { Reader, Scope }
-import ./effects { Ability, Clause, Effect, Opening }
+import ./effects { Ability, Clause, Effect, Entity, Opening, Term }
 import ./outline { Entry }
 import ./vocabulary { PhraseKind, Vocabulary }
 
@@ -33,15 +33,66 @@ fn Parser.declare_target(edit self, entry: Entry) -> Bool {
   true
 }
 
-fn Parser.step(edit self, entry: Entry) -> Effect {
+// The entities with this role that came after the first `known` ones.
+fn Parser.added_since(self, known: Int, role: effects.Role) -> List<Entity> {
+  @scope.entities[known..].filter(entity => entity.role == role)
+}
+
+// Reads the clause after `when`, `if` or `may`, where `each` would have no clear meaning.
+fn Parser.heading(edit self, entry: Entry, kind: PhraseKind) -> Clause {
+  known = @scope.entities.size
+  clause = @clause(entry, 1, kind)
+  if not @added_since(known, :each).is_empty() {
+    fail entry.mistake("`each` can't follow `{entry.head()}`. Use `a`, or a `for each` line")
+  }
+
+  clause
+}
+
+// Ends a loop over an entity, whose label means nothing outside it.
+fn Parser.close_loop(edit self, entry: Entry, over: Entity, body: List<Effect>) -> Effect {
+  noun = over.description.noun
+  if @added_since(over.id + 1, :each).any(inner => inner.description.noun == noun) {
+    fail entry.mistake("one `each {noun}` inside another can't be worded clearly")
+  }
+
+  @scope.labels.retain((_, term) => term != :entity(over))
+  :repeat(:entity(over), body)
+}
+
+// A line with `each` in it is short for a `for each` around that line.
+fn Parser.step(edit self, entry: Entry) -> List<Effect> {
   entry.expect_no_children()
-  :clause(@clause(entry, 0, @step_kind))
+  known = @scope.entities.size
+  var steps: List<Effect> = [:clause(@clause(entry, 0, @step_kind))]
+  for over in reverse @added_since(known, :each) { steps = [@close_loop(entry, over, steps)] }
+  steps
+}
+
+// Reads `for each …` or `repeat N`, and what's below it.
+fn Parser.repetition(edit self, entry: Entry) -> Effect {
+  if entry.words is not ["for", "each", ..] | ["repeat", ..] {
+    fail entry.mistake("expected `for each`, as in `for each opponent as foe`")
+  }
+
+  var reader = Reader { vocabulary: @vocabulary, entry, at: 1 }
+  over = reader.term(edit @scope, if entry.head() == "for" { :anyone } else { :number })
+  reader.expect_end()
+  known = @scope.entities.size
+  body = @block(entry, entry.children)
+  if not @added_since(known, :target).is_empty() {
+    fail entry.mistake(
+      "a target is chosen only once, so give it a line above this one, as in `target creature as victim`"
+    )
+  }
+
+  if over is :entity(entity) { @close_loop(entry, entity, body) } else { :repeat(over, body) }
 }
 
 // Reads an `if` or a `may`, with the `else` that follows it if there's one.
 fn Parser.branch(edit self, entry: Entry, following: [Entry]) -> Effect {
   is_optional = entry.head() == "may"
-  test = @clause(entry, 1, if is_optional { :action } else { :condition })
+  test = @heading(entry, if is_optional { :action } else { :condition })
   var yes = List<Effect>(), no = List<Effect>()
   if not is_optional or not entry.children.is_empty() { yes = @block(entry, entry.children) }
   if following.first() is some(next) and next.head() == "else" { no = @block(next, next.children) }
@@ -59,15 +110,16 @@ fn check_else(entry: Entry, earlier: [Entry]) {
 fn Parser.block(edit self, parent: Entry, entries: [Entry]) -> List<Effect> {
   var block = List<Effect>()
   for index, entry in entries {
-    if @step_kind == :trait and entry.head() is "may" {
+    if @step_kind == :trait and entry.head() is "may" | "repeat" {
       fail entry.mistake("`{entry.head()}` can't go below `always`, which only takes traits")
     }
 
     match entry.head() {
       "if" | "may" => block.push(@branch(entry, entries[index + 1..]))
       "else" => check_else(entry, entries[..index])
+      "for" | "repeat" => block.push(@repetition(entry))
       "cost" => fail entry.mistake("an ability's costs go first below `activate`")
-      else => if not @declare_target(entry) { block.push(@step(entry)) }
+      else => if not @declare_target(entry) { block.append(@step(entry)) }
     }
   }
 
@@ -94,7 +146,7 @@ fn Parser.opening(edit self, entry: Entry, costs: [Entry]) -> Opening {
   match entry.words {
     ["on", "play"] => :on_play
     ["always"] => :always
-    ["when", ..] => :when(@clause(entry, 1, :event))
+    ["when", ..] => :when(@heading(entry, :event))
     ["at", ..] => {
       moment = entry.rest().join(" ")
       if not @vocabulary.moments.has(moment) {
@@ -116,7 +168,7 @@ fn Parser.opening(edit self, entry: Entry, costs: [Entry]) -> Opening {
 }
 
 // A target that nothing uses would silently vanish from the text.
-fn Parser.refuse_unused_targets(self, entry: Entry, used: [effects.Term]) {
+fn Parser.refuse_unused_targets(self, entry: Entry, used: [Term]) {
   if @scope.entities.first_where(entity => not used.has(:entity(entity))) is some(unused) {
     fail entry.mistake("nothing below this line uses the target {unused.description.noun}")
   }

@@ -64,3 +64,16 @@ test "misplaced branches are refused" {
   expect complaint("card A [ on play [ if self is tapped ] ]").starts_with("3: this line needs")
   expect complaint("card A [ always [ may you tap self ] ]").starts_with("3: `may` can't")
 }
+
+test "loops with no clear meaning are refused" {
+  expect complaint("card A [ on play [ repeat 2 [ you tap target card ] ] ]")
+    .starts_with("3: a target is chosen")
+  expect complaint("card A [ on play [ may each player wins the game ] ]")
+    .starts_with("3: `each` can't follow")
+  expect complaint("card A [ on play [ each card deals 1 damage to each card ] ]")
+    .starts_with("3: one `each card`")
+  expect complaint("card A [ on play [ you tap each card as c; you tap c ] ]")
+    .starts_with("4: expected a thing")
+  expect complaint("card A [ on play [ for you [ you tap self ] ] ]")
+    .starts_with("3: expected `for each`")
+}

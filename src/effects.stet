@@ -51,6 +51,8 @@ pub fn Term.fits(self, slot: Slot) -> Bool {
   }
 }
 
+pub fn Term.has_role(self, role: Role) -> Bool { self is :entity(entity) and entity.role == role }
+
 pub fn Term.possessive(self) -> Str {
   if self is :you { "your" } else { "their" }
 }
@@ -64,6 +66,8 @@ pub type Effect =
   | clause(Clause)  // an action, or in an `always` ability a trait
   // The test is a condition that may hold, or an action that a player may take.
   | branch(test: Clause, yes: List<Effect>, no: List<Effect>)
+  // Happens a number of times, or once for everything that an `each` entity describes.
+  | repeat(over: Term, body: List<Effect>)
 
 // When an ability's effects happen.
 pub type Opening = on_play | always | when(Clause) | at(Text) | activate(costs: List<Clause>)
@@ -85,6 +89,7 @@ pub fn Effect.terms(self) -> List<Term> {
   match self {
     :clause(clause) => clause.terms()
     :branch(test, yes, no) => test.terms() + terms_in(yes) + terms_in(no)
+    :repeat(over, body) => [over] + terms_in(body)
   }
 }
 

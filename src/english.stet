@@ -42,6 +42,14 @@ pub fn ordinal(number: Int) -> Text {
   }
 }
 
+pub fn times(number: Int) -> Text {
+  match number {
+    1 => "once"
+    2 => "twice in a row"
+    else => "{cardinal(number)} times in a row"
+  }
+}
+
 // How a word's start decides between "a" and "an". The first row that fits wins.
 const articles: List<(Text, Text)> = [
   ("unid", "an"),

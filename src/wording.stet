@@ -15,7 +15,7 @@ type Writer { is_ongoing: Bool, prose: Prose = Prose(), context: Context = Conte
 pub fn rules_text(ability: Ability) -> List<Line> {
   var writer = Writer { is_ongoing: ability.opening is :always }
   writer.opening(ability.opening)
-  writer.sentences(ability.effects, depth: 0, is_list: false)
+  writer.sentences(plan(ability.effects), depth: 0, is_list: false)
   writer.prose.lines()
 }
 
@@ -172,6 +172,30 @@ fn sentence_size(steps: [Effect]) -> Int {
   size
 }
 
+// Whether "each creature" can be said inside the loop's steps, in place of "for each creature".
+// That's so if it's the subject of one joined sentence, or is used once by a lone action.
+fn can_fold_loop(over: Term, body: [Effect]) -> Bool {
+  is_subject = body.all(step => step is :clause(clause) and clause.subject == over)
+  is_lone_object = body is [:clause(clause)]
+    and clause.phrase.kind == :action
+    and clause.terms().count(term => term == over) == 1
+  over.has_role(:each) and body.size <= steps_per_sentence and (is_subject or is_lone_object)
+}
+
+// The steps that a block of effects is written as.
+fn plan(block: [Effect]) -> List<Effect> {
+  var steps = List<Effect>()
+  for effect in block {
+    if effect is :repeat(over, body) and can_fold_loop(over, body) {
+      steps.extend(body)
+    } else {
+      steps.push(effect)
+    }
+  }
+
+  steps
+}
+
 // A "you may" can only come last, and with no "otherwise" after it, or it would seem to cover that.
 fn fits_one_sentence(steps: [Effect], has_otherwise: Bool) -> Bool {
   ends_with_offer = not has_otherwise and steps.last() is some(:branch(_, [], []))
@@ -180,7 +204,8 @@ fn fits_one_sentence(steps: [Effect], has_otherwise: Bool) -> Bool {
 }
 
 // Writes the steps that the heading just written covers.
-fn Writer.nested(edit self, steps: [Effect], depth: Int, has_otherwise: Bool = false) {
+fn Writer.nested(edit self, block: [Effect], depth: Int, has_otherwise: Bool = false) {
+  steps = plan(block)
   if fits_one_sentence(steps, has_otherwise) {
     @prose.comma()
     @series(steps)
@@ -217,6 +242,28 @@ fn Writer.optional(edit self, action: Clause, yes: [Effect], no: [Effect], depth
   }
 }
 
+// Gives a target a sentence of its own, unless the reader already knows of it.
+fn Writer.announce(edit self, target: Term) {
+  if @context.has_spoken_of(target) { return }
+  @prose.say("choose")
+  @name(target)
+  @prose.stop()
+}
+
+fn Writer.repetition(edit self, over: Term, body: [Effect], depth: Int) {
+  // A target that was first named inside the loop would seem to be a new one each time around.
+  for term in effects.terms_in(body) {
+    if term.has_role(:target) { @announce(term) }
+  }
+
+  match over {
+    :number(number) => @prose.say(english.times(number))
+    else => @prose.say("for {@context.name(over)}")
+  }
+
+  @nested(body, depth)
+}
+
 // Writes steps one after another, or as a list with a line for each.
 fn Writer.sentences(edit self, steps: [Effect], depth: Int, is_list: Bool) {
   var at = 0
@@ -233,6 +280,7 @@ fn Writer.sentences(edit self, steps: [Effect], depth: Int, is_list: Bool) {
       :clause(_) => @series(steps[at..at + size])
       :branch(test, yes, no) if test.phrase.kind == :action => @optional(test, yes, no, depth)
       :branch(test, yes, no) => @conditional(test, yes, no, depth)
+      :repeat(over, body) => @repetition(over, body, depth)
     }
 
     at += size

@@ -104,3 +104,35 @@ test "nesting that one sentence would blur becomes a list" {
     If you don't, lose 1 life.
     """
 }
+
+test "a loop folds into its sentence where that means the same" {
+  expect played(each("you tap each other creature", "for each other creature as c [ you tap c ]"))
+    == "Tap each other creature."
+  expect played("for each opponent as o [ o discards a card; o loses 1 life ]")
+    == "Each opponent discards a card, then loses 1 life."
+  expect text("always [ each friendly creature gets +1/+1 ]")
+    == "Each friendly creature gets +1/+1."
+}
+
+test "a loop stays spelled out where folding would change how often something happens" {
+  expect played("for each opponent as o [ o loses 1 life; you gain 1 life ]")
+    == "For each opponent, that opponent loses 1 life, then you gain 1 life."
+  expect played("for each artifact [ you draw a card ]") == "For each artifact, draw a card."
+  expect played("each opponent discards a card; each opponent loses 1 life")
+    == "Each opponent discards a card. Each opponent loses 1 life."
+}
+
+test "a target is named before the loop that uses it" {
+  expect played("target creature as c; repeat 3 [ self deals 1 damage to c ]")
+    == "Choose target creature. Three times in a row, this card deals 1 damage to that creature."
+}
+
+test "a loop's own creature is told from other creatures" {
+  expect text(
+    "when a creature as c dies [ for each enemy creature as e [ c deals 1 damage to e; you tap e ] ]"
+  )
+    == "Whenever a creature dies, for each enemy creature, the triggering creature deals 1 damage to "
+      + "that creature, then you tap that creature."
+  expect played("for each enemy creature as e [ you sacrifice a creature; you tap e ]")
+    == "For each enemy creature, sacrifice a creature, then tap the creature in question."
+}
