@@ -1,6 +1,7 @@
 // Reads an ability: a line that says when it happens, and the effects indented below that.
 import ./clauses { Reader, Scope }
 import ./effects { Ability, Clause, Effect, Entity, Opening, Term }
+import ./english
 import ./outline { Entry }
 import ./vocabulary { PhraseKind, Vocabulary }
 
@@ -99,6 +100,23 @@ fn Parser.branch(edit self, entry: Entry, following: [Entry]) -> Effect {
   :branch(test, yes, no)
 }
 
+fn Parser.choice(edit self, entry: Entry) -> Effect {
+  var options = List<List<Effect>>()
+  for child in entry.children {
+    if child.words is not ["option"] {
+      fail child.mistake("expected `option`, on a line of its own")
+    }
+
+    options.push(@block(child, child.children))
+  }
+
+  if english.read_number(entry.rest().join(" ")) is some(count) and 1 <= count < options.size {
+    return :choice(count, options)
+  }
+
+  fail entry.mistake("say how many, as in `choose one`, and give more options than that")
+}
+
 // An `else` is read along with the branch before it, so there has to be one.
 fn check_else(entry: Entry, earlier: [Entry]) {
   follows_branch = earlier.last() is some(previous) and previous.head() is "if" | "may"
@@ -110,7 +128,7 @@ fn check_else(entry: Entry, earlier: [Entry]) {
 fn Parser.block(edit self, parent: Entry, entries: [Entry]) -> List<Effect> {
   var block = List<Effect>()
   for index, entry in entries {
-    if @step_kind == :trait and entry.head() is "may" | "repeat" {
+    if @step_kind == :trait and entry.head() is "may" | "repeat" | "choose" {
       fail entry.mistake("`{entry.head()}` can't go below `always`, which only takes traits")
     }
 
@@ -118,6 +136,7 @@ fn Parser.block(edit self, parent: Entry, entries: [Entry]) -> List<Effect> {
       "if" | "may" => block.push(@branch(entry, entries[index + 1..]))
       "else" => check_else(entry, entries[..index])
       "for" | "repeat" => block.push(@repetition(entry))
+      "choose" => block.push(@choice(entry))
       "cost" => fail entry.mistake("an ability's costs go first below `activate`")
       else => if not @declare_target(entry) { block.append(@step(entry)) }
     }

@@ -77,3 +77,10 @@ test "loops with no clear meaning are refused" {
   expect complaint("card A [ on play [ for you [ you tap self ] ] ]")
     .starts_with("3: expected `for each`")
 }
+
+test "a choice needs options to choose among" {
+  expect complaint("card A [ on play [ choose 1 [ option [ you tap self ] ] ] ]")
+    .starts_with("3: say how many")
+  expect complaint("card A [ on play [ choose 1 [ you tap self ] ] ]")
+    .starts_with("4: expected `option`")
+}

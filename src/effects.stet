@@ -53,6 +53,11 @@ pub fn Term.fits(self, slot: Slot) -> Bool {
 
 pub fn Term.has_role(self, role: Role) -> Bool { self is :entity(entity) and entity.role == role }
 
+// Whether all of this term's uses in a whole ability fall within one part of it.
+pub fn Term.is_confined_to(self, part: [Term], whole: [Term]) -> Bool {
+  part.count(term => term == self) == whole.count(term => term == self)
+}
+
 pub fn Term.possessive(self) -> Str {
   if self is :you { "your" } else { "their" }
 }
@@ -68,6 +73,7 @@ pub type Effect =
   | branch(test: Clause, yes: List<Effect>, no: List<Effect>)
   // Happens a number of times, or once for everything that an `each` entity describes.
   | repeat(over: Term, body: List<Effect>)
+  | choice(count: Int, options: List<List<Effect>>)
 
 // When an ability's effects happen.
 pub type Opening = on_play | always | when(Clause) | at(Text) | activate(costs: List<Clause>)
@@ -90,6 +96,7 @@ pub fn Effect.terms(self) -> List<Term> {
     :clause(clause) => clause.terms()
     :branch(test, yes, no) => test.terms() + terms_in(yes) + terms_in(no)
     :repeat(over, body) => [over] + terms_in(body)
+    :choice(_, options) => options.flat_map(option => terms_in(option))
   }
 }
 

@@ -49,6 +49,11 @@ fn Context.add(edit self, mention: Mention) {
   if mention.term() is some(:any(_)) or not @mentions.has(mention) { @mentions.push(mention) }
 }
 
+// Takes in all that was said in a branch that started from this context.
+pub fn Context.absorb(edit self, branch: Context) {
+  for mention in branch.mentions { @mentions.push_unique(mention) }
+}
+
 // Takes note of words that the deck's vocabulary puts in the text.
 pub fn Context.hear(edit self, text: Str) {
   for word in text.words() {

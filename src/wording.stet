@@ -10,10 +10,15 @@ import ./prose { Line, Prose }
 // More steps than this in one sentence are hard to follow.
 const steps_per_sentence = 3
 
-type Writer { is_ongoing: Bool, prose: Prose = Prose(), context: Context = Context() }
+type Writer {
+  is_ongoing: Bool,   // an `always` ability
+  terms: List<Term>,  // all of the ability's
+  prose: Prose = Prose(),
+  context: Context = Context(),
+}
 
 pub fn rules_text(ability: Ability) -> List<Line> {
-  var writer = Writer { is_ongoing: ability.opening is :always }
+  var writer = Writer { is_ongoing: ability.opening is :always, terms: ability.terms() }
   writer.opening(ability.opening)
   writer.sentences(plan(ability.effects), depth: 0, is_list: false)
   writer.prose.lines()
@@ -264,6 +269,30 @@ fn Writer.repetition(edit self, over: Term, body: [Effect], depth: Int) {
   @nested(body, depth)
 }
 
+// A player may read just one option, so each has to make sense without the others.
+fn Writer.choice(edit self, count: Int, options: [List<Effect>], depth: Int) {
+  for option in options {
+    inside = effects.terms_in(option)
+    for term in inside {
+      if term.has_role(:target) and not term.is_confined_to(inside, @terms) { @announce(term) }
+    }
+  }
+
+  @prose.say("choose {english.cardinal(count)}")
+  @prose.stop(":")
+  before = @context
+  var after = copy before
+  for option in options {
+    // If several are chosen, the earlier ones may have been read too.
+    @context = if count == 1 { before } else { after }
+    @prose.start_line(depth + 1, :option)
+    @sentences(plan(option), depth + 1, is_list: false)
+    after.absorb(@context)
+  }
+
+  @context = after
+}
+
 // Writes steps one after another, or as a list with a line for each.
 fn Writer.sentences(edit self, steps: [Effect], depth: Int, is_list: Bool) {
   var at = 0
@@ -281,6 +310,7 @@ fn Writer.sentences(edit self, steps: [Effect], depth: Int, is_list: Bool) {
       :branch(test, yes, no) if test.phrase.kind == :action => @optional(test, yes, no, depth)
       :branch(test, yes, no) => @conditional(test, yes, no, depth)
       :repeat(over, body) => @repetition(over, body, depth)
+      :choice(count, options) => @choice(count, options, depth)
     }
 
     at += size

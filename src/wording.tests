@@ -136,3 +136,31 @@ test "a loop's own creature is told from other creatures" {
   expect played("for each enemy creature as e [ you sacrifice a creature; you tap e ]")
     == "For each enemy creature, sacrifice a creature, then tap the creature in question."
 }
+
+test "each option of a choice stands alone" {
+  expect played(
+    "choose one [ option [ you tap target creature ]; option [ you untap target creature as c; you banish c ] ]; you draw a card"
+  ) == """
+    Choose one:
+    • Tap target creature.
+    • Untap target creature, then banish it.
+    Then draw a card.
+    """
+}
+
+test "a target that options share is named before them" {
+  expect played("target creature as c; choose 1 [ option [ you tap c ]; option [ you untap c ] ]")
+    == """
+      Choose target creature. Choose one:
+      • Tap it.
+      • Untap it.
+      """
+}
+
+test "what an option brings up rules out it wherever that option may have been read" {
+  options =
+    "[ option [ you tap target artifact ]; option [ you untap self ]; option [ you tap self ] ]"
+  expect text("when self dies [ choose 1 {options}; you banish self ]")
+    .ends_with("• Tap it.\nThen banish this card.")
+  expect text("when self dies [ choose 2 {options} ]").ends_with("• Tap this card.")
+}
