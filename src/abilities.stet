@@ -2,17 +2,23 @@
 import ./clauses { Reader, Scope }
 import ./effects { Ability, Clause, Effect, Entity, Opening, Term }
 import ./english
+import ./keywords { Keyword, Use }
 import ./outline { Entry }
 import ./vocabulary { PhraseKind, Vocabulary }
 
 // The state of reading one ability.
 type Parser {
   vocabulary: read Vocabulary,
+  keywords: [Frozen<Keyword>],
   scope: Scope = Scope {},
   step_kind: PhraseKind = :action,
 }
 
 fn Parser.clause(edit self, entry: Entry, start: Int, kind: PhraseKind) -> Clause {
+  if @find_keyword(entry.words[start..]) is some(keyword) {
+    fail entry.mistake("a keyword such as {keyword.name} needs a line of its own")
+  }
+
   var reader = Reader { vocabulary: @vocabulary, entry, at: start }
   clause = reader.clause(edit @scope, kind)
   if kind is :action | :trait and clause.subject is :any(_) {
@@ -51,13 +57,13 @@ fn Parser.heading(edit self, entry: Entry, kind: PhraseKind) -> Clause {
 }
 
 // Ends a loop over an entity, whose label means nothing outside it.
-fn Parser.close_loop(edit self, entry: Entry, over: Entity, body: List<Effect>) -> Effect {
+fn Parser.close_loop(edit self, entry: Entry, over: Entity, take body: List<Effect>) -> Effect {
   noun = over.description.noun
   if @added_since(over.id + 1, :each).any(inner => inner.description.noun == noun) {
     fail entry.mistake("one `each {noun}` inside another can't be worded clearly")
   }
 
-  @scope.labels.retain((_, term) => term != :entity(over))
+  @scope.labels.retain((_, term) => not (term is :entity(entity) and entity == over))
   :repeat(:entity(over), body)
 }
 
@@ -65,9 +71,61 @@ fn Parser.close_loop(edit self, entry: Entry, over: Entity, body: List<Effect>) 
 fn Parser.step(edit self, entry: Entry) -> List<Effect> {
   entry.expect_no_children()
   known = @scope.entities.size
-  var steps: List<Effect> = [:clause(@clause(entry, 0, @step_kind))]
-  for over in reverse @added_since(known, :each) { steps = [@close_loop(entry, over, steps)] }
+  keyword = @find_keyword(entry.words) else {
+    clause = @clause(entry, 0, @step_kind)
+    return @close_loops(entry, @added_since(known, :each), [:clause(clause)])
+  }
+
+  if keyword.opening is not none or @step_kind == :trait {
+    fail entry.mistake("{keyword.name} can't go here: a keyword goes where its definition could")
+  }
+
+  arguments = @arguments(entry, keyword.value)
+  loops = @added_since(known, :each)
+  if not loops.is_empty() and keyword.locals.any(local => local.role == :target) {
+    fail entry.mistake(
+      "{keyword.name} has a target, which is chosen only once, so it can't take `each`"
+    )
+  }
+
+  @close_loops(entry, loops, @use(keyword, arguments).effects())
+}
+
+fn Parser.close_loops(
+  edit self,
+  entry: Entry,
+  loops: [Entity],
+  take steps: List<Effect>,
+) -> List<Effect> {
+  for over in reverse loops { steps = [@close_loop(entry, over, steps)] }
   steps
+}
+
+// The keyword with the longest name that the words start with.
+fn Parser.find_keyword(self, words: [Text]) -> Frozen<Keyword>? {
+  if words.first() is some(first) and @scope.labels.has(first) { return none }
+  line = "{words.join(" ")} "
+  @keywords
+    .filter(keyword => line.starts_with("{keyword.name} "))
+    .max_by(keyword => keyword.name.size)
+}
+
+fn Parser.arguments(edit self, entry: Entry, keyword: Keyword) -> List<Term> {
+  entry.expect_no_children()
+  var reader = Reader { vocabulary: @vocabulary, entry, at: keyword.name.words().count() }
+  arguments = keyword.parameters.map(parameter => reader.term(edit @scope, parameter.kind()))
+  reader.expect_end()
+  if arguments.any(argument => argument is :any(_)) {
+    fail entry.mistake("say which one {keyword.name} applies to, with `target`, `each` or a label")
+  }
+
+  arguments
+}
+
+// Each use of a keyword gets targets of its own.
+fn Parser.use(edit self, keyword: Frozen<Keyword>, take arguments: List<Term>) -> Use {
+  locals = keyword.locals.map(local => @scope.add_entity(local.role, local.description))
+  Use { keyword, arguments, locals }
 }
 
 // Reads `for each …` or `repeat N`, and what's below it.
@@ -94,6 +152,10 @@ fn Parser.repetition(edit self, entry: Entry) -> Effect {
 fn Parser.branch(edit self, entry: Entry, following: [Entry]) -> Effect {
   is_optional = entry.head() == "may"
   test = @heading(entry, if is_optional { :action } else { :condition })
+  if is_optional and test.subject.kind() == :anyone {
+    fail entry.mistake("it isn't clear who decides, so make this parameter a player or a thing")
+  }
+
   var yes = List<Effect>(), no = List<Effect>()
   if not is_optional or not entry.children.is_empty() { yes = @block(entry, entry.children) }
   if following.first() is some(next) and next.head() == "else" { no = @block(next, next.children) }
@@ -193,17 +255,67 @@ fn Parser.refuse_unused_targets(self, entry: Entry, used: [Term]) {
   }
 }
 
-pub fn read_ability(entry: Entry, known: Vocabulary) -> Ability {
-  var parser = Parser { vocabulary: known }
-  cost_count = if entry.head() != "activate" {
-    0
-  } else {
-    entry.children.find_where(child => child.head() != "cost") else entry.children.size
+fn Parser.ability(edit self, entry: Entry) -> Ability {
+  if @find_keyword(entry.words) is some(keyword) and keyword.opening is not none {
+    return @use(keyword, @arguments(entry, keyword.value)).ability()
   }
 
-  opening = parser.opening(entry, entry.children[..cost_count])
-  if opening is :always { parser.step_kind = :trait }
-  ability = Ability { opening, effects: parser.block(entry, entry.children[cost_count..]) }
-  parser.refuse_unused_targets(entry, ability.terms())
+  var cost_count = 0
+  if entry.head() == "activate" {
+    cost_count = entry.children.find_where(child => child.head() != "cost") else entry.children.size
+  }
+
+  opening = @opening(entry, entry.children[..cost_count])
+  if opening is :always { @step_kind = :trait }
+  ability = Ability { opening, effects: @block(entry, entry.children[cost_count..]) }
+  @refuse_unused_targets(entry, ability.terms())
   ability
+}
+
+pub fn read_ability(entry: Entry, known: Vocabulary, defined: [Frozen<Keyword>]) -> Ability {
+  var parser = Parser { vocabulary: known, keywords: defined }
+  parser.ability(entry)
+}
+
+fn Parser.starts_ability(self, entry: Entry) -> Bool {
+  entry.head() is "on" | "always" | "when" | "at" | "activate"
+    or (@find_keyword(entry.words) is some(keyword) and keyword.opening is not none)
+}
+
+fn Parser.parameter(edit self, entry: Entry, word: Str) -> Term {
+  (name, kind) = word.cut(':')
+  if kind is some(slot) and english.is_capitalized(name) {
+    parameter = Term.parameter(name, @vocabulary.read_slot(entry, slot))
+    @scope.add_label(entry, name, parameter)
+    return parameter
+  }
+
+  fail entry.mistake("a parameter is a name in capitals and its kind, as in `N:number`")
+}
+
+// Reads `keyword NAME PARAMETERS`, and its definition, which may use the keywords before it.
+pub fn read_keyword(entry: Entry, known: Vocabulary, defined: [Frozen<Keyword>]) -> Keyword {
+  vocabulary.refuse_it(entry)
+  name_size = entry.rest().find_where(word => word.has(':')) else entry.rest().size
+  name = entry.rest()[..name_size].join(" ")
+  if not english.is_capitalized(name) {
+    fail entry.mistake("a keyword's name starts with a capital letter")
+  }
+
+  var parser = Parser { vocabulary: known, keywords: defined }
+  parameters = entry.rest()[name_size..].map(word => parser.parameter(entry, word))
+  var keyword = Keyword { name, parameters, locals: [], opening: none, effects: [] }
+  if entry.children.any(child => parser.starts_ability(child)) {
+    [only] = entry.children
+      else fail entry.mistake("a keyword stands for one ability, or else for effects")
+    ability = parser.ability(only)
+    keyword.opening = ability.opening
+    keyword.effects = ability.effects
+  } else {
+    keyword.effects = parser.block(entry, entry.children)
+  }
+
+  parser.refuse_unused_targets(entry, keyword.terms())
+  keyword.locals = parser.scope.entities
+  keyword
 }

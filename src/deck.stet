@@ -2,6 +2,7 @@
 import unicode
 import ./abilities
 import ./effects { Ability }
+import ./keywords { Keyword }
 import ./outline { Entry }
 import ./vocabulary { Vocabulary }
 
@@ -17,14 +18,14 @@ pub data Card {
   abilities: List<Ability> = [],
 }
 
-pub data Deck { cards: List<Card> }
+pub data Deck { keywords: List<Frozen<Keyword>>, cards: List<Card> }
 
-fn read_card(entry: Entry, known: Vocabulary) -> Card {
+fn read_card(entry: Entry, known: Vocabulary, defined: [Frozen<Keyword>]) -> Card {
   if entry.rest().is_empty() { fail entry.mistake("a card needs a name") }
   var card = Card { name: entry.rest().join(" ") }, given = Set<Text>()
   for line in entry.children {
     if line.head() is not "type" | "cost" | "stats" | "copies" {
-      card.abilities.push(abilities.read_ability(line, known))
+      card.abilities.push(abilities.read_ability(line, known, defined))
       continue
     }
 
@@ -46,21 +47,57 @@ fn read_card(entry: Entry, known: Vocabulary) -> Card {
 
 fn read_copies(text: Str) -> Copies? { Copies.of(try text.to_int()) }
 
+// Why a keyword can't join the ones that are defined, if it can't.
+fn keyword_problem(keyword: Keyword, known: Vocabulary, defined: [Frozen<Keyword>]) -> Text? {
+  key = unicode.name_key(keyword.name)
+  if defined.any(other => unicode.name_key(other.name) == key) {
+    return "there's already a keyword called {keyword.name}"
+  }
+
+  if known.phrases.any(phrase => phrase.kind == :action and phrase.verb.plain == key) {
+    return "players would take {keyword.name} for the action of that name, so choose another"
+  }
+
+  used = keyword.terms()
+  if not keyword.parameters.all(parameter => used.has(parameter)) {
+    return "the definition has to use every parameter"
+  }
+
+  if keyword.opening is not none and keyword.parameters.any(parameter => parameter.fits(:anyone)) {
+    return "a keyword for a whole ability can't take a player or a thing"
+  }
+
+  none
+}
+
+fn read_keywords(entries: [Entry], known: Vocabulary) -> List<Frozen<Keyword>> {
+  var defined = List<Frozen<Keyword>>()
+  for entry in entries {
+    if entry.head() != "keyword" { continue }
+    keyword = abilities.read_keyword(entry, known, defined)
+    if keyword_problem(keyword, known, defined) is some(problem) { fail entry.mistake(problem) }
+    defined.push(Frozen.of(keyword))
+  }
+
+  defined
+}
+
 pub fn parse(source: Str) -> Deck {
   entries = outline.parse(source)
   var known = vocabulary.standard()
   known.learn(entries)
+  defined = read_keywords(entries, known)
 
   var cards = List<Card>(), names = Set<Text>()
   for entry in entries {
-    if vocabulary.is_declaration(entry) { continue }
+    if vocabulary.is_declaration(entry) or entry.head() == "keyword" { continue }
     if entry.head() != "card" {
       fail entry.mistake(
-        "expected `card`, `words`, `action`, `trait`, `event`, `moment` or `condition`, or an indent"
+        "expected an indent, or card, keyword, words, action, trait, event, moment or condition"
       )
     }
 
-    card = read_card(entry, known)
+    card = read_card(entry, known, defined)
     key = unicode.name_key(card.name)
     if names.has(key) {
       fail entry.mistake("there's already a card called {card.name}")
@@ -70,5 +107,5 @@ pub fn parse(source: Str) -> Deck {
     cards.push(card)
   }
 
-  Deck { cards }
+  Deck { keywords: defined, cards }
 }

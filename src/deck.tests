@@ -38,7 +38,7 @@ test "mistakes in a card name their line" {
   expect complaint("card Imp; card IMP") == "2: there's already a card called IMP"
   expect complaint("card A [ cost 1; cost 2 ]") == "3: this card already has its cost"
   expect complaint("card A [ copies 0 ]") == "2: expected a number of copies, from 1 up"
-  expect complaint("card A; cost 1").starts_with("2: expected `card`")
+  expect complaint("card A; cost 1").starts_with("2: expected an indent, or card")
   expect complaint("card A [ you draw a card ]").starts_with("2: expected an ability")
 }
 
@@ -83,4 +83,37 @@ test "a choice needs options to choose among" {
     .starts_with("3: say how many")
   expect complaint("card A [ on play [ choose 1 [ you tap self ] ] ]")
     .starts_with("4: expected `option`")
+}
+
+test "typing a keyword is the same as typing its definition" {
+  cards = parse(unfold_outline("""
+    card A [ Last Word 2 ]
+    card B [ when self dies [ self deals 2 damage to target creature as c; you tap c ] ]
+    keyword Last X:thing [ you tap X ]
+    keyword Zap N:number [ self deals N damage to target creature as c; Last c ]
+    keyword Last Word N:count [ when self dies [ Zap N ] ]
+    """)).cards
+  expect cards[0].abilities == cards[1].abilities
+}
+
+test "keywords that would mislead are refused" {
+  expect complaint("keyword zap [ you tap self ]").starts_with("1: a keyword's name")
+  expect complaint("keyword Zap It [ you tap self ]").starts_with("1: leave out `it`")
+  expect complaint("keyword Destroy X:thing [ you tap X ]").starts_with("1: players would take")
+  expect complaint("keyword Zap N:number [ you tap self ]").starts_with("1: the definition has")
+  expect complaint("keyword Zap n:number [ you tap self ]").starts_with("1: a parameter is")
+  expect complaint("keyword Zap [ you tap self ] keyword ZAP [ you tap self ]")
+    .starts_with("3: there's already")
+  expect complaint("keyword Zap [ Zap ]").starts_with("2: expected a player or a thing")
+  expect complaint("keyword Zap X:thing [ on play [ you tap X ] ]")
+    .starts_with("1: a keyword for a whole")
+}
+
+test "keywords in the wrong place are refused" {
+  start = "keyword Zap X:thing [ X deals 1 damage to target player ] card A ["
+  expect complaint("{start} on play [ Zap a creature ] ]").starts_with("5: say which one")
+  expect complaint("{start} on play [ Zap each creature ] ]").starts_with("5: Zap has a target")
+  expect complaint("{start} on play [ may Zap self ] ]").starts_with("5: a keyword such as Zap")
+  expect complaint("{start} always [ Zap self ] ]").starts_with("5: Zap can't go here")
+  expect complaint("{start} Zap self ]").starts_with("4: expected an ability")
 }

@@ -27,6 +27,7 @@ pub type Term =
   | number(Int)
   | bonus(Text)
   | word(list: Text, Forms)
+  | parameter(name: Text, Slot)  // only in a keyword's definition
 
 // The narrowest slot that takes this term.
 pub fn Term.kind(self) -> Slot {
@@ -41,6 +42,8 @@ pub fn Term.kind(self) -> Slot {
     :number(_) => :number
     :bonus(_) => :bonus
     :word(list, _) => :word(list)
+    :parameter(_, :count) => :number
+    :parameter(_, slot) => slot
   }
 }
 

@@ -92,6 +92,7 @@ pub fn Context.name(edit self, term: Term) -> Text {
   words: Text = match term {
     :you => "you"
     :this_card => "this card"
+    :parameter(name, _) => name
     :entity(entity) if @has_spoken_of(term) => @recall(entity)
     :entity(Entity { role: :target, description, .. }) => @introduce(:target, description)
     :entity(Entity { role: :each, description, .. }) => @introduce(:each, description)

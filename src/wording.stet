@@ -39,6 +39,10 @@ fn Writer.object(edit self, term: Term, subject: Term, is_singular: Bool) -> Tex
   match term {
     :number(number) => "{number}"
     :bonus(bonus) => bonus
+    :parameter(name, :word(_)) => {
+      @context.hear(name)
+      name
+    }
     :word("adjective", word) => word.plain
     :word(_, word) => {
       @context.hear(word.plain)
@@ -263,6 +267,7 @@ fn Writer.repetition(edit self, over: Term, body: [Effect], depth: Int) {
 
   match over {
     :number(number) => @prose.say(english.times(number))
+    :parameter(name, _) => @prose.say("{name} times in a row")
     else => @prose.say("for {@context.name(over)}")
   }
 

@@ -1,0 +1,52 @@
+// Keywords, which are shorthand for a run of effects or for a whole ability.
+import ./effects { Ability, Clause, Effect, Entity, Opening, Term }
+
+pub data Keyword {
+  name: Text,
+  parameters: List<Term>,
+  locals: List<Entity>,  // the targets and other entities that the definition brings in
+  opening: Opening?,     // only if it stands for a whole ability
+  effects: List<Effect>,
+}
+
+pub fn Keyword.terms(self) -> List<Term> {
+  (@opening else Opening.on_play).terms() + effects.terms_in(@effects)
+}
+
+// A keyword, with a term in place of each of its parameters and locals.
+pub data Use { keyword: Frozen<Keyword>, arguments: List<Term>, locals: List<Term> }
+
+fn Use.fill_term(self, term: Term) -> Term {
+  if @keyword.parameters.find(term) is some(at) { return @arguments[at] }
+  if term is :entity(entity) and @keyword.locals.find(entity) is some(at) { return @locals[at] }
+  term
+}
+
+fn Use.fill_clause(self, clause: Clause) -> Clause {
+  objects = clause.objects.map(term => @fill_term(term))
+  Clause { phrase: clause.phrase, subject: @fill_term(clause.subject), objects }
+}
+
+fn Use.fill(self, block: [Effect]) -> List<Effect> {
+  block.map(effect => match effect {
+    :clause(clause) => Effect.clause(@fill_clause(clause))
+    :branch(test, yes, no) => :branch(@fill_clause(test), @fill(yes), @fill(no))
+    :repeat(over, body) => :repeat(@fill_term(over), @fill(body))
+    :choice(count, options) => :choice(count, options.map(option => @fill(option)))
+  })
+}
+
+// The effects that this use stands for.
+pub fn Use.effects(self) -> List<Effect> { @fill(@keyword.effects) }
+
+// The ability that this use stands for. Bare effects read as they would when played.
+pub fn Use.ability(self) -> Ability {
+  opening: Opening = match @keyword.opening {
+    none => :on_play
+    some(:when(event)) => :when(@fill_clause(event))
+    some(:activate(costs)) => effects.activation(costs.map(cost => @fill_clause(cost)))
+    some(fixed) => fixed
+  }
+
+  Ability { opening, effects: @effects() }
+}
