@@ -1,0 +1,77 @@
+import ./deck
+import ./helpers { unfold_outline }
+
+// The keyword for each step of the ability, or "-" for a step that has none.
+fn spotted(definitions: Str, steps: Str, opening: Str = "on play") -> Text {
+  parsed = deck.parse(unfold_outline("{definitions} card A [ {opening} [ {steps} ] ]"))
+  ability = parsed.cards[0].abilities[0]
+  if keyword_for(ability, parsed.keywords) is some(use) { return "all {use.keyword.name}" }
+  shorten(ability.effects, parsed.keywords, ability.terms())
+    .map(step => if step is :keyword(use) { use.keyword.name } else { "-" })
+    .join(" ")
+}
+
+const drain = "keyword Drain N:number [ target opponent loses N life; you gain N life ]"
+
+test "a keyword is found among other steps" {
+  expect spotted(drain, "you tap self; target opponent loses 2 life; you gain 2 life; you tap self")
+    == "- Drain -"
+}
+
+test "a near miss isn't a match" {
+  steps = each(
+    "target opponent loses 2 life",
+    "target opponent loses 2 life; you gain 3 life",
+    "target opponent loses 2 life; you gain 2 gold",
+    "target player loses 2 life; you gain 2 life",
+    "each opponent loses 2 life; you gain 2 life",
+    "you gain 2 life; target opponent loses 2 life",
+    "target opponent loses 2 life; you tap self; you gain 2 life",
+    "target opponent loses 2 life; may you gain 2 life",
+  )
+  expect not spotted(drain, steps).contains("Drain")
+}
+
+test "a keyword never hides a target that the card uses elsewhere" {
+  expect spotted(drain, "target opponent as o loses 2 life; you gain 2 life; o discards a card")
+    == "- - -"
+  expect spotted(drain, "target opponent as o discards a card; o loses 2 life; you gain 2 life")
+    == "- - -"
+}
+
+test "one target isn't two, and two aren't one" {
+  twins = "keyword Twins [ you tap target card; you banish target card ]"
+  single = "keyword Single [ you tap target card as c; you banish c ]"
+  mixed = "keyword Mixed X:thing [ you tap X; you banish target card ]"
+  expect spotted(each(twins, mixed), "you tap target card as c; you banish c") == "- -"
+  expect spotted(single, "you tap target card; you banish target card") == "- -"
+}
+
+test "a creature, said twice, isn't one argument" {
+  expect spotted(
+    "keyword Purge X:thing [ you tap X; you banish X ]",
+    "you tap a creature; you banish a creature",
+  ) == "- -"
+}
+
+test "a keyword for an ability needs the same trigger or costs" {
+  salvage = "keyword Salvage [ when self dies [ you draw a card ] ]"
+  expect spotted(salvage, "you draw a card", "when self dies") == "all Salvage"
+  expect spotted(salvage, "you draw a card", each("when self enters", "on play")) == "-"
+  expect spotted(salvage, "you draw a card; you tap self", "when self dies") == "- -"
+
+  study = "keyword Study N:number [ activate [ cost you pay N gold; cost you tap self; you draw a card ] ]"
+  expect spotted(study, "cost you tap self; cost you pay 2 gold; you draw a card", "activate")
+    == "all Study"
+  expect spotted(study, "cost you pay 2 gold; you draw a card", "activate") == "-"
+}
+
+test "the longest keyword wins, then the most specific, then the first in the alphabet" {
+  short = "keyword Air N:number [ you draw N cards ]"
+  long = "keyword Loot [ you draw a card; you discard a card ]"
+  expect spotted("{short} {long}", "you draw a card; you discard a card") == "Loot"
+  expect spotted(
+    "{short} keyword Zip [ you draw a card ] keyword Peek [ you draw a card ]",
+    "you draw a card",
+  ) == "Peek"
+}
