@@ -50,3 +50,22 @@ pub fn Use.ability(self) -> Ability {
 
   Ability { opening, effects: @effects() }
 }
+
+// The keyword with its blanks left in, as a glossary shows it.
+pub fn blank_use(keyword: Frozen<Keyword>) -> Use {
+  Use {
+    keyword,
+    arguments: keyword.parameters,
+    locals: keyword.locals.map(local => Term.entity(local)),
+  }
+}
+
+// Keeps the numbers and words, but puts the parameters' names back for things and players.
+pub fn Use.without_subjects(self) -> Use {
+  var general = blank_use(@keyword)
+  for at, argument in @arguments {
+    if not argument.fits(:anyone) { general.arguments[at] = argument }
+  }
+
+  general
+}

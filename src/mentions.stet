@@ -5,7 +5,8 @@ import ./english
 
 pub type Mention =
   | spoken(Term)
-  | noun(Text)  // any other word that may name something, such as the card in "draw a card"
+  | implied(Term)  // by a keyword, so that only a player who knows the keyword has it in mind
+  | noun(Text)     // any other word that may name something, such as the card in "draw a card"
 
 // Words that "it" can't be taken to mean. Any other word might name a thing, since a deck can
 // bring in its own.
@@ -16,7 +17,7 @@ const harmless_words: Set<Text> = Set.of(
 
 fn Mention.term(self) -> Term? {
   match self {
-    :spoken(term) => term
+    :spoken(term) | :implied(term) => term
     :noun(_) => none
   }
 }
@@ -54,6 +55,17 @@ pub fn Context.absorb(edit self, branch: Context) {
   for mention in branch.mentions { @mentions.push_unique(mention) }
 }
 
+// Takes in what a keyword's definition says, which can rule out "it" but never be what "it" means.
+pub fn Context.imply(edit self, definition: Context) {
+  for mention in definition.mentions {
+    match mention.term() {
+      some(term) if term is not :any(_) and @has_spoken_of(term) => {}
+      some(term) => @add(:implied(term))
+      none => @add(mention)
+    }
+  }
+}
+
 // Takes note of words that the deck's vocabulary puts in the text.
 pub fn Context.hear(edit self, text: Str) {
   for word in text.words() {
@@ -71,7 +83,8 @@ pub fn Context.can_say_it(self, term: Term) -> Bool {
   claim if result { @mentions.has(:spoken(term)) and term.kind() == :thing }
   claim if result {
     every mention in @mentions {
-      mention is :spoken(other) and (other == term or other.kind() is not :thing | :anyone)
+      mention is :spoken(other) | :implied(other)
+        and (other == term or other.kind() is not :thing | :anyone)
     }
   }
 

@@ -4,24 +4,76 @@
 // either the rest of that one sentence, or an indented list.
 import ./effects { Ability, Clause, Effect, Opening, Term }
 import ./english
+import ./keywords { Keyword, Use }
 import ./mentions { Context }
 import ./prose { Line, Prose }
+import ./spotting { Step }
 
 // More steps than this in one sentence are hard to follow.
 const steps_per_sentence = 3
 
 type Writer {
+  keywords: [Frozen<Keyword>],
   is_ongoing: Bool,   // an `always` ability
   terms: List<Term>,  // all of the ability's
   prose: Prose = Prose(),
   context: Context = Context(),
+  uses: List<Use> = [],
 }
 
-pub fn rules_text(ability: Ability) -> List<Line> {
-  var writer = Writer { is_ongoing: ability.opening is :always, terms: ability.terms() }
-  writer.opening(ability.opening)
-  writer.sentences(plan(ability.effects), depth: 0, is_list: false)
+fn Writer.new(ability: Ability, defined: [Frozen<Keyword>]) -> Writer {
+  Writer { keywords: defined, is_ongoing: ability.opening is :always, terms: ability.terms() }
+}
+
+// An ability's text, and the keywords that it uses.
+pub data Wording { lines: List<Line>, uses: List<Use> }
+
+pub fn rules_text(ability: Ability, defined: [Frozen<Keyword>]) -> Wording {
+  var writer = Writer(ability, defined)
+  writer.ability(ability)
+  Wording { lines: writer.prose.lines(), uses: writer.uses }
+}
+
+// What a keyword means, in text that needs no other keyword, as in "Drain 2: Each opponent …".
+pub fn definition(use: Use) -> List<Line> {
+  ability = use.ability()
+  var writer = Writer(ability, [])
+  writer.keyword_words(use)
+  writer.prose.stop(":")
+  writer.context = Context()
+  writer.ability(ability)
   writer.prose.lines()
+}
+
+fn Writer.ability(edit self, ability: Ability) {
+  if spotting.keyword_for(ability, @keywords) is some(use) { return @series([:keyword(use)]) }
+  @opening(ability.opening)
+  @sentences(@plan(ability.effects), depth: 0, is_list: false)
+}
+
+fn Writer.keyword_words(edit self, use: Use) {
+  @prose.say(use.keyword.name)
+  for index, argument in use.arguments {
+    previous = use.arguments[..index].last()
+    if previous is some(term)
+        and term.fits(:anyone) == argument.fits(:anyone)
+        and argument.kind() is not :word(_) {
+      @prose.say("and")
+    }
+
+    is_plural = previous is some(term) and term.kind() == :number and term != :number(1)
+    @prose.say(@term(argument, is_singular: not is_plural))
+  }
+}
+
+fn Writer.keyword(edit self, use: Use) {
+  @keyword_words(use)
+  @uses.push(use)
+
+  meaning = use.ability()
+  var in_full = Writer(meaning, [])
+  in_full.ability(meaning)
+  @context.imply(in_full.context)
 }
 
 // Whether the terms are certainly one and the same, which "a creature" and "a creature" aren't.
@@ -35,7 +87,7 @@ fn is_command(clause: Clause) -> Bool {
 
 fn Writer.name(edit self, term: Term) { @prose.say(@context.name(term)) }
 
-fn Writer.object(edit self, term: Term, subject: Term, is_singular: Bool) -> Text {
+fn Writer.term(edit self, term: Term, is_singular: Bool) -> Text {
   match term {
     :number(number) => "{number}"
     :bonus(bonus) => bonus
@@ -48,10 +100,14 @@ fn Writer.object(edit self, term: Term, subject: Term, is_singular: Bool) -> Tex
       @context.hear(word.plain)
       word.pick(is_singular)
     }
-    :you if subject is :you => "yourself"
-    _ if is_same(term, subject) and term.kind() == :thing => "itself"
     else => @context.name(term)
   }
+}
+
+fn Writer.object(edit self, term: Term, subject: Term, is_singular: Bool) -> Text {
+  if is_same(term, subject) and term is :you { return "yourself" }
+  if is_same(term, subject) and term.kind() == :thing { return "itself" }
+  @term(term, is_singular)
 }
 
 // Writes what follows the verb. A noun agrees with the number before it, or else is plural.
@@ -153,13 +209,22 @@ fn Writer.conjunction(edit self) {
 }
 
 // Writes steps to the end of a sentence, and leaves out a subject that's the same as the last one.
-fn Writer.series(edit self, steps: [Effect]) {
+fn Writer.series(edit self, steps: [Step]) {
   for index, step in steps {
     if index > 0 { @conjunction() }
     match step {
-      :clause(clause) if index == 0 => @instruction(clause)
-      :clause(clause) => @clause(clause, says_subject: not share_subject(steps[index - 1], step))
-      :branch(action, [], []) => _ = @offer(action)
+      :keyword(use) => {
+        // After another subject, a bare keyword would read as that subject's verb.
+        if index > 0 and steps[index - 1] is :effect(:clause(last)) and last.subject != :you {
+          @name(:you)
+        }
+
+        @keyword(use)
+      }
+      :effect(:clause(clause)) if index == 0 => @instruction(clause)
+      :effect(:clause(clause)) =>
+        @clause(clause, says_subject: not share_subject(steps[index - 1], step))
+      :effect(:branch(action, [], [])) => _ = @offer(action)
       else => panic("a nested effect has sentences of its own")
     }
   }
@@ -167,12 +232,13 @@ fn Writer.series(edit self, steps: [Effect]) {
   @prose.stop()
 }
 
-fn share_subject(first: Effect, second: Effect) -> Bool {
-  (first, second) is (:clause(earlier), :clause(later)) and is_same(earlier.subject, later.subject)
+fn share_subject(first: Step, second: Step) -> Bool {
+  (first, second) is (:effect(:clause(earlier)), :effect(:clause(later)))
+    and is_same(earlier.subject, later.subject)
 }
 
 // How many of the steps, from the first, go in one sentence.
-fn sentence_size(steps: [Effect]) -> Int {
+fn sentence_size(steps: [Step]) -> Int {
   var size = 1
   while size < min(steps.size, steps_per_sentence) and share_subject(steps[0], steps[size]) {
     size += 1
@@ -183,38 +249,42 @@ fn sentence_size(steps: [Effect]) -> Int {
 
 // Whether "each creature" can be said inside the loop's steps, in place of "for each creature".
 // That's so if it's the subject of one joined sentence, or is used once by a lone action.
-fn can_fold_loop(over: Term, body: [Effect]) -> Bool {
-  is_subject = body.all(step => step is :clause(clause) and clause.subject == over)
-  is_lone_object = body is [:clause(clause)]
+fn can_fold_loop(over: Term, body: [Step]) -> Bool {
+  is_subject = body.all(step => step is :effect(:clause(clause)) and clause.subject == over)
+  is_lone_object = body is [:effect(:clause(clause))]
     and clause.phrase.kind == :action
     and clause.terms().count(term => term == over) == 1
   over.has_role(:each) and body.size <= steps_per_sentence and (is_subject or is_lone_object)
 }
 
 // The steps that a block of effects is written as.
-fn plan(block: [Effect]) -> List<Effect> {
-  var steps = List<Effect>()
-  for effect in block {
-    if effect is :repeat(over, body) and can_fold_loop(over, body) {
-      steps.extend(body)
-    } else {
-      steps.push(effect)
+fn Writer.plan(self, block: [Effect]) -> List<Step> {
+  var steps = List<Step>()
+  for step in spotting.shorten(block, @keywords, @terms) {
+    if step is :effect(:repeat(over, body)) {
+      inner = spotting.shorten(body, @keywords, @terms)
+      if can_fold_loop(over, inner) {
+        steps.append(inner)
+        continue
+      }
     }
+
+    steps.push(step)
   }
 
   steps
 }
 
 // A "you may" can only come last, and with no "otherwise" after it, or it would seem to cover that.
-fn fits_one_sentence(steps: [Effect], has_otherwise: Bool) -> Bool {
-  ends_with_offer = not has_otherwise and steps.last() is some(:branch(_, [], []))
+fn fits_one_sentence(steps: [Step], has_otherwise: Bool) -> Bool {
+  ends_with_offer = not has_otherwise and steps.last() is some(:effect(:branch(_, [], [])))
   others = if ends_with_offer { steps[..steps.size - 1] } else { steps }
-  steps.size <= steps_per_sentence and others.all(step => step is :clause(_))
+  steps.size <= steps_per_sentence and others.all(step => step is :effect(:clause(_)) | :keyword(_))
 }
 
 // Writes the steps that the heading just written covers.
 fn Writer.nested(edit self, block: [Effect], depth: Int, has_otherwise: Bool = false) {
-  steps = plan(block)
+  steps = @plan(block)
   if fits_one_sentence(steps, has_otherwise) {
     @prose.comma()
     @series(steps)
@@ -257,6 +327,7 @@ fn Writer.announce(edit self, target: Term) {
   @prose.say("choose")
   @name(target)
   @prose.stop()
+  @terms.push(target)  // This counts as a use, so that no keyword takes the target for its own.
 }
 
 fn Writer.repetition(edit self, over: Term, body: [Effect], depth: Int) {
@@ -291,7 +362,7 @@ fn Writer.choice(edit self, count: Int, options: [List<Effect>], depth: Int) {
     // If several are chosen, the earlier ones may have been read too.
     @context = if count == 1 { before } else { after }
     @prose.start_line(depth + 1, :option)
-    @sentences(plan(option), depth + 1, is_list: false)
+    @sentences(@plan(option), depth + 1, is_list: false)
     after.absorb(@context)
   }
 
@@ -299,7 +370,7 @@ fn Writer.choice(edit self, count: Int, options: [List<Effect>], depth: Int) {
 }
 
 // Writes steps one after another, or as a list with a line for each.
-fn Writer.sentences(edit self, steps: [Effect], depth: Int, is_list: Bool) {
+fn Writer.sentences(edit self, steps: [Step], depth: Int, is_list: Bool) {
   var at = 0
   while at < steps.size {
     if is_list {
@@ -311,11 +382,12 @@ fn Writer.sentences(edit self, steps: [Effect], depth: Int, is_list: Bool) {
 
     size = sentence_size(steps[at..])
     match steps[at] {
-      :clause(_) => @series(steps[at..at + size])
-      :branch(test, yes, no) if test.phrase.kind == :action => @optional(test, yes, no, depth)
-      :branch(test, yes, no) => @conditional(test, yes, no, depth)
-      :repeat(over, body) => @repetition(over, body, depth)
-      :choice(count, options) => @choice(count, options, depth)
+      :effect(:clause(_)) | :keyword(_) => @series(steps[at..at + size])
+      :effect(:branch(test, yes, no)) if test.phrase.kind == :action =>
+        @optional(test, yes, no, depth)
+      :effect(:branch(test, yes, no)) => @conditional(test, yes, no, depth)
+      :effect(:repeat(over, body)) => @repetition(over, body, depth)
+      :effect(:choice(count, options)) => @choice(count, options, depth)
     }
 
     at += size

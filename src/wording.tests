@@ -3,7 +3,9 @@ import ./helpers { unfold_outline }
 
 fn text(ability: Str, declarations: Str = "") -> Text {
   parsed = deck.parse(unfold_outline("{declarations}; card A [ {ability} ]"))
-  rules_text(parsed.cards[0].abilities[0]).map(line => line.indented()).join("\n")
+  rules_text(parsed.cards[0].abilities[0], parsed.keywords).lines
+    .map(line => line.indented())
+    .join("\n")
 }
 
 fn played(steps: Str, declarations: Str = "") -> Text { text("on play [ {steps} ]", declarations) }
@@ -163,4 +165,35 @@ test "what an option brings up rules out it wherever that option may have been r
   expect text("when self dies [ choose 1 {options}; you banish self ]")
     .ends_with("• Tap it.\nThen banish this card.")
   expect text("when self dies [ choose 2 {options} ]").ends_with("• Tap this card.")
+}
+
+const shorthand = """
+  keyword Zap N:number [ self deals N damage to target creature ]
+  keyword Stun X:thing [ you tap X; you put a shield counter on X ]
+  keyword Duel A:thing B:thing [ A deals 1 damage to B; B deals 1 damage to A ]
+  keyword Hoard N:number R:resource [ you gain N R; you shuffle your deck ]
+  keyword Sneaky [ always [ self can't be blocked ] ]
+  """
+
+test "a keyword is written with its arguments, however deep it is" {
+  expect text("always [ self can't be blocked ]", shorthand) == "Sneaky."
+  expect played("Duel self target creature; Hoard 2 point", shorthand)
+    == "Duel this card and target creature. Hoard 2 points."
+  expect played("Stun each artifact", shorthand) == "For each artifact, Stun it."
+  expect played(
+    "may you pay 1 gold [ each player draws a card; self deals 2 damage to target creature ]",
+    shorthand,
+  ) == "You may pay 1 gold. If you do, each player draws a card, then you Zap 2."
+}
+
+test "what a keyword hides still rules out it" {
+  expect text("when self dies [ Zap 1; you banish self ]", shorthand)
+    == "Whenever this card dies, Zap 1. Banish this card."
+  expect played("Stun target artifact as x; you banish x", shorthand)
+    == "Stun target artifact. Banish that artifact."
+}
+
+test "a keyword in a loop doesn't turn one target into several" {
+  expect played("target creature as c; repeat 2 [ self deals 1 damage to c ]", shorthand)
+    == "Choose target creature. Twice in a row, this card deals 1 damage to that creature."
 }

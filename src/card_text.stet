@@ -1,0 +1,29 @@
+// The text in a card's box: its rules, with a reminder after each keyword's first use.
+import ./effects { Ability }
+import ./keywords { Keyword, Use }
+import ./prose { Line }
+import ./wording
+
+// One ability's rules, or one reminder.
+pub data Passage { is_reminder: Bool, lines: List<Line> }
+
+// A reminder stands apart from the rules, and neither refers to the other, so that the rules read
+// the same whether or not it's dropped.
+fn reminder(use: Use) -> Passage {
+  var lines = wording.definition(use.without_subjects())
+  last = lines.size - 1
+  lines[0].text.insert(0, "(")
+  lines[last].text += ")"
+  Passage { is_reminder: true, lines }
+}
+
+pub fn passages(abilities: [Ability], defined: [Frozen<Keyword>]) -> List<Passage> {
+  var all = List<Passage>()
+  for ability in abilities {
+    rules = wording.rules_text(ability, defined)
+    all.push(Passage { is_reminder: false, lines: rules.lines })
+    for use in rules.uses { all.push_unique(reminder(use)) }
+  }
+
+  all
+}

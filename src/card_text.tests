@@ -1,0 +1,28 @@
+import ./deck
+import ./helpers { unfold_outline }
+
+fn box(folded: Str) -> Text {
+  parsed = deck.parse(unfold_outline(folded))
+  passages(parsed.cards[0].abilities, parsed.keywords)
+    .flat_map(passage => passage.lines.map(line => line.indented()))
+    .join("\n")
+}
+
+test "a reminder follows a keyword's first use, with its numbers filled in" {
+  expect box("""
+    keyword Stun X:thing [ you tap X ]
+    keyword Freeze X:thing N:number [ Stun X; you put N charge counters on X ]
+    card A [ on play [ Freeze target creature 1 ] when self dies [ Freeze self 1; Freeze self 2 ] ]
+    """)
+    == """
+      Freeze target creature 1.
+      (Freeze X 1: Tap X, then put a charge counter on X.)
+      Whenever this card dies, Freeze it 1. Freeze this card 2.
+      (Freeze X 2: Tap X, then put two charge counters on X.)
+      """
+}
+
+test "an ability that a card has twice is printed twice" {
+  expect box("keyword Rich [ when self dies [ you gain 1 gold ] ] card A [ Rich; Rich ]")
+    == "Rich.\n(Rich: Whenever this card dies, gain 1 gold.)\nRich."
+}
