@@ -1,7 +1,10 @@
 // The program's plain-text outputs.
+import unicode
 import ./card_text
 import ./deck { Card, Deck }
+import ./keywords
 import ./prose { Line }
+import ./wording
 
 fn indented(lines: [Line], margin: Str) -> Text {
   lines.map(line => "{margin}{line.indented()}\n").join("")
@@ -17,4 +20,54 @@ fn text_box(card: Card, deck: Deck) -> Text {
 // Each card's name and text, in the deck's order.
 pub fn texts(deck: Deck) -> Text {
   deck.cards.map(card => "{card.name}\n{text_box(card, deck)}").join("\n")
+}
+
+// Sorts by letter, whatever the case and accents.
+fn alphabetical(name: Str) -> (Text, Text) {
+  decomposed = unicode.nfd(unicode.fold_full(name))
+  letters = unicode.split_where(decomposed, c => unicode.char_width(c) == 0).join("")
+  (letters, name)
+}
+
+fn cards_by_name(deck: Deck) -> List<Card> { deck.cards.sorted_by(card => alphabetical(card.name)) }
+
+// Each keyword's definition, and the cards that it's printed on.
+pub fn glossary(deck: Deck) -> Text {
+  var cards_with = Map<Text, Set<Text>>()
+  for card in cards_by_name(deck) {
+    for use in card.abilities.flat_map(ability => wording.rules_text(ability, deck.keywords).uses) {
+      cards_with.get_or_insert(use.keyword.name, Set()).add(card.name)
+    }
+  }
+
+  entries = deck.keywords.sorted_by(keyword => alphabetical(keyword.name)).map(keyword => {
+    usage: Text = if cards_with.get(keyword.name) is some(names) {
+      "On: {names.keys().join("; ")}"
+    } else {
+      "Not on any card."
+    }
+
+    lines = wording.definition(keywords.blank_use(keyword))
+    "{lines[0].text}\n{indented(lines[1..], "  ")}  {usage}\n"
+  })
+
+  if entries.is_empty() { "This deck has no keywords.\n" } else { entries.join("\n") }
+}
+
+fn reference_entry(card: Card, deck: Deck) -> Text {
+  var entry = "{card.name} ({card.copies.with_noun("copy", "copies")})\n"
+  if not card.type_line.is_empty() { entry += "  Type: {card.type_line}\n" }
+  if not card.cost.is_empty() { entry += "  Cost: {card.cost}\n" }
+  if not card.stats.is_empty() { entry += "  Stats: {card.stats}\n" }
+
+  printed = card.abilities.flat_map(ability => wording.rules_text(ability, deck.keywords).lines)
+  in_full = card.abilities.flat_map(ability => wording.rules_text(ability, []).lines)
+  if not printed.is_empty() { entry += "  Rules:\n{indented(printed, "    ")}" }
+  if in_full != printed { entry += "  In full:\n{indented(in_full, "    ")}" }
+  entry
+}
+
+// Everything about each card, with its rules both as printed and without keywords.
+pub fn reference(deck: Deck) -> Text {
+  cards_by_name(deck).map(card => reference_entry(card, deck)).join("\n")
 }

@@ -11,8 +11,10 @@ import ./vocabulary
 data Options { command: Command }
 
 type Command =
-  | text(deck: cli.File)  // print each card's text
-  | words                 // print the standard words and phrases
+  | text(deck: cli.File)       // print each card's text
+  | glossary(deck: cli.File)   // print what each keyword means
+  | reference(deck: cli.File)  // print every card in full, from A to Z
+  | words                      // print the standard words and phrases
 
 Options is cli.Cli { command as "COMMAND" }
 
@@ -29,6 +31,8 @@ fn load(file: cli.File) -> deck.Deck {
 fn run(command: Command) {
   match command {
     :text(file) => io.write_stdout(listings.texts(load(file)))
+    :glossary(file) => io.write_stdout(listings.glossary(load(file)))
+    :reference(file) => io.write_stdout(listings.reference(load(file)))
     :words => io.write_stdout(vocabulary.standard_source())
   }
 }

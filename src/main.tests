@@ -33,3 +33,48 @@ test "a missing file, the help and the standard words" with scenarios {
     expect run_command("words").stdout.contains("action <player> tap|taps <thing>\n")
   })
 }
+
+const with_keywords = """
+  keyword Study N:number [ you draw N cards; you discard a card ]
+  keyword Echo N:number [ repeat N [ you untap self ] ]
+  card Zealot [ type Creature; cost 2; stats 2/1; copies 3; when self dies [ Study 1 ] ]
+  card Élan [ on play [ you draw 2 cards; you discard 1 card ] ]
+  card ant
+  """
+
+test "the glossary defines each keyword, and says where it's used" with scenarios {
+  with_deck(with_keywords, () => {
+    expect run_command("glossary deck").stdout == """
+      Echo N: N times in a row, untap this card.
+        Not on any card.
+
+      Study N: Draw N cards, then discard a card.
+        On: Élan; Zealot
+
+      """
+  })
+}
+
+test "the reference has every card, with its keywords spelled out" with scenarios {
+  with_deck(with_keywords, () => {
+    expect run_command("reference deck").stdout == """
+      ant (1 copy)
+
+      Élan (1 copy)
+        Rules:
+          Study 2.
+        In full:
+          Draw two cards, then discard a card.
+
+      Zealot (3 copies)
+        Type: Creature
+        Cost: 2
+        Stats: 2/1
+        Rules:
+          Whenever this card dies, Study 1.
+        In full:
+          Whenever this card dies, draw a card, then discard a card.
+
+      """
+  })
+}
