@@ -5,16 +5,18 @@ import system
 import ./deck
 import ./listings
 import ./outline
+import ./sheets
 import ./vocabulary
 
 // Writes consistent rules text from a deck file's descriptions of card effects.
 data Options { command: Command }
 
 type Command =
-  | text(deck: cli.File)       // print each card's text
-  | glossary(deck: cli.File)   // print what each keyword means
-  | reference(deck: cli.File)  // print every card in full, from A to Z
-  | words                      // print the standard words and phrases
+  | text(deck: cli.File)                   // print each card's text
+  | sheets(deck: cli.File, out: cli.File)  // save a web page of cards to print and cut out
+  | glossary(deck: cli.File)               // print what each keyword means
+  | reference(deck: cli.File)              // print every card in full, from A to Z
+  | words                                  // print the standard words and phrases
 
 Options is cli.Cli { command as "COMMAND" }
 
@@ -28,9 +30,31 @@ fn load(file: cli.File) -> deck.Deck {
   }
 }
 
+fn save_sheets(file: cli.File, out: cli.File) {
+  if io.is_same_file(file.path(), out.path()) {
+    fail BadDeck { message: "{file.text()}: the sheets would overwrite this deck" }
+  }
+
+  loaded = load(file)
+  cards = sheets.fit_cards(loaded) catch too_long {
+    names = too_long.names.join("; ")
+    fail BadDeck {
+      message: "{file.text()}: too much text, or too long a word, for one card: {names}",
+    }
+  }
+
+  io.save_or_print(out.path(), add => sheets.write(cards, add))
+  for fitted in cards {
+    if fitted.dropped_reminders == 0 { continue }
+    dropped = fitted.dropped_reminders.with_noun("reminder", "reminders")
+    io.print_error("note: {fitted.card.name} had no room for {dropped}")
+  }
+}
+
 fn run(command: Command) {
   match command {
     :text(file) => io.write_stdout(listings.texts(load(file)))
+    :sheets(file, out) => save_sheets(file, out)
     :glossary(file) => io.write_stdout(listings.glossary(load(file)))
     :reference(file) => io.write_stdout(listings.reference(load(file)))
     :words => io.write_stdout(vocabulary.standard_source())

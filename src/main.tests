@@ -1,5 +1,5 @@
 // These tests run the real main on a simulated machine.
-import server/scenarios { CommandResult, run_command, write_file }
+import server/scenarios { CommandResult, read_file, run_command, write_file }
 import ./helpers { unfold_outline }
 
 fn with_deck(folded: Str, scene: fn()) {
@@ -76,5 +76,54 @@ test "the reference has every card, with its keywords spelled out" with scenario
           Whenever this card dies, draw a card, then discard a card.
 
       """
+  })
+}
+
+// The text of a saved page's cards, without its tags.
+fn printed_words(page: Str) -> Text {
+  page.lines().filter_map(line => line.strip_suffix("</text>")?.cut_last('>').1).join(" ")
+}
+
+test "sheets hold nine cards each, and escape what a deck says" with scenarios {
+  with_deck(
+    "card <Imp> & Co [ copies 9 ] card Study [ cost 2; type Spell; on play [ you draw 2 cards ] ]",
+    () => {
+      expect run_command("sheets deck out.html") == CommandResult {}
+      page = read_file("out.html") else panic("no sheets")
+      expect page.count("<svg") == 2 and page.count("<rect") == 10
+      expect printed_words(page)
+        == "&lt;Imp&gt; &amp; Co ".repeat(9) + "Study 2 Draw two cards. Spell"
+    },
+  )
+}
+
+test "a crowded card loses its reminder, and says so" with scenarios {
+  with_deck(
+    "keyword Rich [ when self dies [ you gain 1 gold ] ] card A [ {"Rich; ".repeat(13)} ]",
+    () => {
+      expect run_command("sheets deck out")
+        == CommandResult { stderr: "note: A had no room for 1 reminder\n" }
+      expect printed_words(read_file("out") else "") == "A" + " Rich.".repeat(13)
+    },
+  )
+}
+
+test "rules that can't fit leave the old sheets alone" with scenarios {
+  long = "on play [ you draw a card ] ".repeat(30)
+  with_deck("card A [ {long} ] card B; card C [ {long} ]", () => {
+    write_file("out", "old")
+    expect run_command("sheets deck out") == CommandResult {
+      exit_code: 1,
+      stderr: "deck: too much text, or too long a word, for one card: A; C\n",
+    }
+
+    expect read_file("out") == "old"
+  })
+}
+
+test "the sheets never replace the deck" with scenarios {
+  with_deck("card A", () => {
+    expect run_command("sheets deck ./deck").exit_code == 1
+    expect read_file("deck") == "card A"
   })
 }

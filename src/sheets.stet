@@ -1,0 +1,127 @@
+// Draws cards nine to a sheet, as a web page to print. Nine fit on both A4 and Letter paper.
+// The sheets are SVG, so that the browser can't wrap the text differently from the layout.
+import markup
+import ./card_text
+import ./deck { Card, Deck }
+import ./font { Font }
+import ./layout { Band, Block, Face, card_height, card_width, gap, margin }
+
+const cards_across = 3
+const cards_per_sheet = 9
+
+// Spare room becomes a space to sketch in, if it's at least this high.
+const min_sketch_height = 1200
+const max_sketch_height = 3200
+
+pub data FittedCard { card: read Card, face: Face, dropped_reminders: Int }
+
+// The names of the cards whose text can't be made to fit.
+pub data TooLong { names: List<Text> }
+
+pub fn fit_cards(deck: Deck) -> List<FittedCard> {
+  var cards = List<FittedCard>(), names = List<Text>()
+  for card in deck.cards {
+    passages = card_text.passages(card.abilities, deck.keywords)
+    if layout.fit(card, passages) is some(face) {
+      cards.push(FittedCard { card, dropped_reminders: passages.size - face.blocks.size, face })
+    } else {
+      names.push(card.name)
+    }
+  }
+
+  if not names.is_empty() { fail TooLong { names } }
+  cards
+}
+
+// `textLength` holds a row to its measured width, whichever font the printer has.
+fn draw_row(words: [Text], lettering: Font, left: Int, top: Int) -> Html {
+  "<text x=\"{left}\" y=\"{top + lettering.row_height() * 4 / 5}\" font-size=\"{lettering.size}\" class=\"{lettering.style.name}\" textLength=\"{lettering.width(words)}\" lengthAdjust=\"spacingAndGlyphs\">{words.join(" ")}</text>\n"
+}
+
+fn draw_band(band: Band, top: Int) -> Html {
+  var drawing: Html = ""
+  for at, words in band.left {
+    drawing.add(draw_row(words, band.font, margin, top + at * band.font.row_height()))
+  }
+
+  for at, words in band.right {
+    left = card_width - margin - band.font.width(words)
+    drawing.add(draw_row(words, band.font, left, top + at * band.font.row_height()))
+  }
+
+  drawing
+}
+
+fn draw_block(block: Block, top: Int) -> Html {
+  var drawing: Html = ""
+  for at, row in block.rows {
+    left = margin + row.indent
+    row_top = top + at * block.font.row_height()
+    if row.bullet != :plain {
+      drawing.add(draw_row(["{row.bullet.mark}"], block.font, left - block.font.size, row_top))
+    }
+
+    drawing.add(draw_row(row.words, block.font, left, row_top))
+  }
+
+  drawing
+}
+
+fn draw_divider(y: Int) -> Html {
+  "<line x1=\"{margin}\" x2=\"{card_width - margin}\" y1=\"{y}\" y2=\"{y}\"/>\n"
+}
+
+fn draw_face(face: Face) -> Html {
+  var drawing: Html = "<rect width=\"{card_width}\" height=\"{card_height}\"/>\n"
+  drawing.add(draw_band(face.header, margin))
+  var y = margin + face.header.height() + gap
+  drawing.add(draw_divider(y))
+
+  spare = layout.box_height(face.header, face.footer) - face.blocks.sum(block => block.height())
+  if spare >= min_sketch_height {
+    y += min(spare, max_sketch_height)
+    drawing.add(draw_divider(y))
+  }
+
+  for block in face.blocks {
+    drawing.add(draw_block(block, y + gap))
+    y += block.height()
+  }
+
+  footer_top = card_height - margin - face.footer.height()
+  drawing.add(draw_divider(footer_top - gap))
+  drawing.add(draw_band(face.footer, footer_top))
+  drawing
+}
+
+// The cards touch, so that one cut serves two of them.
+fn draw_sheet(faces: [Html]) -> Html {
+  var placed: Html = ""
+  for at, face in faces {
+    x = at % cards_across * card_width
+    y = at / cards_across * card_height
+    placed.add("<g transform=\"translate({x} {y})\">\n{face}</g>\n")
+  }
+
+  """
+    <svg xmlns="http://www.w3.org/2000/svg" width="190mm" height="265mm" viewBox="-50 -50 19000 26500">
+    {placed}</svg>
+
+    """
+}
+
+const page_start: Html = embed "sheets.html"
+
+// Passes the page to `add` a sheet at a time, since a deck may ask for any number of copies.
+pub fn write<E>(cards: [FittedCard], add: fn([u8]) fails E) {
+  add(page_start.text())
+  var faces = List<Html>()
+  for fitted in cards {
+    for _ in 0..fitted.card.copies {
+      faces.push(draw_face(fitted.face))
+      if faces.size == cards_per_sheet { add(draw_sheet(replace(edit faces, [])).text()) }
+    }
+  }
+
+  if not faces.is_empty() { add(draw_sheet(faces).text()) }
+}
