@@ -45,14 +45,22 @@ pub fn Context.new() -> Context { Context { mentions: [] } }
 
 pub fn Context.has_spoken_of(self, term: Term) -> Bool { @mentions.has(:spoken(term)) }
 
-fn Context.add(edit self, mention: Mention) {
-  // Each "a creature" is a new one.
-  if mention.term() is some(:any(_)) or not @mentions.has(mention) { @mentions.push(mention) }
+pub fn Context.has_other_player(self) -> Bool {
+  @mentions.any(
+    mention => mention is :spoken(term) and term != :you and term.kind() is :player | :anyone
+  )
 }
 
-// Takes in all that was said in a branch that started from this context.
-pub fn Context.absorb(edit self, branch: Context) {
-  for mention in branch.mentions { @mentions.push_unique(mention) }
+fn Context.add(edit self, mention: Mention) {
+  // Each "a card" or "a creature" is a new one.
+  if mention.term() is none | some(:any(_)) or not @mentions.has(mention) {
+    @mentions.push(mention)
+  }
+}
+
+// Takes in what another context came to say after its start.
+pub fn Context.absorb(edit self, start: Context, end: Context) {
+  for mention in end.mentions[start.mentions.size..] { @add(mention) }
 }
 
 // Takes in what a keyword's definition says, which can rule out "it" but never be what "it" means.

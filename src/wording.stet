@@ -151,9 +151,10 @@ fn Writer.clause(edit self, clause: Clause, says_subject: Bool = true) {
   @predicate(clause)
 }
 
-// Writes "draw a card" in place of "you draw a card".
+// Writes "draw a card" in place of "you draw a card", until another player has come up.
 fn Writer.instruction(edit self, clause: Clause) {
-  @clause(clause, says_subject: not (clause.subject is :you and is_command(clause)))
+  is_understood = clause.subject is :you and is_command(clause) and not @context.has_other_player()
+  @clause(clause, says_subject: not is_understood)
 }
 
 fn Writer.opening(edit self, opening: Opening) {
@@ -330,6 +331,26 @@ fn Writer.announce(edit self, target: Term) {
   @terms.push(target)  // This counts as a use, so that no keyword takes the target for its own.
 }
 
+// A player may skip a branch that doesn't apply, so it can't be the first to name a target that's
+// needed outside it. The branch's heading is always read.
+fn Writer.announce_shared(edit self, branch: [Effect], heading: [Term]) {
+  inside = effects.terms_in(branch)
+  for term in inside {
+    if not term.has_role(:target) or heading.has(term) or @context.has_spoken_of(term) { continue }
+    if not term.is_confined_to(inside, @terms) { @announce(term) }
+  }
+}
+
+fn Writer.branch(edit self, test: Clause, yes: [Effect], no: [Effect], depth: Int) {
+  @announce_shared(yes, test.terms())
+  @announce_shared(no, test.terms())
+  if test.phrase.kind == :action {
+    @optional(test, yes, no, depth)
+  } else {
+    @conditional(test, yes, no, depth)
+  }
+}
+
 fn Writer.repetition(edit self, over: Term, body: [Effect], depth: Int) {
   // A target that was first named inside the loop would seem to be a new one each time around.
   for term in effects.terms_in(body) {
@@ -347,23 +368,18 @@ fn Writer.repetition(edit self, over: Term, body: [Effect], depth: Int) {
 
 // A player may read just one option, so each has to make sense without the others.
 fn Writer.choice(edit self, count: Int, options: [List<Effect>], depth: Int) {
-  for option in options {
-    inside = effects.terms_in(option)
-    for term in inside {
-      if term.has_role(:target) and not term.is_confined_to(inside, @terms) { @announce(term) }
-    }
-  }
-
+  for option in options { @announce_shared(option, []) }
   @prose.say("choose {english.cardinal(count)}")
   @prose.stop(":")
   before = @context
   var after = copy before
   for option in options {
     // If several are chosen, the earlier ones may have been read too.
-    @context = if count == 1 { before } else { after }
+    start = if count == 1 { before } else { after }
+    @context = start
     @prose.start_line(depth + 1, :option)
     @sentences(@plan(option), depth + 1, is_list: false)
-    after.absorb(@context)
+    after.absorb(start, @context)
   }
 
   @context = after
@@ -383,9 +399,7 @@ fn Writer.sentences(edit self, steps: [Step], depth: Int, is_list: Bool) {
     size = sentence_size(steps[at..])
     match steps[at] {
       :effect(:clause(_)) | :keyword(_) => @series(steps[at..at + size])
-      :effect(:branch(test, yes, no)) if test.phrase.kind == :action =>
-        @optional(test, yes, no, depth)
-      :effect(:branch(test, yes, no)) => @conditional(test, yes, no, depth)
+      :effect(:branch(test, yes, no)) => @branch(test, yes, no, depth)
       :effect(:repeat(over, body)) => @repetition(over, body, depth)
       :effect(:choice(count, options)) => @choice(count, options, depth)
     }

@@ -31,7 +31,7 @@ test "each kind of ability has its opening" {
 
 test "a repeated subject is said once" {
   expect played("target player as p draws 2 cards; p loses 2 life; you gain 2 life")
-    == "Target player draws two cards, then loses 2 life. Gain 2 life."
+    == "Target player draws two cards, then loses 2 life. You gain 2 life."
   expect text("always [ self gets +1/+0; self can't block ]")
     == "This card gets +1/+0 and can't block."
 }
@@ -40,7 +40,7 @@ test "subjects that only look alike, or aren't next to each other, aren't joined
   expect played("target player draws a card; target player loses 2 life")
     == "Target player draws a card. Target player loses 2 life."
   expect played("target player as p draws a card; you draw a card; p loses 2 life")
-    == "Target player draws a card. Draw a card. That player loses 2 life."
+    == "Target player draws a card. You draw a card. That player loses 2 life."
 }
 
 test "it is used for the only thing in sight" {
@@ -196,4 +196,20 @@ test "what a keyword hides still rules out it" {
 test "a keyword in a loop doesn't turn one target into several" {
   expect played("target creature as c; repeat 2 [ self deals 1 damage to c ]", shorthand)
     == "Choose target creature. Twice in a row, this card deals 1 damage to that creature."
+}
+
+test "you is said once another player has come up" {
+  expect played("may target opponent pays 2 gold [ you gain 2 gold ]")
+    == "Target opponent may pay 2 gold. If that opponent does, you gain 2 gold."
+}
+
+test "a target that's needed outside a branch is named before it" {
+  expect played("target creature as c; if self is tapped [ you tap c ]; else [ you banish c ]")
+    == "Choose target creature. If this card is tapped, tap that creature. "
+      + "Otherwise, banish that creature."
+}
+
+test "a noun that comes up again inside a loop is a new rival" {
+  expect played("you draw a card; for each enemy card as c [ you draw a card; you tap c ]")
+    == "Draw a card. For each enemy card, draw a card, then tap the card in question."
 }
