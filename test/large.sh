@@ -1,0 +1,32 @@
+#!/bin/sh
+# Runs a deck far larger than any playtest's through each command: 9,000 cards and 100 keywords.
+set -eu
+
+awk 'BEGIN {
+  for (k = 0; k < 100; k++) {
+    print "keyword Toll" k " N:number\n  target opponent loses N life\n  you gain " k " gold"
+  }
+  for (c = 0; c < 9000; c++) {
+    print "card Imp " c "\n  when self enters\n    may you pay 1 energy"
+    print "      target opponent loses 2 life\n      you gain " c % 200 " gold"
+    print "    each other creature gets +1/+1 until end of turn"
+  }
+}' > deck
+
+expect_count() {
+  found=$(grep -c -- "$2" "$1")
+  [ "$found" = "$3" ] || { echo "expected $3 lines with '$2' in $1, but found $found"; exit 1; }
+}
+
+"$PROGRAM" text deck > text
+expect_count text 'If you do, Toll' 4500
+
+"$PROGRAM" glossary deck > glossary
+expect_count glossary '^  On: ' 100
+
+"$PROGRAM" reference deck > reference
+expect_count reference 'In full:' 4500
+
+"$PROGRAM" sheets deck sheets.html
+expect_count sheets.html '<svg' 1000
+expect_count sheets.html 'turn\.</text>' 9000
