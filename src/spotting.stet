@@ -1,6 +1,6 @@
 // Finds where keywords apply. A quick guess proposes a keyword's arguments, and the keyword is
 // only used if its definition, filled in with those, is exactly what the card says.
-import ./effects { Ability, Effect, Term, terms_in }
+import ./effects { Ability, Effect, Opening, Term, terms_in }
 import ./keywords { Keyword, Use }
 
 pub type Step = effect(Effect) | keyword(Use)
@@ -104,10 +104,25 @@ pub fn shorten(block: [Effect], defined: [Frozen<Keyword>], whole: [Term]) -> Li
   steps
 }
 
+// Costs are sorted after a keyword is filled in, so an argument may have moved to any of them.
+fn guesses_among_costs(first: Use, opening: Opening) -> List<Use> {
+  var uses: List<Use> = [first]
+  if first.keyword.opening is not some(:activate(_)) { return uses }
+  cost_terms = opening.terms()
+  for at, argument in first.arguments {
+    if not cost_terms.has(argument) { continue }
+    kind = first.keyword.parameters[at].kind()
+    candidates = Set.of(cost_terms.filter(term => term.fits(kind))).keys()
+    uses = uses.flat_map(use => candidates.map(term => use.with_argument(at, term)))
+  }
+
+  uses
+}
+
 fn match_ability(keyword: Frozen<Keyword>, ability: Ability, terms: [Term]) -> Use? {
   if keyword.opening is none { return none }
-  use = try guess(keyword, terms)
-  if is_faithful(use, terms, terms) and use.ability() == ability { use } else { none }
+  uses = guesses_among_costs(try guess(keyword, terms), ability.opening)
+  uses.first_where(use => is_faithful(use, terms, terms) and use.ability() == ability)
 }
 
 // The keyword that stands for this whole ability, with its trigger or costs, if there's one.

@@ -75,3 +75,10 @@ test "the longest keyword wins, then the most specific, then the first in the al
     "you draw a card",
   ) == "Peek"
 }
+
+test "a keyword is found wherever its arguments put its costs" {
+  buy = "keyword Buy N:number R:resource [ activate [ cost you pay N R; cost you pay 2 gold; you tap self ] ]"
+  price = "{each(1, 2, 3)} {each("energy", "gold", "life")}"
+  expect spotted(buy, "cost you pay {price}; cost you pay 2 gold; you tap self", "activate")
+    == "all Buy"
+}
