@@ -148,7 +148,7 @@ fn Context.introduce(edit self, determiner: Determiner, description: Description
 }
 
 // Names an entity again, in the fewest words that tell it from the others.
-fn Context.recall(self, entity: Entity) -> Text {
+fn Context.recall(edit self, entity: Entity) -> Text {
   noun = entity.description.noun
   alike = @mentions.filter(mention => mention.answers_to(entity.description))
   own = Mention.spoken(:entity(entity))
@@ -157,6 +157,8 @@ fn Context.recall(self, entity: Entity) -> Text {
     return if alike.last() == own { "that {noun}" } else { "the {noun} in question" }
   }
 
+  // From here on, "that creature" could be taken for this one, and not for a loop's.
+  @add(:noun(noun))
   peers =
     alike.filter(mention => mention.term() is some(:entity(peer)) and peer.role == entity.role)
   role = if entity.role == :target { "targeted" } else { "triggering" }

@@ -134,7 +134,7 @@ test "a loop's own creature is told from other creatures" {
     "when a creature as c dies [ for each enemy creature as e [ c deals 1 damage to e; you tap e ] ]"
   )
     == "Whenever a creature dies, for each enemy creature, the triggering creature deals 1 damage to "
-      + "that creature, then you tap that creature."
+      + "the creature in question, then you tap the creature in question."
   expect played("for each enemy creature as e [ you sacrifice a creature; you tap e ]")
     == "For each enemy creature, sacrifice a creature, then tap the creature in question."
 }
