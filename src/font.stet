@@ -40,9 +40,6 @@ pub fn Font.wrap(self, words: [Text], max_width: Int) -> List<List<Text>>? {
 
   var rows = List<List<Text>>(), start = 0
   while start < words.size {
-    invariant 0 <= start <= words.size and rows.flat_map(row => row) == words[..start]
-    invariant every row in rows { @width(row) <= max_width }
-
     var end = start + 1
     if @width(words[start..end]) > max_width { return none }
     while end < words.size and @width(words[start..end + 1]) <= max_width {

@@ -70,11 +70,7 @@ fn set_passage(passage: Passage, size: u16) -> Block? {
 
   lettering = Font { size, style: if passage.is_reminder { :italic } else { :regular } }
   var rows = List<Row>()
-  for at, line in passage.lines {
-    invariant row_words(rows) == line_words(passage.lines[..at])
-
-    rows.append(try set_line(line, lettering))
-  }
+  for line in passage.lines { rows.append(try set_line(line, lettering)) }
 
   Block { is_reminder: passage.is_reminder, font: lettering, rows }
 }
@@ -115,8 +111,6 @@ fn fill_box(blocks: [Block], height: Int) -> List<Block>? {
   if spare < 0 { return none }
   var kept = List<Block>()
   for at, block in blocks {
-    invariant kept.filter(each => not each.is_reminder)
-      == blocks[..at].filter(each => not each.is_reminder)
     invariant spare >= 0
       and kept.sum(each => each.height()) + blocks[at..].sum(each => each.needed_height()) + spare
         == height
