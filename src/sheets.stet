@@ -35,7 +35,12 @@ pub fn fit_cards(deck: Deck) -> List<FittedCard> {
 
 // `textLength` holds a row to its measured width, whichever font the printer has.
 fn draw_row(words: [Text], lettering: Font, left: Int, top: Int) -> Html {
-  "<text x=\"{left}\" y=\"{top + lettering.row_height() * 4 / 5}\" font-size=\"{lettering.size}\" class=\"{lettering.style.name}\" textLength=\"{lettering.width(words)}\" lengthAdjust=\"spacingAndGlyphs\">{words.join(" ")}</text>\n"
+  baseline = top + lettering.row_height() * 4 / 5
+  """
+    <text x="{left}" y="{baseline}" font-size="{lettering.size}" class="{lettering.style.name}"
+      textLength="{lettering.width(words)}" lengthAdjust="spacingAndGlyphs">{words.join(" ")}</text>
+
+    """
 }
 
 fn draw_band(band: Band, top: Int) -> Html {
@@ -104,7 +109,8 @@ fn draw_sheet(faces: [Html]) -> Html {
   }
 
   """
-    <svg xmlns="http://www.w3.org/2000/svg" width="190mm" height="265mm" viewBox="-50 -50 19000 26500">
+    <svg xmlns="http://www.w3.org/2000/svg" width="190mm" height="265mm"
+      viewBox="-50 -50 19000 26500">
     {placed}</svg>
 
     """
