@@ -78,7 +78,7 @@ fn Reader.entity(edit self, edit scope: Scope, role: Role, is_other: Bool = fals
 }
 
 // Reads a bonus such as +2/-1 into its one spelling.
-fn read_bonus(word: Str) -> Text? {
+pub fn read_bonus(word: Str) -> Text? {
   var sides = List<Text>()
   for side in word.split('/') {
     if not side.starts_with("+") and not side.starts_with("-") { return none }

@@ -3,6 +3,7 @@ import unicode
 import ./abilities
 import ./effects { Ability }
 import ./keywords { Keyword }
+import ./lookalikes
 import ./outline { Entry }
 import ./vocabulary { Vocabulary }
 
@@ -56,6 +57,10 @@ fn keyword_problem(keyword: Keyword, known: Vocabulary, defined: [Frozen<Keyword
 
   if known.phrases.any(phrase => phrase.kind == :action and phrase.verb.plain == key) {
     return "players would take {keyword.name} for the action of that name, so choose another"
+  }
+
+  if lookalikes.keyword_like(keyword, known, defined) is some(other) {
+    return "players could take {keyword.name} for {other}, so choose another name"
   }
 
   used = keyword.terms()

@@ -1,5 +1,6 @@
 // The words and phrases that cards are made of. Each is declared once, so it has one wording.
 import ./english { Forms }
+import ./lookalikes
 import ./outline { Entry }
 
 const standard_file: [u8] = embed "standard.cards"
@@ -44,6 +45,8 @@ pub data Phrase {
   verb: Forms,
   parts: List<Part>,
 }
+
+pub fn Phrase.description(self) -> Text { "the {@kind} `{@pattern}`" }
 
 pub type Vocabulary {
   lists: Map<Text, List<Forms>> = Map(),
@@ -93,6 +96,12 @@ pub fn Vocabulary.learn(edit self, entries: [Entry]) {
 
 pub fn Vocabulary.find_word(self, list: Str, word: Str) -> Forms? {
   (try @lists.get(list)).first_where(forms => forms.has(word))
+}
+
+// Both forms of every word in the list.
+pub fn Vocabulary.spellings(self, list: Str) -> List<Text> {
+  words = @lists.get(list) else return []
+  words.flat_map(forms => [forms.plain, forms.inflected])
 }
 
 pub fn Vocabulary.read_slot(self, entry: Entry, name: Str) -> Slot {
@@ -164,7 +173,12 @@ fn Vocabulary.add_phrase(edit self, entry: Entry, kind: PhraseKind) {
 
   pattern = entry.rest().join(" ")
   if @phrases.any(known => known.kind == kind and known.pattern == pattern) { return }
-  @phrases.push(Frozen.of(Phrase { kind, rank: @phrases.size, pattern, subject, verb, parts }))
+  phrase = Phrase { kind, rank: @phrases.size, pattern, subject, verb, parts }
+  if lookalikes.phrase_like(phrase, self) is some(other) {
+    fail entry.mistake("players could take this for {other}, so word it another way")
+  }
+
+  @phrases.push(Frozen.of(phrase))
 }
 
 fn bad_start(entry: Entry) -> outline.Mistake {
