@@ -274,7 +274,7 @@ fn Parser.ability(edit self, entry: Entry) -> Ability {
 
 pub fn read_ability(entry: Entry, known: Vocabulary, defined: [Frozen<Keyword>]) -> Ability {
   var parser = Parser { vocabulary: known, keywords: defined }
-  parser.ability(entry)
+  keywords.renumbered(parser.ability(entry))
 }
 
 fn Parser.starts_ability(self, entry: Entry) -> Bool {

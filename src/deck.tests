@@ -22,6 +22,8 @@ test "a card's fields are kept as typed" {
 test "a target is the same whatever its label, and wherever it's declared" {
   expect abilities_of("on play [ target creature as x; you tap x; you destroy x ]")
     == abilities_of("on play [ you tap target creature as y; you destroy y ]")
+  expect abilities_of("on play [ target card as y; target card as x; x deals 1 damage to y ]")
+    == abilities_of("on play [ target card deals 1 damage to target card ]")
 }
 
 test "the order of costs doesn't matter" {

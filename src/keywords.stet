@@ -74,3 +74,14 @@ pub fn Use.without_subjects(self) -> Use {
 
   general
 }
+
+// Numbers the ability's entities in order of first use, so that two abilities with identical
+// effects are equal, wherever their targets were declared.
+pub fn renumbered(ability: Ability) -> Ability {
+  used = ability.terms().filter_map(term => if term is :entity(entity) { entity } else { none })
+  entities = Set.of(used).keys()
+  Ability { opening, effects: body } = ability
+  as_typed = Keyword { name: "", parameters: [], locals: entities, opening, effects: body }
+  locals = List.filled_by(entities.size, id => Term.entity(Entity { ..entities[id], id }))
+  Use { keyword: Frozen.of(as_typed), arguments: [], locals }.ability()
+}
