@@ -1,8 +1,7 @@
 // The text in a card's box: its rules, with a reminder after each keyword's first use.
-import ./effects { Ability }
-import ./keywords { Keyword, Use }
+import ./keywords { Use }
 import ./prose { Line }
-import ./wording
+import ./wording { Wording }
 
 // One ability's rules, or one reminder.
 pub data Passage { is_reminder: Bool, lines: List<Line> }
@@ -17,12 +16,11 @@ fn reminder(use: Use) -> Passage {
   Passage { is_reminder: true, lines }
 }
 
-pub fn passages(abilities: [Ability], defined: [Frozen<Keyword>]) -> List<Passage> {
+pub fn passages(rules: [Wording]) -> List<Passage> {
   var all = List<Passage>()
-  for ability in abilities {
-    rules = wording.rules_text(ability, defined)
-    all.push(Passage { is_reminder: false, lines: rules.lines })
-    for use in rules.uses { all.push_unique(reminder(use)) }
+  for rule in rules {
+    all.push(Passage { is_reminder: false, lines: rule.lines })
+    for use in rule.uses { all.push_unique(reminder(use)) }
   }
 
   all

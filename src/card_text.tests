@@ -3,7 +3,7 @@ import ./helpers { unfold_outline }
 
 fn box(folded: Str) -> Text {
   parsed = deck.parse(unfold_outline(folded))
-  passages(parsed.cards[0].abilities, parsed.keywords)
+  passages(parsed.cards[0].rules)
     .flat_map(passage => passage.lines.map(line => line.indented()))
     .join("\n")
 }

@@ -1,11 +1,12 @@
 // Reads a whole deck file.
 import unicode
 import ./abilities
-import ./effects { Ability }
+import ./clashes { Clash }
 import ./keywords { Keyword }
 import ./lookalikes
 import ./outline { Entry }
 import ./vocabulary { Vocabulary }
+import ./wording { Wording }
 
 pub type Copies = Int where it >= 1
 
@@ -16,7 +17,7 @@ pub data Card {
   cost: Text = "",
   stats: Text = "",
   copies: Copies = 1,
-  abilities: List<Ability> = [],
+  rules: List<Wording> = [],  // one for each ability
 }
 
 pub data Deck { keywords: List<Frozen<Keyword>>, cards: List<Card> }
@@ -26,7 +27,7 @@ fn read_card(entry: Entry, known: Vocabulary, defined: [Frozen<Keyword>]) -> Car
   var card = Card { name: entry.rest().join(" ") }, given = Set<Text>()
   for line in entry.children {
     if line.head() is not "type" | "cost" | "stats" | "copies" {
-      card.abilities.push(abilities.read_ability(line, known, defined))
+      card.rules.push(wording.rules_text(abilities.read_ability(line, known, defined), defined))
       continue
     }
 
@@ -87,6 +88,16 @@ fn read_keywords(entries: [Entry], known: Vocabulary) -> List<Frozen<Keyword>> {
   defined
 }
 
+fn clash_mistake(clash: Clash, cards: [Card], entries: [Entry]) -> outline.Mistake {
+  (earlier, later) = (cards[clash.earlier].name, cards[clash.later].name)
+  entries
+    .filter(entry => entry.head() == "card")[clash.later]
+    .mistake(
+      "\"{clash.text.replace("\n", " ")}\" would mean one thing on {later} and another on {earlier}. "
+        + "Reword a phrase or a keyword that it uses"
+    )
+}
+
 pub fn parse(source: Str) -> Deck {
   entries = outline.parse(source)
   var known = vocabulary.standard()
@@ -112,5 +123,6 @@ pub fn parse(source: Str) -> Deck {
     cards.push(card)
   }
 
+  if clashes.find(cards) is some(clash) { fail clash_mistake(clash, cards, entries) }
   Deck { keywords: defined, cards }
 }

@@ -1,15 +1,8 @@
-import ./helpers { unfold_outline }
-
-fn complaint(folded: Str) -> Text {
-  _ = parse(unfold_outline(folded)) catch mistake {
-    return "{mistake.line_number}: {mistake.message}"
-  }
-
-  "accepted"
-}
+import ./effects { Ability }
+import ./helpers { complaint, unfold_outline }
 
 fn abilities_of(folded: Str) -> List<Ability> {
-  parse(unfold_outline("card A [ {folded} ]")).cards[0].abilities
+  parse(unfold_outline("card A [ {folded} ]")).cards[0].rules.map(rule => rule.ability)
 }
 
 test "a card's fields are kept as typed" {
@@ -95,7 +88,7 @@ test "typing a keyword is the same as typing its definition" {
     keyword Zap N:number [ self deals N damage to target creature as c; Last c ]
     keyword Last Word N:count [ when self dies [ Zap N ] ]
     """)).cards
-  expect cards[0].abilities == cards[1].abilities
+  expect cards[0].rules == cards[1].rules
 }
 
 test "keywords that would mislead are refused" {

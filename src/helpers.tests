@@ -1,3 +1,5 @@
+import ./deck
+
 // Lets a test write an outline on one line, as in "card A [ on play [ x; y ] ]".
 pub fn unfold_outline(folded: Str) -> Text {
   var source = "", depth = 0, is_line_start = true
@@ -15,4 +17,13 @@ pub fn unfold_outline(folded: Str) -> Text {
   }
 
   source
+}
+
+// Why a deck that's written that way is refused, or "accepted".
+pub fn complaint(folded: Str) -> Text {
+  _ = deck.parse(unfold_outline(folded)) catch mistake {
+    return "{mistake.line_number}: {mistake.message}"
+  }
+
+  "accepted"
 }

@@ -10,16 +10,13 @@ fn indented(lines: [Line], margin: Str) -> Text {
   lines.map(line => "{margin}{line.indented()}\n").join("")
 }
 
-fn text_box(card: Card, deck: Deck) -> Text {
-  indented(
-    card_text.passages(card.abilities, deck.keywords).flat_map(passage => passage.lines),
-    "  ",
-  )
+fn text_box(card: Card) -> Text {
+  indented(card_text.passages(card.rules).flat_map(passage => passage.lines), "  ")
 }
 
 // Each card's name and text, in the deck's order.
 pub fn texts(deck: Deck) -> Text {
-  deck.cards.map(card => "{card.name}\n{text_box(card, deck)}").join("\n")
+  deck.cards.map(card => "{card.name}\n{text_box(card)}").join("\n")
 }
 
 // Sorts by letter, whatever the case and accents.
@@ -35,7 +32,7 @@ fn cards_by_name(deck: Deck) -> List<Card> { deck.cards.sorted_by(card => alphab
 pub fn glossary(deck: Deck) -> Text {
   var cards_with = Map<Text, Set<Text>>()
   for card in cards_by_name(deck) {
-    for use in card.abilities.flat_map(ability => wording.rules_text(ability, deck.keywords).uses) {
+    for use in card.rules.flat_map(rule => rule.uses) {
       cards_with.get_or_insert(use.keyword.name, Set()).add(card.name)
     }
   }
@@ -54,14 +51,14 @@ pub fn glossary(deck: Deck) -> Text {
   if entries.is_empty() { "This deck has no keywords.\n" } else { entries.join("\n") }
 }
 
-fn reference_entry(card: Card, deck: Deck) -> Text {
+fn reference_entry(card: Card) -> Text {
   var entry = "{card.name} ({card.copies.with_noun("copy", "copies")})\n"
   if not card.type_line.is_empty() { entry += "  Type: {card.type_line}\n" }
   if not card.cost.is_empty() { entry += "  Cost: {card.cost}\n" }
   if not card.stats.is_empty() { entry += "  Stats: {card.stats}\n" }
 
-  printed = card.abilities.flat_map(ability => wording.rules_text(ability, deck.keywords).lines)
-  in_full = card.abilities.flat_map(ability => wording.rules_text(ability, []).lines)
+  printed = card.rules.flat_map(rule => rule.lines)
+  in_full = card.rules.flat_map(rule => wording.rules_text(rule.ability, []).lines)
   if not printed.is_empty() { entry += "  Rules:\n{indented(printed, "    ")}" }
   if in_full != printed { entry += "  In full:\n{indented(in_full, "    ")}" }
   entry
@@ -69,5 +66,5 @@ fn reference_entry(card: Card, deck: Deck) -> Text {
 
 // Everything about each card, with its rules both as printed and without keywords.
 pub fn reference(deck: Deck) -> Text {
-  cards_by_name(deck).map(card => reference_entry(card, deck)).join("\n")
+  cards_by_name(deck).map(card => reference_entry(card)).join("\n")
 }

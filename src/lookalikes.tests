@@ -1,13 +1,4 @@
-import ./deck
-import ./helpers { unfold_outline }
-
-fn complaint(folded: Str) -> Text {
-  _ = deck.parse(unfold_outline(folded)) catch mistake {
-    return "{mistake.line_number}: {mistake.message}"
-  }
-
-  "accepted"
-}
+import ./helpers { complaint }
 
 // Defines a keyword that uses whichever of these parameters its heading has.
 fn keyword(heading: Str) -> Text {

@@ -3,7 +3,6 @@ import ./deck
 import ./helpers { unfold_outline }
 import ./listings
 import ./sheets
-import ./wording
 
 // X and Y are target creatures, P is a target player, and E is the creature of a `for each`.
 const plain_steps: List<Text> = [
@@ -91,7 +90,7 @@ fn texts_of(cards: [Text], keywords: [Text]) -> List<Text> {
   for index, card in cards { source += " card {index} [ {card} ]" }
   parsed = deck.parse(unfold_outline(source))
   parsed.cards.map(card => {
-    lines = wording.rules_text(card.abilities[card.abilities.size - 1], parsed.keywords).lines
+    lines = card.rules[card.rules.size - 1].lines
     lines.map(line => line.indented()).join("\n")
   })
 }

@@ -21,7 +21,7 @@ pub data TooLong { names: List<Text> }
 pub fn fit_cards(deck: Deck) -> List<FittedCard> {
   var cards = List<FittedCard>(), names = List<Text>()
   for card in deck.cards {
-    passages = card_text.passages(card.abilities, deck.keywords)
+    passages = card_text.passages(card.rules)
     if layout.fit(card, passages) is some(face) {
       cards.push(FittedCard { card, dropped_reminders: passages.size - face.blocks.size, face })
     } else {

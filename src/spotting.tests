@@ -4,7 +4,7 @@ import ./helpers { unfold_outline }
 // The keyword for each step of the ability, or "-" for a step that has none.
 fn spotted(definitions: Str, steps: Str, opening: Str = "on play") -> Text {
   parsed = deck.parse(unfold_outline("{definitions} card A [ {opening} [ {steps} ] ]"))
-  ability = parsed.cards[0].abilities[0]
+  ability = parsed.cards[0].rules[0].ability
   if keyword_for(ability, parsed.keywords) is some(use) { return "all {use.keyword.name}" }
   shorten(ability.effects, parsed.keywords, ability.terms())
     .map(step => if step is :keyword(use) { use.keyword.name } else { "-" })

@@ -25,13 +25,13 @@ fn Writer.new(ability: Ability, defined: [Frozen<Keyword>]) -> Writer {
   Writer { keywords: defined, is_ongoing: ability.opening is :always, terms: ability.terms() }
 }
 
-// An ability's text, and the keywords that it uses.
-pub data Wording { lines: List<Line>, uses: List<Use> }
+// An ability, its text, and the keywords that the text uses.
+pub data Wording { ability: Ability, lines: List<Line>, uses: List<Use> }
 
 pub fn rules_text(ability: Ability, defined: [Frozen<Keyword>]) -> Wording {
   var writer = Writer(ability, defined)
   writer.ability(ability)
-  Wording { lines: writer.prose.lines(), uses: writer.uses }
+  Wording { ability, lines: writer.prose.lines(), uses: writer.uses }
 }
 
 // What a keyword means, in text that needs no other keyword, as in "Drain 2: Each opponent …".

@@ -3,9 +3,7 @@ import ./helpers { unfold_outline }
 
 fn text(ability: Str, declarations: Str = "") -> Text {
   parsed = deck.parse(unfold_outline("{declarations}; card A [ {ability} ]"))
-  rules_text(parsed.cards[0].abilities[0], parsed.keywords).lines
-    .map(line => line.indented())
-    .join("\n")
+  parsed.cards[0].rules[0].lines.map(line => line.indented()).join("\n")
 }
 
 fn played(steps: Str, declarations: Str = "") -> Text { text("on play [ {steps} ]", declarations) }
