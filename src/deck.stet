@@ -99,6 +99,8 @@ fn clash_mistake(clash: Clash, cards: [Card], entries: [Entry]) -> outline.Mista
 }
 
 pub fn parse(source: Str) -> Deck {
+  claim if succeeds { clashes.are_told_apart(result.cards) }
+
   entries = outline.parse(source)
   var known = vocabulary.standard()
   known.learn(entries)
