@@ -13,7 +13,7 @@
 
 ## Other rules
 - A card always calls itself "this card", and an event's trigger always starts with "Whenever".
-- "It" looks back only within one ability, and never means a player. Any other noun rules it out, even "damage". "Itself" always means the subject of its clause.
+- "It" looks back only within one ability, and never means a player. Any other noun rules it out, even "damage", and so does a word after the first in a keyword's name, or in a reminder, a parameter for a thing. "Itself" always means the subject of its clause.
 - A deck's words, phrases and keywords can't contain "it" or "its". A card's name, type, cost and stats are free text.
 - Where "that creature" could mean two things, the text says "the targeted creature", "the triggering creature", "the second targeted creature", or for a loop's own, "the creature in question". A target inside a keyword is counted too.
 - Each target is chosen once and separately, so two targets may be the same creature.

@@ -26,3 +26,16 @@ test "an ability that a card has twice is printed twice" {
   expect box("keyword Rich [ when self dies [ you gain 1 gold ] ] card A [ Rich; Rich ]")
     == "Rich.\n(Rich: Whenever this card dies, gain 1 gold.)\nRich."
 }
+
+test "in a reminder, neither it nor other can be taken for the keyword's argument" {
+  expect box("""
+    keyword Guard X:thing [ you tap self; self deals 1 damage to X ]
+    keyword Splash X:thing [ you tap each other creature; you untap X ]
+    card A [ on play [ Guard target creature; Splash target creature ] ]
+    """)
+    == """
+      Guard target creature. Splash target creature.
+      (Guard X: Tap this card. This card deals 1 damage to X.)
+      (Splash X: Tap each creature other than this card, then untap X.)
+      """
+}

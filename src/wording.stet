@@ -40,7 +40,6 @@ pub fn definition(use: Use) -> List<Line> {
   var writer = Writer(ability, [])
   writer.keyword_words(use)
   writer.prose.stop(":")
-  writer.context = Context()
   writer.ability(ability)
   writer.prose.lines()
 }
@@ -53,6 +52,9 @@ fn Writer.ability(edit self, ability: Ability) {
 
 fn Writer.keyword_words(edit self, use: Use) {
   @prose.say(use.keyword.name)
+
+  // The first word reads as a verb, but a later one may name a thing, as in "Wake the Dragon".
+  @context.hear(use.keyword.name.cut(' ').1 else "")
   for index, argument in use.arguments {
     previous = use.arguments[..index].last()
     if previous is some(term)

@@ -191,6 +191,13 @@ test "what a keyword hides still rules out it" {
     == "Stun target artifact. Banish that artifact."
 }
 
+test "so does a noun in a keyword's name" {
+  expect text(
+    "when self enters [ Wake the Dragon; self gets +1/+1 until end of turn ]",
+    "keyword Wake the Dragon [ you untap self ]",
+  ) == "Whenever this card enters, Wake the Dragon. This card gets +1/+1 until end of turn."
+}
+
 test "a keyword in a loop doesn't turn one target into several" {
   expect played("target creature as c; repeat 2 [ self deals 1 damage to c ]", shorthand)
     == "Choose target creature. Twice in a row, this card deals 1 damage to that creature."
