@@ -1,20 +1,8 @@
 // Tries the rules in NOTES.md on every small ability, looking only at the finished English.
 import ./deck
-import ./helpers { unfold_outline }
 import ./listings
+import ./samples { Sample }
 import ./sheets
-
-// X and Y are target creatures, P is a target player, and E is the creature of a `for each`.
-const plain_steps: List<Text> = [
-  "you tap X",
-  "you tap Y",
-  "X deals 1 damage to Y",
-  "you tap self",
-  "you draw a card",
-  "P draws a card",
-]
-
-const loop_steps: List<Text> = ["you tap E", "E deals 1 damage to X"]
 
 const definitions: List<Text> = [
   "keyword Rest T:thing [ you tap T; you draw a card ]",
@@ -22,135 +10,112 @@ const definitions: List<Text> = [
   "keyword Jab T:thing [ T deals 1 damage to target creature ]",
   "keyword Gift N:number [ target player draws N cards ]",
   "keyword Sweep [ you tap each creature ]",
+  "keyword Snare [ you tap self; you tap target other creature ]",
+  "keyword Haunt [ when a creature as c dies [ you tap c ] ]",
+  "keyword Hire N:number [ activate [ cost you tap self; cost you pay N gold; you tap target creature ] ]",
+  "keyword Meek [ always [ self can't block ] ]",
 ]
 
-// Every effect that has this many steps and headings.
-fn all_effects(size: Int, is_in_loop: Bool) -> List<Text> {
-  if size == 1 {
-    return plain_steps + ["may you pay 1 gold"] + loop_steps.filter(_ => is_in_loop)
-  }
+type Family = nested | varied
 
-  var found = List<Text>()
-  for body in all_blocks(size - 1, is_in_loop) {
-    for heading in [
-      "if self is tapped",
-      "may you pay 1 gold",
-      "may you pay 1 gold; else",
-      "repeat 2",
-    ] {
-      found.push("{heading} [ {body} ]")
-    }
+fn Family.samples(self) -> List<Sample> {
+  match self {
+    :nested => samples.nested()
+    :varied => samples.varied()
   }
-
-  if not is_in_loop {
-    for body in all_blocks(size - 1, true) { found.push("for each creature as E [ {body} ]") }
-  }
-
-  for first_size in 1..size - 1 {
-    for first in all_blocks(first_size, is_in_loop) {
-      for second in all_blocks(size - 1 - first_size, is_in_loop) {
-        found.push("if self is tapped [ {first} ] else [ {second} ]")
-        found.push("may you pay 1 gold [ {first} ] else [ {second} ]")
-        found.push("choose 1 [ option [ {first} ] option [ {second} ] ]")
-      }
-    }
-  }
-
-  found
 }
 
-fn all_blocks(size: Int, is_in_loop: Bool) -> List<Text> {
-  var found = all_effects(size, is_in_loop)
-  for first_size in 1..size {
-    rests = all_blocks(size - first_size, is_in_loop)
-    for first in all_effects(first_size, is_in_loop) {
-      for rest in rests { found.push("{first}; {rest}") }
-    }
-  }
+fn Family.typed(self) -> List<Text> { @samples().map(sample => sample.typed()) }
 
-  found
-}
-
-// Swapping X and Y gives the same ability, so only those with X first are kept.
-fn small_abilities() -> List<Text> {
-  [1, 2, 3, 4]
-    .flat_map(size => all_blocks(size, false))
-    .filter(steps => steps.find_or_end('X') <= steps.find_or_end('Y'))
-}
-
-fn targets_of(steps: Str) -> List<Text> {
-  declarations: List<Text> = ["target creature as X", "target creature as Y", "target player as P"]
-  declarations.filter(line => steps.contains(line.last_bytes(1)))
-}
-
-fn played(steps: Str) -> Text { "on play [ {targets_of(steps).join("; ")}; {steps} ]" }
-
+// The text of each card's last ability.
 fn texts_of(cards: [Text], keywords: [Text]) -> List<Text> {
-  var source = keywords.join(" ")
-  for index, card in cards { source += " card {index} [ {card} ]" }
-  parsed = deck.parse(unfold_outline(source))
-  parsed.cards.map(card => {
-    lines = card.rules[card.rules.size - 1].lines
-    lines.map(line => line.indented()).join("\n")
+  samples.cards_of(cards, keywords).map(card => {
+    card.rules[card.rules.size - 1].lines.map(line => line.indented()).join("\n")
   })
 }
 
 test "different abilities never read the same" {
   set_time_limit(120s)
-  cards = small_abilities().map(steps => played(steps))
+  cards = each(Family.all).typed()
   expect cards.size > 10_000
 
   var card_with = Map<Text, Text>()
-  for index, text in texts_of(cards, definitions.first_items(each(0, 5))) {
+  for index, text in texts_of(cards, definitions.first_items(each(0, definitions.size))) {
     expect card_with.get_or_insert(text, cards[index]) == cards[index]
   }
 }
 
 test "labels, the order of declarations and the rest of the card don't change the text" {
   set_time_limit(120s)
-  abilities = small_abilities()
-  disguised = abilities.map(steps => {
-    card = "type Spell; when self dies [ Gift 2 ] on play [ {targets_of(steps).reversed().join("; ")}; {steps} ]"
-    card.replace("X", "zed").replace("Y", "abe").replace("a card", "1 cards")
-  })
-
+  family = each(Family.all)
+  disguised =
+    family.samples().map(sample => "type Spell; when self dies [ Gift 2 ] {sample.disguised()}")
   expect texts_of(disguised.reversed(), definitions.reversed()).reversed()
-    == texts_of(abilities.map(steps => played(steps)), definitions)
+    == texts_of(family.typed(), definitions)
 }
 
-// How many things a reader has met, counting those in the keywords' definitions.
-fn things_in(text: Str) -> Int {
-  lower = text.lower_ascii()
-  newcomers = ["target creature", "each creature", "a card", "gold", "rest", "nap", "gift", "sweep"]
-  newcomers.sum(words => lower.count(words)) + if lower.contains("this card") { 1 } else { 0 }
+// How many things the last of these words brings in, counting those in a keyword's definition.
+table newcomers(previous: Str, word: Str) -> Int {
+  "that" or "the" or "targeted" or "triggering" | "creature" => 0
+  _   | "creature" or "gold" or "damage" => 1
+  "a" | "card"                           => 1
+  _   | "rest" or "nap" or "gift" or "sweep" or "snare" => 1
+  _   | "jab"                            => 2
+  _   | _                                => 0
 }
 
-// A player who reads one option has skipped the option above it.
-fn without_skipped_option(text: Str) -> Text {
-  parts = text.split_text("•").list()
-  if parts is [start, _, own] and not own.contains("\nThen") { "{start}{own}" } else { text }
+// How many things other than this card a reader has met.
+fn others_in(words: [Text]) -> Int {
+  var count = 0
+  for at, word in words { count += newcomers(words[..at].last() else "", word) }
+  count
 }
 
-test "exactly one thing comes before any it" {
+fn names_this_card(words: [Text]) -> Bool { words.any(word => word is "this" | "nap" | "snare") }
+
+// For each use of one of these words, the words that a player has read by then.
+fn read_before(text: Str, wanted: [Str]) -> List<List<Text>> {
+  // A player who reads one option has skipped the option above it, but one who goes on to the
+  // line after them may have read either.
+  words = text.replace("\nThen", " ¶").words().map(word => "{word.trim_chars(marks).lower_ascii()}")
+  var found = List<List<Text>>()
+  for at, word in words {
+    if not wanted.has(word) { continue }
+    var before = copy words[..at]
+
+    // A keyword's argument is read before its definition is.
+    if before.last() is some(last) and last is "rest" | "jab" { _ = before.pop() }
+    if before.find("•") is some(first)
+        and before.find_last_where(each => each == "•") is some(own)
+        and not before[own..].has("¶") {
+      before.remove_range(first, own)
+    }
+
+    found.push(before)
+  }
+
+  found
+}
+
+const marks = ascii_set(",.:")
+
+test "exactly one thing comes before any it, and none but this card before a bare other" {
   set_time_limit(120s)
-  var seen = 0
-  for text in texts_of(
-    small_abilities().map(steps => played(steps)),
-    definitions.first_items(each(0, 5)),
-  ) {
-    var start = 0
-    while text[start..].lower_ascii().find_bytes(" it") is some(offset) {
-      start += offset
+  family = each(Family.all)
+  var its = 0, others = 0
+  for text in texts_of(family.typed(), definitions.first_items(each(0, definitions.size))) {
+    for before in read_before(text, ["it"]) {
+      expect (text, others_in(before) + if names_this_card(before) { 1 } else { 0 }) == (text, 1)
+      its += 1
+    }
 
-      // A keyword's argument is read before its definition is.
-      before = without_skipped_option(text[..start].trim_suffix("Rest").trim_suffix("Jab"))
-      expect (text, things_in(before) + before.count("Jab")) == (text, 1)
-      start += 1
-      seen += 1
+    for before in read_before(text.replace(" other than", ""), ["other", "another"]) {
+      expect (text, others_in(before)) == (text, 0)
+      others += 1
     }
   }
 
-  expect seen > 1000
+  expect its > 1000 and (others > 1000 or family == :nested)
 }
 
 const example: [u8] = embed "../examples/embers.cards"
