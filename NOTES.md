@@ -23,6 +23,6 @@
 - Keywords are matched from first step to last. The longest wins, then the one with fewer parameters, then the first by name, even if the card was typed with another.
 - A keyword never stands for just a cost or for the action on a `may` line, and can't take `a creature` as an argument.
 - A card gets the largest type, from 9 points down, that its rules fit in. Reminders take what's left, in order, and `sheets` says which cards lost any. A word is never split, so one that's too wide for the card is refused.
-- An action that could be printed as a trait is refused, and the reverse, since neither `on play` nor `always` is printed. So is a keyword that could be printed as an action, a trait or another keyword, or that ends as one after a comma or a period. Case, "and", "then" and "may" make no difference.
+- An action that could be printed as a trait is refused, and the reverse, since neither `on play` nor `always` is printed. So is a keyword that could be printed as an action, a trait or another keyword, or whose last step could, as in "Once, draw a card". Case, "and", "then" and "may" make no difference.
 - A deck is refused if two of its cards, or two of its abilities, do different things and would still read the same. Each deck is judged by itself.
 - Only a deck's first mistake is reported. Two cards, or two keywords, can't share a name, whatever its case.

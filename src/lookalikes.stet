@@ -4,7 +4,7 @@ import unicode
 import ./clauses
 import ./english
 import ./keywords { Keyword }
-import ./vocabulary { Part, Phrase, Slot, Vocabulary }
+import ./vocabulary { Part, Phrase, PhraseKind, Slot, Vocabulary }
 
 // What may be printed in one place. Only a name takes more than one word.
 type Place = one_of(List<Text>) | number | bonus | name(Slot)
@@ -24,22 +24,15 @@ fn place(part: Part, known: Vocabulary) -> Place {
   }
 }
 
-// The writer puts these words in by itself, so they don't tell one declaration from another.
-fn without_joining_words(take places: List<Place>) -> List<Place> {
-  var rest = places.split_off(1)
-  rest.retain(later => not (later is :one_of([word, ..]) and word is "and" | "then" | "may"))
-  places + rest
-}
-
 fn phrase_places(phrase: Phrase, known: Vocabulary) -> List<Place> {
   parts = [Part.slot(phrase.subject), :fixed(phrase.verb)] + phrase.parts
-  without_joining_words(parts.map(part => place(part, known)))
+  parts.map(part => place(part, known))
 }
 
 fn keyword_places(keyword: Keyword, known: Vocabulary) -> List<Place> {
   name = keyword.name.words().map(word => one_of(["{word}"]))
   arguments = keyword.parameters.map(parameter => place(:slot(parameter.kind()), known))
-  without_joining_words(name + arguments)
+  name + arguments
 }
 
 fn Place.can_be(self, word: Str) -> Bool {
@@ -61,21 +54,23 @@ fn Place.overlaps(self, other: Place) -> Bool {
 }
 
 const determiners: List<Text> = ["a", "an", "another", "each", "target", "that", "the", "this"]
-const qualifiers: List<Text> = ["other", "target", "targeted", "triggering"]
+
+const qualifiers: List<Text> = ["other", "than", "this", "target", "targeted", "triggering", "in"]
+  + List.filled_by(10, at => english.ordinal(at + 1))
 
 // Whether the places can name a player or a thing, as "you" and "each enemy creature" do.
 fn can_name(slot: Slot, places: [Place], known: Vocabulary) -> Bool {
-  last = places[places.size - 1]
-  if places.size == 1 {
-    return slot != :thing and last.overlaps(one_of(["you", "yourself"]))
+  if places is [only] {
+    return slot != :thing and only.overlaps(one_of(["you", "yourself"]))
   }
 
-  is_player = slot != :thing and last.overlaps(one_of(["player", "opponent"]))
-  is_thing = slot != :player and last.overlaps(listed("type", known))
-  adjective = one_of(qualifiers + known.spellings("adjective"))
-  (is_player or is_thing)
-    and places[0].overlaps(one_of(determiners))
-    and places[1..places.size - 1].all(inner => inner.overlaps(adjective))
+  if not places[0].overlaps(one_of(determiners)) { return false }
+
+  var nouns: List<Text> = ["question"]
+  if slot != :thing { nouns.extend(["player", "opponent"]) }
+  if slot != :player { nouns.append(known.spellings("type")) }
+  inner = one_of(qualifiers + known.spellings("adjective") + nouns)
+  places[places.size - 1].overlaps(one_of(nouns)) and places[1..].all(each => each.overlaps(inner))
 }
 
 // Whether the first starts with a name that the second spells out, and they go on alike.
@@ -90,21 +85,46 @@ fn spells_out_name(first: [Place], second: [Place], known: Vocabulary) -> Bool {
   false
 }
 
+// The writer puts these words in by itself, so they don't tell one declaration from another.
+fn Place.is_joining_word(self) -> Bool {
+  self is :one_of([word, ..]) and word is "and" | "then" | "may"
+}
+
 fn read_alike(first: [Place], second: [Place], known: Vocabulary) -> Bool {
   if first.is_empty() or second.is_empty() { return first.size == second.size }
+  if first[0].is_joining_word() { return read_alike(first[1..], second, known) }
+  if second[0].is_joining_word() { return read_alike(first, second[1..], known) }
   (first[0].overlaps(second[0]) and read_alike(first[1..], second[1..], known))
     or spells_out_name(first, second, known)
     or spells_out_name(second, first, known)
 }
 
-// Whether a keyword reads as the step, or as a sentence that ends in it, as "Once, draw a card"
-// does.
-fn ends_as(keyword: [Place], step: [Place], known: Vocabulary) -> Bool {
-  pause = keyword.find_last_where(
-    each => each is :one_of([word]) and (word.ends_with(",") or word.ends_with("."))
-  )
-  read_alike(keyword, step, known)
-    or (pause is some(at) and read_alike(keyword[at + 1..], step, known))
+// What follows the last point where a step of this kind could end, as in "Once, draw a card".
+fn last_step(places: [Place], kind: PhraseKind) -> [Place]? {
+  pause = try places.find_last_where(each => {
+    :one_of([word]) = each else return false
+    word.ends_with(",") or word.ends_with(".") or (word == "and" and kind == :trait)
+  })
+
+  places[pause + 1..]
+}
+
+fn reads_as_phrase(keyword: [Place], phrase: Phrase, known: Vocabulary) -> Bool {
+  whole = phrase_places(phrase, known)
+  bare = whole[1..]
+  can_omit_you = phrase.kind == :action and phrase.subject != :thing
+  if read_alike(keyword, whole, known) or (can_omit_you and read_alike(keyword, bare, known)) {
+    return true
+  }
+
+  // A later step may leave out any subject.
+  last = last_step(keyword, phrase.kind) else return false
+  read_alike(last, whole, known) or read_alike(last, bare, known)
+}
+
+fn reads_as_keyword(keyword: [Place], other: [Place], known: Vocabulary) -> Bool {
+  read_alike(keyword, other, known)
+    or (last_step(keyword, :action) is some(last) and read_alike(last, other, known))
 }
 
 // A trait that an action could be taken for, or the reverse. Neither `on play` nor `always` is
@@ -125,17 +145,14 @@ pub fn phrase_like(phrase: Phrase, known: Vocabulary) -> Text? {
 pub fn keyword_like(keyword: Keyword, known: Vocabulary, defined: [Frozen<Keyword>]) -> Text? {
   own = keyword_places(keyword, known)
   for phrase in known.phrases {
-    if phrase.kind is :event | :condition { continue }
-    places = phrase_places(phrase.value, known)
-    can_omit_you = phrase.kind == :action and phrase.subject != :thing
-    if ends_as(own, places, known) or (can_omit_you and ends_as(own, places[1..], known)) {
+    if phrase.kind is :action | :trait and reads_as_phrase(own, phrase.value, known) {
       return phrase.description()
     }
   }
 
   for other in defined {
     places = keyword_places(other.value, known)
-    if ends_as(own, places, known) or ends_as(places, own, known) {
+    if reads_as_keyword(own, places, known) or reads_as_keyword(places, own, known) {
       return "the keyword {other.name}"
     }
   }

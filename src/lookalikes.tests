@@ -1,4 +1,5 @@
 import ./helpers { complaint }
+import ./samples
 
 // Defines a keyword that uses whichever of these parameters its heading has.
 fn keyword(heading: Str) -> Text {
@@ -101,8 +102,23 @@ test "keywords may share some of their words with each other and with actions" {
     "Target Lock",
     "Ready, Aim",
     "Steady, Aim",
+    "Hit and Run",
+    "Run",
+    "Can't Block",
     "Then",
     "May",
   ]
   expect complaint(headings.map(heading => keyword(heading)).join(" ")) == "accepted"
+}
+
+test "whatever is printed for a step or two can't be a keyword's name" {
+  set_time_limit(120s)
+  abilities = (samples.nested(2) + samples.varied(2)).map(sample => sample.typed())
+  names = samples.cards_of(abilities, []).filter_map(card => {
+    [line] = card.rules[0].lines else return none
+    if line.text.has(':') { none } else { "{line.text.trim_suffix(".")}" }
+  })
+
+  expect names.size > 300
+  expect names.filter(name => complaint("keyword {name} [ you lose 1 life ]") == "accepted") == []
 }

@@ -130,7 +130,7 @@ const prices: List<List<Text>> = [
 ]
 
 // Every kind of opening, with traits, adjectives and `other`.
-pub fn varied() -> List<Sample> {
+pub fn varied(max_size: Int = 3) -> List<Sample> {
   actions = Kit {
     steps: ["you tap X", "you tap O", "you tap self"],
     loop_steps: ["you tap E"],
@@ -145,10 +145,10 @@ pub fn varied() -> List<Sample> {
   }
 
   openings.flat_map(
-    ((opening, own)) => Kit { ..actions, steps: actions.steps + own }.samples(3, opening)
+    ((opening, own)) => Kit { ..actions, steps: actions.steps + own }.samples(max_size, opening)
   )
-    + prices.flat_map(costs => actions.samples(3, "activate", costs))
-    + traits.samples(4, "always")
+    + prices.flat_map(costs => actions.samples(max_size, "activate", costs))
+    + traits.samples(max_size + 1, "always")
 }
 
 // Reads the abilities as a deck, with a card for each.
