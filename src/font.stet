@@ -14,6 +14,8 @@ const ascii_widths: List<Int> = [
 // This is an estimate beyond ASCII, as is bold type. The sheet has each row drawn at exactly its
 // measured width, so a poor estimate squeezes a row, and can't push it off the card.
 fn char_width(c: Char) -> Int {
+  claim result >= 0
+
   if ' ' <= c <= '~' { return ascii_widths[Int(c) - 32] }
   min(unicode.char_width(c) * 620, 1000)
 }
@@ -25,8 +27,23 @@ pub data Font { size: u16, style: Style = :regular }
 pub fn Font.row_height(self) -> Int { Int(@size) * 6 / 5 }
 
 pub fn Font.width(self, words: [Text]) -> Int {
+  claim result >= 0
+
+  // A bullet fits in an indent of one type size.
+  claim if @style != :bold and words is [word] and (word == "•" or word == "–") { result <= @size }
+
+  text = words.join(" ")
+  spec is_bullet = text == "•" or text == "–"
+  prove if words is [word] { text == word }
   var thousandths = 0
-  for c in words.join(" ").chars { thousandths += char_width(c) }
+  for c in text.chars {
+    invariant if is_bullet {
+      (thousandths == 0 and _rest == text) or (thousandths <= 1000 and _rest.is_empty())
+    }
+
+    thousandths += char_width(c)
+  }
+
   if @style == :bold { thousandths = thousandths * 108 / 100 }
   (thousandths * @size).ceil_div(1000)
 }

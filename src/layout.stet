@@ -28,14 +28,39 @@ pub data Band { font: Font, left: List<List<Text>>, right: List<List<Text>> }
 
 pub fn Band.height(self) -> Int { max(max(@left.size, @right.size), 1) * @font.row_height() }
 
-pub data Face { header: Band, blocks: List<Block>, footer: Band }
+// Each row is between the margins, and so is its bullet, which hangs in the indent.
+pub spec fn rows_fit(rows: [Row], lettering: Font) -> Bool {
+  lettering.style != :bold and every row in rows {
+    row.indent >= (if row.bullet == :plain { 0 } else { Int(lettering.size) })
+      and row.indent + lettering.width(row.words) <= inner_width
+  }
+}
+
+pub spec fn Band.fits(self) -> Bool {
+  (every words in @left { @font.width(words) <= inner_width })
+    and every words in @right { @font.width(words) <= inner_width }
+}
+
+pub type Face {
+  pub readonly header: Band,
+  pub readonly blocks: List<Block>,
+  pub readonly footer: Band,
+}
+  // Nothing runs past the bottom of the box, or past either margin.
+  claim @blocks.sum(block => block.height()) <= box_height(@header, @footer)
+  claim @header.fits() and @footer.fits()
+  claim every block in @blocks { rows_fit(block.rows, block.font) }
 
 // The height that's left between the bands.
 pub fn box_height(header: Band, footer: Band) -> Int {
   card_height - 2 * margin - 3 * gap - header.height() - footer.height()
 }
 
-fn words_of(text: Str) -> List<Text> { text.words().map(word => "{word}") }
+fn words_of(text: Str) -> List<Text> {
+  claim result == text.word_list()
+
+  text.words().map(word => "{word}")
+}
 
 spec fn rules_given(passages: [Passage]) -> [Text] {
   passages.filter(passage => not passage.is_reminder).flat_map(passage => line_words(passage.lines))
@@ -49,7 +74,10 @@ spec fn line_words(lines: [Line]) -> [Text] { lines.flat_map(line => words_of(li
 spec fn row_words(rows: [Row]) -> [Text] { rows.flat_map(row => row.words) }
 
 fn set_line(line: Line, lettering: Font) -> List<Row>? {
-  claim if result is some(rows) { row_words(rows) == words_of(line.text) }
+  proved require lettering.style != :bold
+  claim if result is some(rows) {
+    row_words(rows) == words_of(line.text) and rows_fit(rows, lettering)
+  }
 
   indent = line.depth * lettering.size
   wrapped = try lettering.wrap(words_of(line.text), inner_width - indent)
@@ -68,6 +96,8 @@ fn set_passage(passage: Passage, size: u16) -> Block? {
     block.is_reminder == passage.is_reminder and row_words(block.rows) == line_words(passage.lines)
   }
 
+  claim if result is some(block) { rows_fit(block.rows, block.font) }
+
   lettering = Font { size, style: if passage.is_reminder { :italic } else { :regular } }
   var rows = List<Row>()
   for line in passage.lines { rows.append(try set_line(line, lettering)) }
@@ -77,6 +107,9 @@ fn set_passage(passage: Passage, size: u16) -> Block? {
 
 fn set_passages(passages: [Passage], size: u16) -> List<Block>? {
   claim if result is some(blocks) { rules_shown(blocks) == rules_given(passages) }
+  claim if result is some(blocks) {
+    every block in blocks { rows_fit(block.rows, block.font) }
+  }
 
   var blocks = List<Block>()
   for at, passage in passages {
@@ -102,6 +135,7 @@ fn fill_box(blocks: [Block], height: Int) -> List<Block>? {
   claim if result is some(kept) {
     kept.filter(block => not block.is_reminder) == blocks.filter(block => not block.is_reminder)
       and kept.sum(block => block.height()) <= height
+      and every block in kept { blocks.has(block) }
   }
 
   // Reminders are never the reason that a box is too small.
@@ -127,6 +161,8 @@ fn fill_box(blocks: [Block], height: Int) -> List<Block>? {
 }
 
 fn set_band(left: Str, right: Str, size: u16) -> Band? {
+  claim if result is some(band) { band.fits() }
+
   lettering = Font { size, style: :bold }
   right_rows = try lettering.wrap(words_of(right), inner_width / 2)
   taken = right_rows.map(row => lettering.width(row) + size).max() else 0
@@ -148,11 +184,6 @@ fn fit_at(card: Card, passages: [Passage], size: u16) -> Face? {
 pub fn fit(card: Card, passages: [Passage]) -> Face? {
   // Every word of the rules is on the face, in order.
   claim if result is some(face) { rules_shown(face.blocks) == rules_given(passages) }
-
-  // Nothing runs past the bottom of the box.
-  claim if result is some(face) {
-    face.blocks.sum(block => block.height()) <= box_height(face.header, face.footer)
-  }
 
   for size in type_sizes {
     if fit_at(card, passages, size) is some(face) { return face }

@@ -9,6 +9,7 @@ pub table Bullet | mark: Str {
 
 // A paragraph, before it's wrapped. Depth 0 is the margin, and has no bullet.
 pub data Line { depth: Int = 0, bullet: Bullet = :plain, text: Text }
+  where depth > 0 or (depth == 0 and bullet == :plain)
 
 pub fn Line.indented(self) -> Text {
   if @depth == 0 { return @text }

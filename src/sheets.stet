@@ -33,8 +33,16 @@ pub fn fit_cards(deck: Deck) -> List<FittedCard> {
   cards
 }
 
+spec fn is_within_margins(top: Int, height: Int) -> Bool {
+  margin <= top and top + height <= card_height - margin
+}
+
 // `textLength` holds a row to its measured width, whichever font the printer has.
 fn draw_row(words: [Text], lettering: Font, left: Int, top: Int) -> Html {
+  // All text is drawn here, so none can be outside a card's margins.
+  proved require margin <= left and left + lettering.width(words) <= card_width - margin
+  proved require is_within_margins(top, lettering.row_height())
+
   baseline = top + lettering.row_height() * 4 / 5
   """
     <text x="{left}" y="{baseline}" font-size="{lettering.size}" class="{lettering.style.name}"
@@ -44,6 +52,8 @@ fn draw_row(words: [Text], lettering: Font, left: Int, top: Int) -> Html {
 }
 
 fn draw_band(band: Band, top: Int) -> Html {
+  proved require band.fits() and is_within_margins(top, band.height())
+
   var drawing: Html = ""
   for at, words in band.left {
     drawing.add(draw_row(words, band.font, margin, top + at * band.font.row_height()))
@@ -58,6 +68,9 @@ fn draw_band(band: Band, top: Int) -> Html {
 }
 
 fn draw_block(block: Block, top: Int) -> Html {
+  proved require layout.rows_fit(block.rows, block.font)
+  proved require is_within_margins(top, block.height())
+
   var drawing: Html = ""
   for at, row in block.rows {
     left = margin + row.indent
@@ -88,7 +101,10 @@ fn draw_face(face: Face) -> Html {
     drawing.add(draw_divider(y))
   }
 
-  for block in face.blocks {
+  for at, block in face.blocks {
+    invariant y >= margin
+      and y + face.blocks[at..].sum(each => each.height()) + gap <= card_height - margin
+
     drawing.add(draw_block(block, y + gap))
     y += block.height()
   }
@@ -99,13 +115,22 @@ fn draw_face(face: Face) -> Html {
   drawing
 }
 
+fn place_face(face: Html, x: Int, y: Int) -> Html {
+  // The whole card is inside the sheet's 190 by 265 mm, with half a millimeter all around.
+  proved require 0 <= x and x + card_width <= 18_900 and 0 <= y and y + card_height <= 26_400
+
+  "<g transform=\"translate({x} {y})\">\n{face}</g>\n"
+}
+
 // The cards touch, so that one cut serves two of them.
 fn draw_sheet(faces: [Html]) -> Html {
+  proved require faces.size <= cards_per_sheet
+
   var placed: Html = ""
   for at, face in faces {
     x = at % cards_across * card_width
     y = at / cards_across * card_height
-    placed.add("<g transform=\"translate({x} {y})\">\n{face}</g>\n")
+    placed.add(place_face(face, x, y))
   }
 
   """
