@@ -17,6 +17,10 @@ fn reminder(use: Use) -> Passage {
 }
 
 pub fn passages(rules: [Wording]) -> List<Passage> {
+  // Without the reminders, it's exactly the rules, in order.
+  claim result.filter(passage => not passage.is_reminder).map(passage => passage.lines)
+    == rules.map(rule => rule.lines)
+
   var all = List<Passage>()
   for rule in rules {
     all.push(Passage { is_reminder: false, lines: rule.lines })

@@ -50,6 +50,10 @@ pub fn Font.width(self, words: [Text]) -> Int {
 
 // Breaks the words into rows. Returns none if a word is too wide even by itself.
 pub fn Font.wrap(self, words: [Text], max_width: Int) -> List<List<Text>>? {
+  claim if result is none {
+    any at in 0..words.size { @width(words[at..at + 1]) > max_width }
+  }
+
   claim if result is some(rows) { rows.flat_map(row => row) == words }
   claim if result is some(rows) {
     every row in rows { @width(row) <= max_width }

@@ -62,15 +62,15 @@ fn words_of(text: Str) -> List<Text> {
   text.words().map(word => "{word}")
 }
 
-spec fn rules_given(passages: [Passage]) -> [Text] {
+pub spec fn rules_given(passages: [Passage]) -> [Text] {
   passages.filter(passage => not passage.is_reminder).flat_map(passage => line_words(passage.lines))
 }
 
-spec fn rules_shown(blocks: [Block]) -> [Text] {
+pub spec fn rules_shown(blocks: [Block]) -> [Text] {
   blocks.filter(block => not block.is_reminder).flat_map(block => row_words(block.rows))
 }
 
-spec fn line_words(lines: [Line]) -> [Text] { lines.flat_map(line => words_of(line.text)) }
+pub spec fn line_words(lines: [Line]) -> [Text] { lines.flat_map(line => words_of(line.text)) }
 spec fn row_words(rows: [Row]) -> [Text] { rows.flat_map(row => row.words) }
 
 fn set_line(line: Line, lettering: Font) -> List<Row>? {

@@ -18,15 +18,42 @@ pub data FittedCard { card: read Card, face: Face, dropped_reminders: Int }
 // The names of the cards whose text can't be made to fit.
 pub data TooLong { names: List<Text> }
 
+spec fn shows_all_rules(face: Face, card: Card) -> Bool {
+  layout.rules_shown(face.blocks) == card.rules.flat_map(rule => layout.line_words(rule.lines))
+}
+
+fn fit_card(card: Card) -> FittedCard? {
+  claim if result is some(fitted) { fitted.card == card and shows_all_rules(fitted.face, card) }
+
+  passages = card_text.passages(card.rules)
+  spec given = passages.filter(passage => not passage.is_reminder).map(passage => passage.lines)
+  prove layout.rules_given(passages) == given.flat_map(lines => layout.line_words(lines))
+  prove card.rules.flat_map(rule => layout.line_words(rule.lines))
+    == card.rules.map(rule => rule.lines).flat_map(lines => layout.line_words(lines))
+  face = try layout.fit(card, passages)
+  FittedCard { card, dropped_reminders: passages.size - face.blocks.size, face }
+}
+
 pub fn fit_cards(deck: Deck) -> List<FittedCard> {
+  // No card is left out, and each has every word of its rules, in order.
+  claim if succeeds {
+    result.size == deck.cards.size
+      and every at in 0..result.size { result[at].card == deck.cards[at] }
+  }
+
+  claim if succeeds {
+    every fitted in result { shows_all_rules(fitted.face, fitted.card) }
+  }
+
   var cards = List<FittedCard>(), names = List<Text>()
-  for card in deck.cards {
-    passages = card_text.passages(card.rules)
-    if layout.fit(card, passages) is some(face) {
-      cards.push(FittedCard { card, dropped_reminders: passages.size - face.blocks.size, face })
-    } else {
-      names.push(card.name)
+  for at, card in deck.cards {
+    invariant if names.is_empty() {
+      cards.size == at and every done in 0..at { cards[done].card == deck.cards[done] }
     }
+
+    invariant every fitted in cards { shows_all_rules(fitted.face, fitted.card) }
+
+    if fit_card(card) is some(fitted) { cards.push(fitted) } else { names.push(card.name) }
   }
 
   if not names.is_empty() { fail TooLong { names } }
