@@ -1,5 +1,6 @@
 // Keywords, which are shorthand for a run of effects or for a whole ability.
 import ./effects { Ability, Clause, Effect, Entity, Opening, Term }
+import ./matching
 
 pub data Keyword {
   name: Text,
@@ -17,17 +18,23 @@ pub fn Keyword.terms(self) -> List<Term> {
 pub data Use { keyword: Frozen<Keyword>, arguments: List<Term>, locals: List<Term> }
 
 fn Use.fill_term(self, term: Term) -> Term {
+  claim result == matching.meant_term(self, term)
+
   if @keyword.parameters.find(term) is some(at) { return @arguments[at] }
   if term is :entity(entity) and @keyword.locals.find(entity) is some(at) { return @locals[at] }
   term
 }
 
 fn Use.fill_clause(self, clause: Clause) -> Clause {
+  claim result == matching.meant_clause(self, clause)
+
   objects = clause.objects.map(term => @fill_term(term))
   Clause { phrase: clause.phrase, subject: @fill_term(clause.subject), objects }
 }
 
 fn Use.fill(self, block: [Effect]) -> List<Effect> {
+  claim matching.means_block(self, block, result)
+
   block.map(effect => match effect {
     :clause(clause) => Effect.clause(@fill_clause(clause))
     :branch(test, yes, no) => :branch(@fill_clause(test), @fill(yes), @fill(no))
@@ -41,6 +48,8 @@ pub fn Use.effects(self) -> List<Effect> { @fill(@keyword.effects) }
 
 // The ability that this use stands for. Bare effects read as they would when played.
 pub fn Use.ability(self) -> Ability {
+  claim matching.means_ability(self, result)
+
   opening: Opening = match @keyword.opening {
     none => :on_play
     some(:when(event)) => :when(@fill_clause(event))
