@@ -1,6 +1,7 @@
 // What a card does. Nothing here holds a card's name or its author's labels, so the wording can't
 // depend on them.
 import ./english { Forms }
+import ./matching
 import ./vocabulary { Phrase, Slot }
 
 // A class of things or players, such as "other enemy creature".
@@ -92,9 +93,19 @@ pub fn activation(costs: [Clause]) -> Opening {
 pub data Ability { opening: Opening, effects: List<Effect> }
 
 // Every term in the effects, once for each time that it's used, in reading order.
-pub fn terms_in(effects: [Effect]) -> List<Term> { effects.flat_map(effect => effect.terms()) }
+pub fn terms_in(effects: [Effect]) -> List<Term> {
+  claim every term: Term {
+    result.count(each => each == term) == matching.uses_in(term, effects)
+  }
+
+  effects.flat_map(effect => effect.terms())
+}
 
 pub fn Effect.terms(self) -> List<Term> {
+  claim every term: Term {
+    result.count(each => each == term) == matching.uses_in_effect(term, self)
+  }
+
   match self {
     :clause(clause) => clause.terms()
     :branch(test, yes, no) => test.terms() + terms_in(yes) + terms_in(no)
@@ -111,4 +122,10 @@ pub fn Opening.terms(self) -> List<Term> {
   }
 }
 
-pub fn Ability.terms(self) -> List<Term> { @opening.terms() + terms_in(@effects) }
+pub fn Ability.terms(self) -> List<Term> {
+  claim every term: Term {
+    result.count(each => each == term) == matching.uses_in_ability(term, self)
+  }
+
+  @opening.terms() + terms_in(@effects)
+}

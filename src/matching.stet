@@ -2,6 +2,7 @@
 // This calls none of the code that it judges, so keep it apart from keywords.stet and effects.stet.
 import ./effects { Ability, Clause, Effect, Opening, Term }
 import ./keywords { Use }
+import ./vocabulary { Slot }
 
 // What a term of the definition means in this use.
 pub spec fn meant_term(use: Use, term: Term) -> Term {
@@ -56,4 +57,84 @@ pub spec fn means_opening(use: Use, defined: Opening, actual: Opening) -> Bool {
 pub spec fn means_ability(use: Use, ability: Ability) -> Bool {
   means_opening(use, use.keyword.opening else Opening.on_play, ability.opening)
     and means_block(use, use.keyword.effects, ability.effects)
+}
+
+// Whether a keyword can be printed with this argument in the slot. "A creature" never can, since
+// each mention of it may be a different creature.
+pub spec fn suits(argument: Term, slot: Slot) -> Bool {
+  match argument {
+    :you => slot is :player | :anyone
+    :this_card => slot is :thing | :anyone
+    :entity(entity) if entity.description.noun is "player" | "opponent" => slot is :player | :anyone
+    :entity(_) => slot is :thing | :anyone
+    :any(_) => false
+    :number(_) => slot is :number | :count
+    :bonus(_) => slot is :bonus
+    :word(list, _) => slot is :word(wanted) and wanted == list
+    :parameter(_, _) => true  // A card has none.
+  }
+}
+
+pub spec fn has_right_arguments(use: Use) -> Bool {
+  parameters = use.keyword.parameters
+  use.arguments.size == parameters.size and every at in 0..parameters.size {
+    if parameters[at] is :parameter(_, slot) { suits(use.arguments[at], slot) }
+  }
+}
+
+// Each target or other entity that the keyword hides is just what the definition describes. It's
+// neither an argument nor another hidden one, since a player would take those to be chosen apart.
+pub spec fn has_right_locals(use: Use) -> Bool {
+  defined = use.keyword.locals
+  use.locals.size == defined.size and every at in 0..defined.size {
+    use.locals[at] is :entity(entity)
+      and entity.role == defined[at].role
+      and entity.description == defined[at].description
+      and not use.arguments.has(use.locals[at])
+      and not use.locals[..at].has(use.locals[at])
+  }
+}
+
+pub spec fn uses_in_clause(term: Term, clause: Clause) -> Int {
+  (if clause.subject == term { 1 } else { 0 }) + clause.objects.count(object => object == term)
+}
+
+pub spec fn uses_in_effect(term: Term, effect: Effect) -> Int {
+  match effect {
+    :clause(clause) => uses_in_clause(term, clause)
+    :branch(test, yes, no) => uses_in_clause(term, test) + uses_in(term, yes) + uses_in(term, no)
+    :repeat(over, body) => (if over == term { 1 } else { 0 }) + uses_in(term, body)
+    :choice(_, options) => options.sum(option => uses_in(term, option))
+  }
+}
+
+// How many times the effects use the term, at any depth.
+pub spec fn uses_in(term: Term, block: [Effect]) -> Int {
+  block.sum(effect => uses_in_effect(term, effect))
+}
+
+pub spec fn uses_in_ability(term: Term, ability: Ability) -> Int {
+  uses_in(term, ability.effects) + match ability.opening {
+    :on_play | :always | :at(_) => 0
+    :when(event) => uses_in_clause(term, event)
+    :activate(costs) => costs.sum(cost => uses_in_clause(term, cost))
+  }
+}
+
+// The keyword can be printed in place of these effects. `whole` has each use of a term in the
+// ability, and none of the uses of a hidden one is outside the effects.
+pub spec fn stands_for_effects(use: Use, part: [Effect], whole: [Term]) -> Bool {
+  use.keyword.opening is none
+    and means_block(use, use.keyword.effects, part)
+    and has_right_arguments(use)
+    and has_right_locals(use)
+    and every local in use.locals { uses_in(local, part) == whole.count(term => term == local) }
+}
+
+// The keyword can be printed in place of the ability, trigger or costs and all.
+pub spec fn stands_for_ability(use: Use, ability: Ability) -> Bool {
+  use.keyword.opening is not none
+    and means_ability(use, ability)
+    and has_right_arguments(use)
+    and has_right_locals(use)
 }

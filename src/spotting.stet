@@ -2,15 +2,12 @@
 // only used if its definition, filled in with those, is exactly what the card says.
 import ./effects { Ability, Effect, Opening, Term, terms_in }
 import ./keywords { Keyword, Use }
+import ./matching
 
 pub type Step = effect(Effect) | keyword(Use)
 
-// What a step stands for.
-pub fn Step.effects(self) -> List<Effect> {
-  match self {
-    :effect(effect) => [effect]
-    :keyword(use) => use.effects()
-  }
+spec fn has_all_blanks(use: Use) -> Bool {
+  use.arguments.size == use.keyword.parameters.size and use.locals.size == use.keyword.locals.size
 }
 
 // Lines the card's terms up with the definition's, and takes the one opposite each blank.
@@ -31,6 +28,17 @@ fn position(blank: Term, pattern: [Term]) -> Int {
 // Whether a player could rebuild these terms from the keyword's name and arguments alone.
 // `part` has the terms that it would replace, and `whole` has all of the ability's.
 fn is_faithful(use: Use, part: [Term], whole: [Term]) -> Bool {
+  proved require has_all_blanks(use)
+  claim if result {
+    matching.has_right_arguments(use) and matching.has_right_locals(use)
+  }
+
+  claim if result {
+    every local in use.locals {
+      part.count(term => term == local) == whole.count(term => term == local)
+    }
+  }
+
   // "A creature" can't be an argument, since each mention of it may be a different creature.
   for at, argument in use.arguments {
     if argument is :any(_) or not argument.fits(use.keyword.parameters[at].kind()) { return false }
@@ -55,7 +63,11 @@ fn preference(use: Use) -> (Int, Int, Text) {
 
 // The keyword's use for the effects at the start of the block, if it has one.
 fn match_start(keyword: Frozen<Keyword>, block: [Effect], whole: [Term]) -> Use? {
-  claim if result is some(use) { stands_for_start(use, block, whole) }
+  claim if result is some(use) {
+    use.keyword == keyword
+      and keyword.effects.size <= block.size
+      and matching.stands_for_effects(use, block[..keyword.effects.size], whole)
+  }
 
   size = keyword.effects.size
   if keyword.opening is not none or size > block.size { return none }
@@ -64,32 +76,26 @@ fn match_start(keyword: Frozen<Keyword>, block: [Effect], whole: [Term]) -> Use?
   if is_faithful(use, part, whole) and use.effects() == block[..size] { use } else { none }
 }
 
-spec fn stands_for_start(use: Use, block: [Effect], whole: [Term]) -> Bool {
-  size = use.keyword.effects.size
-  use.keyword.opening is none
-    and size <= block.size
-    and use.effects() == block[..size]
-    and is_faithful(use, terms_in(block[..size]), whole)
-}
-
-spec fn hides_nothing_shared(step: Step, whole: [Term]) -> Bool {
-  :keyword(use) = step else return true
-  every local in use.locals { local.is_confined_to(terms_in(use.effects()), whole) }
+// The steps cover the block from first to last. Each is the next effect as it stands, or one of the
+// deck's keywords that stands for the next few.
+spec fn covers(steps: [Step], block: [Effect], defined: [Frozen<Keyword>], whole: [Term]) -> Bool {
+  last = steps.last() else return block.is_empty()
+  start = block.size - if last is :keyword(use) { use.keyword.effects.size } else { 1 }
+  start >= 0 and covers(steps[..steps.size - 1], block[..start], defined, whole) and match last {
+    :effect(effect) => effect == block[start]
+    :keyword(use) =>
+      defined.has(use.keyword) and matching.stands_for_effects(use, block[start..], whole)
+  }
 }
 
 // Puts keywords in place of runs of effects, from first to last. It doesn't look inside a nested
 // effect that no keyword covers.
 pub fn shorten(block: [Effect], defined: [Frozen<Keyword>], whole: [Term]) -> List<Step> {
-  // Spelling the keywords out again gives back exactly the effects, in order.
-  claim result.flat_map(step => step.effects()) == block
-
-  // No keyword swallows a target that the rest of the ability still needs to name.
-  claim every step in result { hides_nothing_shared(step, whole) }
+  claim covers(result, block, defined, whole)
 
   var steps = List<Step>(), at = 0
   while at < block.size {
-    invariant 0 <= at <= block.size and steps.flat_map(step => step.effects()) == block[..at]
-    invariant every step in steps { hides_nothing_shared(step, whole) }
+    invariant 0 <= at <= block.size and covers(steps, block[..at], defined, whole)
 
     uses = defined.filter_map(keyword => match_start(keyword, block[at..], whole))
     if uses.min_by(preference) is some(use) {
@@ -106,6 +112,9 @@ pub fn shorten(block: [Effect], defined: [Frozen<Keyword>], whole: [Term]) -> Li
 
 // Costs are sorted after a keyword is filled in, so an argument may have moved to any of them.
 fn guesses_among_costs(first: Use, opening: Opening) -> List<Use> {
+  proved require has_all_blanks(first)
+  claim every use in result { use.keyword == first.keyword and has_all_blanks(use) }
+
   var uses: List<Use> = [first]
   if first.keyword.opening is not some(:activate(_)) { return uses }
   cost_terms = opening.terms()
@@ -120,6 +129,10 @@ fn guesses_among_costs(first: Use, opening: Opening) -> List<Use> {
 }
 
 fn match_ability(keyword: Frozen<Keyword>, ability: Ability, terms: [Term]) -> Use? {
+  claim if result is some(use) {
+    use.keyword == keyword and matching.stands_for_ability(use, ability)
+  }
+
   if keyword.opening is none { return none }
   uses = guesses_among_costs(try guess(keyword, terms), ability.opening)
   uses.first_where(use => is_faithful(use, terms, terms) and use.ability() == ability)
@@ -127,7 +140,9 @@ fn match_ability(keyword: Frozen<Keyword>, ability: Ability, terms: [Term]) -> U
 
 // The keyword that stands for this whole ability, with its trigger or costs, if there's one.
 pub fn keyword_for(ability: Ability, defined: [Frozen<Keyword>]) -> Use? {
-  claim if result is some(use) { use.ability() == ability }
+  claim if result is some(use) {
+    defined.has(use.keyword) and matching.stands_for_ability(use, ability)
+  }
 
   terms = ability.terms()
   defined.filter_map(keyword => match_ability(keyword, ability, terms)).min_by(preference)
