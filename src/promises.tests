@@ -54,6 +54,35 @@ test "labels, the order of declarations and the rest of the card don't change th
     == texts_of(family.typed(), definitions)
 }
 
+// The claims only say that a keyword is never wrong, which a program that spotted none would meet.
+test "whatever a keyword is defined as, a card that spells it out gets the keyword" {
+  set_time_limit(120s)
+  for sample in samples.nested(3) + samples.varied(2) {
+    texts = texts_of([sample.disguised()], ["keyword Trick [ {sample.typed()} ]"])
+    expect (sample, texts[0]) == (sample, "Trick.")
+  }
+}
+
+test "so does one that spells it out among other steps, with arguments" {
+  set_time_limit(120s)
+  for sample in samples.nested(3) {
+    steps = "you gain 2 life; {sample.effects()}"
+    parameterized = steps.replace("2", "N").replace("self", "S")
+    (parameters, arguments) = if steps.contains("self") {
+      ("N:number S:thing", "2 it")
+    } else {
+      ("N:number", "2")
+    }
+
+    texts = texts_of(
+      ["when self dies [ {steps}; you win the game ]"],
+      ["keyword Trick {parameters} [ {parameterized} ]"],
+    )
+    expect (steps, texts[0].trim_suffix(" Win the game.").trim_suffix(" You win the game."))
+      == (steps, "Whenever this card dies, Trick {arguments}.")
+  }
+}
+
 // How many things the last of these words brings in, counting those in a keyword's definition.
 table newcomers(previous: Str, word: Str) -> Int {
   "that" or "the" or "targeted" or "triggering" | "creature" => 0

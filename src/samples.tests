@@ -83,6 +83,9 @@ fn Sample.written(self, costs: [Text], targets: [Text]) -> Text {
   "{@opening} [ {lines.join("; ")} ]"
 }
 
+// Just the steps, after the targets that they use.
+pub fn Sample.effects(self) -> Text { (@targets() + [@steps]).join("; ") }
+
 pub fn Sample.typed(self) -> Text { @written(@costs, @targets()) }
 
 // The same ability, typed as differently as it can be.
