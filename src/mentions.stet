@@ -86,15 +86,29 @@ fn Context.has_rival(self, term: Term) -> Bool {
   @mentions.any(mention => mention.is_rival_of(term))
 }
 
-pub fn Context.can_say_it(self, term: Term) -> Bool {
-  // "It" is a thing that was named, when no other thing or noun has come up.
-  claim if result { @mentions.has(:spoken(term)) and term.kind() == :thing }
-  claim if result {
-    every mention in @mentions {
-      mention is :spoken(other) | :implied(other)
-        and (other == term or other.kind() is not :thing | :anyone)
-    }
+// Whether a reader could take "it" for this. It's worded apart from `Term.kind`, which it checks.
+spec fn may_be_thing(term: Term) -> Bool {
+  match term {
+    :this_card => true
+    :entity(Entity { description, .. }) | :any(description) =>
+      description.noun is not "player" | "opponent"
+    :parameter(_, slot) => slot is :thing | :anyone
+    :you | :number(_) | :bonus(_) | :word(_, _) => false
   }
+}
+
+// The term is one particular thing that was named, and no other thing or noun has come up.
+spec fn Context.is_only_thing(self, term: Term) -> Bool {
+  term is :this_card | :entity(_)
+    and may_be_thing(term)
+    and @mentions.has(:spoken(term))
+    and every mention in @mentions {
+      mention is :spoken(other) | :implied(other) and (other == term or not may_be_thing(other))
+    }
+}
+
+pub fn Context.can_say_it(self, term: Term) -> Bool {
+  claim result == @is_only_thing(term)
 
   term is :this_card | :entity(_)
     and term.kind() == :thing
@@ -109,6 +123,12 @@ pub proof fn it_has_one_meaning(context: Context, first: Term, second: Term) {
 
 // Returns the words for a thing or a player, and takes note that they were said.
 pub fn Context.name(edit self, term: Term) -> Text {
+  // A parameter is printed as its own name, which a deck can't make "it".
+  claim if term is not :parameter(_, _) { (result == "it") == (old self).is_only_thing(term) }
+
+  // Nothing is forgotten, and what's named here counts against any later "it".
+  claim @mentions.has(:spoken(term)) and (old @mentions).is_prefix_of(@mentions)
+
   if @can_say_it(term) { return "it" }
   words: Text = match term {
     :you => "you"
