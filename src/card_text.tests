@@ -39,3 +39,11 @@ test "in a reminder, neither it nor other can be taken for the keyword's argumen
       (Splash X: Tap each creature other than this card, then untap X.)
       """
 }
+
+test "in a definition, a word that's left blank is a rival for it" {
+  parsed = deck.parse(
+    unfold_outline("keyword Mine R:resource [ you tap self; you gain 1 R; you untap self ]")
+  )
+  expect wording.definition(keywords.blank_use(parsed.keywords[0]))[0].text
+    == "Mine R: Tap this card, then gain 1 R, then untap this card."
+}

@@ -79,6 +79,47 @@ test "the reference has every card, with its keywords spelled out" with scenario
   })
 }
 
+test "no command cuts a card with several abilities, or an ability with several lines"
+    with scenarios {
+  with_deck(
+    """
+      keyword Fork [ choose 1 [ option [ you draw a card ] option [ you gain 1 life ] ] ]
+      card A [ on play [ Fork ] at the end of your turn [ repeat 2 [ may you tap self; you win the game ] ] ]
+      """,
+    () => {
+      expect run_command("text deck").stdout == """
+        A
+          Fork.
+          (Fork: Choose one:
+          • Draw a card.
+          • Gain 1 life.)
+          At the end of your turn, twice in a row:
+          – You may tap this card.
+          – Win the game.
+
+        """
+      expect run_command("glossary deck").stdout
+        == "Fork: Choose one:\n  • Draw a card.\n  • Gain 1 life.\n  On: A\n"
+      expect run_command("reference deck").stdout == """
+        A (1 copy)
+          Rules:
+            Fork.
+            At the end of your turn, twice in a row:
+            – You may tap this card.
+            – Win the game.
+          In full:
+            Choose one:
+            • Draw a card.
+            • Gain 1 life.
+            At the end of your turn, twice in a row:
+            – You may tap this card.
+            – Win the game.
+
+        """
+    },
+  )
+}
+
 // The text of a saved page's cards, without its tags.
 fn printed_words(page: Str) -> Text {
   page.lines().filter_map(line => line.strip_suffix("</text>")?.cut_last('>').1).join(" ")

@@ -218,3 +218,28 @@ test "a noun that comes up again inside a loop is a new rival" {
   expect played("you draw a card; for each enemy card as c [ you draw a card; you tap c ]")
     == "Draw a card. For each enemy card, draw a card, then tap the card in question."
 }
+
+test "a keyword doesn't take the trigger's target for its own" {
+  expect text("when target creature as c attacks [ self deals 1 damage to c ]", shorthand)
+    == "Whenever target creature attacks, this card deals 1 damage to that creature."
+}
+
+test "a noun in a moment is a rival for it" {
+  expect text("at the dragon's feast [ you tap self; you untap self ]", "moment the dragon's feast")
+    == "At the dragon's feast, tap this card, then untap this card."
+}
+
+test "rarer wordings keep their meaning" {
+  expect played("repeat 1 [ you draw a card ]") == "Once, draw a card."
+  expect played("you scry 1", "action <player> scry|scries <count>") == "Scry one."
+  expect played("you roll a die", "action <player> roll|rolls a die|dice") == "Roll a die."
+  expect played("may self can't untap", "action <thing> can't untap")
+    == "You may decide that this card can't untap."
+  expect text(
+    "always [ if self is tapped [ if you are damaged [ self can't block ] ]; self gets +1/+1 ]"
+  ) == """
+    As long as this card is tapped:
+    – As long as you are damaged, it can't block.
+    Also, this card gets +1/+1.
+    """
+}
