@@ -59,7 +59,8 @@ pub fn find(cards: [Card]) -> Clash? {
   for at, reading in readings {
     invariant every _, seen in first_with { 0 <= seen < at }
     invariant every earlier in readings[..at] {
-      first_with.get(printed(lines_of(earlier.rules))) is some(seen)
+      lines_of(earlier.rules).size <= Size.max_items()
+        and first_with.get(printed(lines_of(earlier.rules))) is some(seen)
         and readings[seen].rules == earlier.rules
     }
 
