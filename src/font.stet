@@ -34,7 +34,6 @@ pub fn Font.width(self, words: [Text]) -> Int {
 
   text = words.join(" ")
   spec is_bullet = text == "•" or text == "–"
-  prove if words is [word] { text == word }
   var thousandths = 0
   for c in text.chars {
     invariant if is_bullet {

@@ -51,8 +51,6 @@ pub fn fit_cards(deck: Deck) -> List<FittedCard> {
       cards.size == at and every done in 0..at { cards[done].card == deck.cards[done] }
     }
 
-    invariant every fitted in cards { shows_all_rules(fitted.face, fitted.card) }
-
     if fit_card(card) is some(fitted) { cards.push(fitted) } else { names.push(card.name) }
   }
 

@@ -95,6 +95,7 @@ pub fn shorten(block: [Effect], defined: [Frozen<Keyword>], whole: [Term]) -> Li
 
   var steps = List<Step>(), at = 0
   while at < block.size {
+    // Each round adds one step, and moves past exactly the effects that it stands for.
     invariant 0 <= at <= block.size and covers(steps, block[..at], defined, whole)
 
     uses = defined.filter_map(keyword => match_start(keyword, block[at..], whole))
