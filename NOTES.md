@@ -3,6 +3,7 @@
 ## Open questions
 - **When are two effects identical?** Here, when they have the same steps in the same order. Labels, the order of adjectives and of costs, and whether a keyword was typed or spelled out make no difference. Reordered steps or options count as different, and so do "draw 2" and "draw 1" twice, since a game may tell them apart.
 - **What if the rules alone don't fit on a card?** The type shrinks as far as 6 points. Past that, no sheets are made and the card is named, since a deck with a card missing would spoil a playtest.
+- **What if a deck's own words would make different things read the same?** The deck is refused, and its author rewords it. The program could instead add words, such as "When you play this card", but no such wording would be safe from a deck's own phrases either.
 
 ## Rules that must always hold
 1. Identical effects get identical rules text, whichever card they're on.
