@@ -79,4 +79,4 @@ Proved, for calls that return:
 
 Checked on every deck: **no two cards that do different things read the same,** and nor do any two abilities. The finished texts are compared, and it's proved that a deck which fails this is refused. Cards in different decks aren't compared. Refusing a misleading phrase or keyword even when no other card clashes with it is only tested, and doesn't find every one.
 
-Only tested: **identical effects get identical text.** That's tried on over 20,000 small abilities, each typed in two ways: every nesting of up to four parts from a few steps, and smaller ones with each kind of trigger, costs, traits, adjectives and `other`. The same abilities show that different ones do get different text, and are used to count what each "it" could mean. Reading deck files, the grammar, reminders and the plain-text listings are tested by examples.
+Only tested: **identical effects get identical text.** That's tried on two sets of over 10,000 small abilities, each typed in two ways: every nesting of up to four parts from a few steps, and smaller ones with each kind of trigger, costs, traits, adjectives and `other`. The same abilities show that different ones do get different text, and are used to count what each "it" could mean. Reading deck files, the grammar, reminders and the plain-text listings are tested by examples.

@@ -1,5 +1,4 @@
 // Reads the saved page back as a printer would, and measures where everything lands.
-import arrays
 import ./card_text { Passage }
 import ./deck
 import ./helpers { unfold_outline }
@@ -188,8 +187,8 @@ type Repeats = Int where 1 <= it <= 9
 type Shapes = List<Shape> where 1 <= it.size <= 3
 
 fn labeled(repeats: [Repeats; 4]) -> Card {
-  [name, cost, type_line, stats] = arrays.map(repeats, count => List.filled(count, "Wow").join(" "))
-  Card { name, cost, type_line, stats }
+  labels = repeats.map(count => List.filled(count, "Wow").join(" "))
+  Card { name: labels[0], cost: labels[1], type_line: labels[2], stats: labels[3] }
 }
 
 test "any card that fits is printed whole, with nothing over its edge or over anything else" (
