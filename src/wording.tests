@@ -165,6 +165,20 @@ test "what an option brings up rules out it wherever that option may have been r
   expect text("when self dies [ choose 2 {options} ]").ends_with("• Tap this card.")
 }
 
+fn either(first: Str, second: Str) -> Text { "choose 1 [ option [ {first} ] option [ {second} ] ]" }
+
+test "an option that looks back past another can't be taken to mean what's in that one" {
+  destroy = "you destroy target creature"
+  expect text("when self dies [ {either(destroy, "you banish self")} ]")
+    .ends_with("• Destroy target creature.\n• Banish this card.")
+  expect text("when a creature as c dies [ {either(destroy, "you banish c")} ]")
+    .ends_with("• Banish the triggering creature.")
+  expect played(either(destroy, "you banish target other creature"))
+    .ends_with("• Banish target creature other than this card.")
+  expect played("{destroy}; {either(destroy, "you tap target creature as c; you banish c")}")
+    .ends_with("• Tap target creature, then banish the third targeted creature.")
+}
+
 const shorthand = """
   keyword Zap N:number [ self deals N damage to target creature ]
   keyword Stun X:thing [ you tap X; you put a shield counter on X ]
