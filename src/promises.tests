@@ -102,24 +102,16 @@ fn others_in(words: [Text]) -> Int {
 
 fn names_this_card(words: [Text]) -> Bool { words.any(word => word is "this" | "nap" | "snare") }
 
-// For each use of one of these words, the words that a player has read by then.
-fn read_before(text: Str, wanted: [Str]) -> List<List<Text>> {
-  // A player who reads one option has skipped the option above it, but one who goes on to the
-  // line after them may have read either.
+// For each place where the text has these words, the words that a player has read by then.
+fn read_before(text: Str, wanted: Str) -> List<List<Text>> {
   words = text.replace("\nThen", " ¶").words().map(word => "{word.trim_chars(marks).lower_ascii()}")
   var found = List<List<Text>>()
-  for at, word in words {
-    if not wanted.has(word) { continue }
+  for at in 0..words.size {
+    if words[at..].first_items(wanted.words().count()).join(" ") != wanted { continue }
     var before = copy words[..at]
 
     // A keyword's argument is read before its definition is.
     if before.last() is some(last) and last is "rest" | "jab" { _ = before.pop() }
-    if before.find("•") is some(first)
-        and before.find_last_where(each => each == "•") is some(own)
-        and not before[own..].has("¶") {
-      before.remove_range(first, own)
-    }
-
     found.push(before)
   }
 
@@ -128,23 +120,68 @@ fn read_before(text: Str, wanted: [Str]) -> List<List<Text>> {
 
 const marks = ascii_set(",.:")
 
+fn things_in(words: [Text]) -> Int {
+  others_in(words) + if names_this_card(words) { 1 } else { 0 }
+}
+
+// How many things a word could refer to. A player reads every option in order to choose, so those
+// above count too, unless the word's own option has already named something that it could mean.
+fn candidates(before: [Text], count: fn([Text]) -> Int) -> Int {
+  if before.find("•") is some(first)
+      and before.find_last_where(each => each == "•") is some(own)
+      and not before[own..].has("¶")
+      and count(before[own..]) > 0 {
+    return count(before[..first] + before[own..])
+  }
+
+  count(before)
+}
+
 test "exactly one thing comes before any it, and none but this card before a bare other" {
   set_time_limit(120s)
   family = each(Family.all)
   var its = 0, others = 0
   for text in texts_of(family.typed(), definitions.first_items(each(0, definitions.size))) {
-    for before in read_before(text, ["it"]) {
-      expect (text, others_in(before) + if names_this_card(before) { 1 } else { 0 }) == (text, 1)
+    for before in read_before(text, "it") {
+      expect (text, candidates(before, things_in)) == (text, 1)
       its += 1
     }
 
-    for before in read_before(text.replace(" other than", ""), ["other", "another"]) {
+    bare = text.replace(" other than", "")
+    for before in read_before(bare, "other") + read_before(bare, "another") {
       expect (text, others_in(before)) == (text, 0)
       others += 1
     }
   }
 
   expect its > 1000 and (others > 1000 or family == :nested)
+}
+
+fn creatures_in(words: [Text]) -> Int {
+  others_in(words.filter(word => word is not "card" | "gold" | "damage"))
+}
+
+test "outside a loop, exactly one creature comes before any that creature" {
+  set_time_limit(120s)
+  var checked = 0
+  for text in texts_of(each(Family.all).typed().filter(card => not card.contains("for each")), []) {
+    for before in read_before(text, "that creature") {
+      expect (text, candidates(before, creatures_in)) == (text, 1)
+      checked += 1
+    }
+  }
+
+  expect checked > 100
+}
+
+test "targets are counted from the top of the ability, whichever options they're in" {
+  (above, passed, count) = (each(0..3), each(0..3), each(1, 2))
+  (tap, win) = ("you tap target creature; ", "you win the game")
+  own = "target creature as c deals 1 damage to target creature; you banish c"
+  options = "option [ {win} ] option [ {tap.repeat(passed)} {win} ] option [ {own} ]"
+  text = texts_of(["on play [ {tap.repeat(above)} choose {count} [ {options} ] ]"], [])[0]
+  ordinal = ["first", "second", "third", "fourth", "fifth"][above + passed]
+  expect text.ends_with("Banish the {ordinal} targeted creature.")
 }
 
 const example: [u8] = embed "../examples/embers.cards"
