@@ -51,6 +51,18 @@ pub fn Context.has_other_player(self) -> Bool {
   )
 }
 
+fn is_other(term: Term) -> Bool {
+  term is :entity(Entity { description, .. }) | :any(description) and description.is_other
+}
+
+// Whether these terms could be named without sending the reader back up the text, to find one
+// that was named before, to see what `other` leaves out, or to count targets.
+pub fn Context.is_self_contained(self, terms: [Term]) -> Bool {
+  in_sight = @mentions.filter_map(mention => mention.term()) + terms
+  Set.of(in_sight.filter(term => term.has_role(:target))).size <= 1
+    and not terms.any(term => is_other(term) or (term != :you and @has_spoken_of(term)))
+}
+
 fn Context.add(edit self, mention: Mention) {
   // Each "a card" or "a creature" is a new one.
   if mention.term() is none | some(:any(_)) or not @mentions.has(mention) {

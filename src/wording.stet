@@ -368,7 +368,7 @@ fn Writer.repetition(edit self, over: Term, body: [Effect], depth: Int) {
   @nested(body, depth)
 }
 
-// A player may read just one option, so each has to make sense without the others.
+// A player may take just one option, but reads them all in order to choose.
 fn Writer.choice(edit self, count: Int, options: [List<Effect>], depth: Int) {
   for option in options { @announce_shared(option, []) }
   @prose.say("choose {english.cardinal(count)}")
@@ -376,8 +376,8 @@ fn Writer.choice(edit self, count: Int, options: [List<Effect>], depth: Int) {
   before = @context
   var after = copy before
   for option in options {
-    // If several are chosen, the earlier ones may have been read too.
-    start = if count == 1 { before } else { after }
+    stands_alone = count == 1 and before.is_self_contained(effects.terms_in(option))
+    start = if stands_alone { before } else { after }
     @context = start
     @prose.start_line(depth + 1, :option)
     @sentences(@plan(option), depth + 1, is_list: false)

@@ -161,8 +161,12 @@ test "what an option brings up rules out it wherever that option may have been r
   options =
     "[ option [ you tap target artifact ]; option [ you untap self ]; option [ you tap self ] ]"
   expect text("when self dies [ choose 1 {options}; you banish self ]")
-    .ends_with("• Tap it.\nThen banish this card.")
+    .ends_with("• Tap this card.\nThen banish this card.")
   expect text("when self dies [ choose 2 {options} ]").ends_with("• Tap this card.")
+
+  own = "option [ you tap target creature as c; you banish c ]"
+  expect played("choose 2 [ option [ you tap self ] option [ you untap self ] {own} ]")
+    .ends_with("• Tap target creature, then banish that creature.")
 }
 
 fn either(first: Str, second: Str) -> Text { "choose 1 [ option [ {first} ] option [ {second} ] ]" }
