@@ -261,3 +261,30 @@ test "rarer wordings keep their meaning" {
     Also, this card gets +1/+1.
     """
 }
+
+test "that creature isn't said where a parameter or a deck's word could be the one" {
+  trade =
+    "keyword Trade P:player [ target player as q draws a card; P discards a card; q loses 1 life ]"
+  expect definition(keywords.blank_use(deck.parse(unfold_outline(trade)).keywords[0]))[0].text
+    == "Trade P: Target player draws a card. P discards a card. The targeted player loses 1 life."
+  expect played(
+    "you tap target soldier as s; you create a Soldier token; you untap s",
+    "words type soldier",
+  ) == "Tap target soldier, then create a Soldier token, then untap the targeted soldier."
+  expect played(
+    "you tap target creature as c; you guess a creature's name; you untap c",
+    "action <player> guess|guesses a creature's name",
+  ).ends_with("then untap the targeted creature.")
+}
+
+test "that player isn't said just after an outer loop's opponent" {
+  expect played(
+    "for each opponent as o [ for each player as p [ o draws a card; p loses 1 life ] ]"
+  ).ends_with("the opponent in question draws a card, then the player in question loses 1 life.")
+}
+
+test "a lone target opponent isn't called the second" {
+  expect played(
+    "target player draws a card; target opponent as o taps self; you tap self; o wins the game"
+  ).ends_with("The targeted opponent wins the game.")
+}
