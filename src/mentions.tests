@@ -50,3 +50,95 @@ test "other is spelled out once it could mean other than something else" {
   expect names([others]) == "each other creature"
   expect names([creature, others]) == "target creature, each creature other than this card"
 }
+
+// Whatever a text may bring up, with each noun that a reader could take to mean it.
+table Cue         | nouns: Str {
+  first_creature  | "creature"
+  second_creature | "creature"
+  visitor         | "creature"
+  each_creature   | "creature"
+  some_thing      | "creature"
+  capitalized     | "creature"
+  possessive      | "creature"
+  target_player   | "player opponent"
+  first_opponent  | "player opponent"
+  second_opponent | "player opponent"
+  each_player     | "player opponent"
+  each_opponent   | "player opponent"
+  some_player     | "player opponent"
+  someone         | "creature player opponent"
+}
+
+// The term that the program names, or none for a deck's own words.
+fn Cue.term(self) -> Term? {
+  match self {
+    :first_creature | :second_creature => entity(Int(self), :target, "creature")
+    :visitor => entity(Int(self), :trigger, "creature")
+    :each_creature => entity(Int(self), :each, "creature")
+    :target_player => entity(Int(self), :target, "player")
+    :first_opponent | :second_opponent => entity(Int(self), :target, "opponent")
+    :each_player => entity(Int(self), :each, "player")
+    :each_opponent => entity(Int(self), :each, "opponent")
+    :some_thing => Term.parameter("X", :thing)
+    :some_player => Term.parameter("P", :player)
+    :someone => Term.parameter("A", :anyone)
+    :capitalized | :possessive => none
+  }
+}
+
+// Whether the text brought it in with this role and noun. An opponent is a player too.
+fn Cue.was_called(self, role: effects.Role, noun: Str) -> Bool {
+  some(:entity(own)) = @term() else return false
+  own.role == role
+    and (own.description.noun == noun or (own.description.noun, noun) == ("opponent", "player"))
+}
+
+// What a reader could take the words for, after all that was said. None if they don't look back.
+fn readings(words: Str, said: [Cue]) -> List<Cue>? {
+  known = Set.of(said).keys()
+  match words.words().list() {
+    ["that", noun] => {
+      fitting = said.filter(cue => cue.nouns.contains(noun))
+
+      // A loop's own is the one at hand, until another comes up.
+      if fitting.last() is some(last) and last.was_called(:each, noun) { return [last] }
+      Set.of(fitting).keys()
+    }
+    ["the", noun, "in", "question"] => known.filter(cue => cue.name == "each_{noun}")
+    ["the", "triggering", noun] => known.filter(cue => cue.was_called(:trigger, noun))
+    ["the", "targeted", noun] => known.filter(cue => cue.was_called(:target, noun))
+    ["the", ordinal, "targeted", noun] => {
+      position = ["first", "second", "third"].find(ordinal) else panic("no cue is the {ordinal}")
+      targets = known.filter(cue => cue.was_called(:target, noun))
+      if targets.get(position) is some(cue) { [cue] } else { [] }
+    }
+    else => none
+  }
+}
+
+// Tries every way for the text to go on, and returns how many names looked back.
+fn check_names(context: Context, said: [Cue], length: Int) -> Int {
+  if said.size == length { return 0 }
+  var checked = 0
+  for cue in Cue.all {
+    var next = copy context
+    if cue.term() is some(term) {
+      words = next.name(term)
+      if readings(words, said) is some(cues) {
+        expect (said, words, cues) == (said, words, [cue])
+        checked += 1
+      }
+    } else {
+      next.hear(if cue == :capitalized { "a Creature token" } else { "a creature's name" })
+    }
+
+    checked += check_names(next, said + [cue], length)
+  }
+
+  checked
+}
+
+test "a name that looks back can only be read as the one that it's for" {
+  set_time_limit(120s)
+  expect check_names(Context(), [], 5) > 50_000
+}
