@@ -92,10 +92,16 @@ pub fn is_capitalized(text: Str) -> Bool {
   text.chars.first() is some(first) and unicode.is_upper(first)
 }
 
-// Whether the text has "it" in any form, such as "It's" or "itself".
-pub fn says_it(text: Str) -> Bool {
+fn letter_runs(text: Str) -> List<Text> {
   lower = unicode.lower(text)
-  unicode
-    .split_where(lower, c => not unicode.is_letter(c))
-    .any(word => word is "it" | "its" | "itself")
+  unicode.split_where(lower, c => not unicode.is_letter(c)).map(run => "{run}")
 }
+
+// Whether the text has the word in any case, even as a part of another, as "Elf's" has "elf".
+pub fn says(text: Str, word: Str) -> Bool {
+  runs = letter_runs(text)
+  letter_runs(word).all(run => runs.has(run))
+}
+
+// Whether the text has "it" in any form, such as "It's" or "itself".
+pub fn says_it(text: Str) -> Bool { letter_runs(text).any(run => run is "it" | "its" | "itself") }

@@ -32,10 +32,16 @@ fn Mention.answers_to(self, description: Description) -> Bool {
   noun = match (self, @term()) {
     (:noun(word), _) => word
     (_, some(:entity(Entity { description: own, .. }) | :any(own))) => own.noun
+    (_, some(:parameter(_, slot))) =>
+      return slot == :anyone or slot == (if description.is_player() { :player } else { :thing })
     else => return false
   }
 
-  noun == description.noun or (description.is_player() and noun is "player" | "opponent")
+  if description.is_player() {
+    english.says(noun, "player") or english.says(noun, "opponent")
+  } else {
+    english.says(noun, description.noun)
+  }
 }
 
 // What one ability has said, in order of first mention.
@@ -64,8 +70,9 @@ pub fn Context.is_self_contained(self, terms: [Term]) -> Bool {
 }
 
 fn Context.add(edit self, mention: Mention) {
-  // Each "a card" or "a creature" is a new one.
-  if mention.term() is none | some(:any(_)) or not @mentions.has(mention) {
+  // Each "a card" or "a creature" is a new one, and a parameter is nearest again whenever it's
+  // said.
+  if mention.term() is none | some(:any(_) | :parameter(_, _)) or not @mentions.has(mention) {
     @mentions.push(mention)
   }
 }
@@ -184,15 +191,18 @@ fn Context.recall(edit self, entity: Entity) -> Text {
   noun = entity.description.noun
   alike = @mentions.filter(mention => mention.answers_to(entity.description))
   own = Mention.spoken(:entity(entity))
-  if alike.size == 1 { return "that {noun}" }
-  if entity.role == :each {
-    return if alike.last() == own { "that {noun}" } else { "the {noun} in question" }
-  }
+  if alike.size == 1 or (entity.role == :each and alike.last() == own) { return "that {noun}" }
 
   // From here on, "that creature" could be taken for this one, and not for a loop's.
   @add(:noun(noun))
-  peers =
-    alike.filter(mention => mention.term() is some(:entity(peer)) and peer.role == entity.role)
+  if entity.role == :each { return "the {noun} in question" }
+
+  // An opponent counts among the players, but not the reverse.
+  peers = alike.filter(
+    mention => mention.term() is some(:entity(peer))
+      and peer.role == entity.role
+      and (peer.description.noun == noun or (noun == "player" and peer.description.is_player()))
+  )
   role = if entity.role == :target { "targeted" } else { "triggering" }
   if peers.size == 1 { return "the {role} {noun}" }
   position = peers.find(own) else panic("a recalled entity has been mentioned")
