@@ -288,3 +288,24 @@ test "a lone target opponent isn't called the second" {
     "target player draws a card; target opponent as o taps self; you tap self; o wins the game"
   ).ends_with("The targeted opponent wins the game.")
 }
+
+const prohibitions = """
+  action <player> can't block; action <player> can't play <thing>;
+  action <thing> don't|doesn't untap;
+  trait <player> can't attack; trait <player> play|plays with <their> hand revealed
+  """
+
+test "shortening doesn't change what can't covers" {
+  expect text("always [ you can't attack; you play with your hand revealed ]", prohibitions)
+    == "You can't attack and you play with your hand revealed."
+  expect played("you can't block; you draw a card", prohibitions)
+    == "You can't block, then you draw a card."
+  expect played("you can't play each spell", prohibitions) == "For each spell, you can't play it."
+}
+
+test "can't and doesn't aren't written as commands" {
+  expect played("you draw a card; you can't block", prohibitions)
+    == "Draw a card, then you can't block."
+  expect played("may self doesn't untap", prohibitions)
+    == "You may decide that this card doesn't untap."
+}
