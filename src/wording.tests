@@ -309,3 +309,36 @@ test "can't and doesn't aren't written as commands" {
   expect played("may self doesn't untap", prohibitions)
     == "You may decide that this card doesn't untap."
 }
+
+// A helper such as "can't" reaches over any bare verb after it, and can't be a command.
+const verbs: List<(Text, Bool)> = [
+  ("rest|rests", false),
+  ("have|has", false),
+  ("can't", true),
+  ("must", true),
+  ("don't|doesn't", true),
+  ("don’t|doesn’t", true),
+  ("are|is", true),
+  ("aren't|isn't", true),
+]
+
+test "a verb only shares you with one of its own sort" {
+  (first, is_first_helper) = verbs[each(0..verbs.size)]
+  (second, is_second_helper) = verbs[each(0..verbs.size)]
+  (kind, opening) = each(("action", "on play"), ("trait", "always"))
+  written = text(
+    "{opening} [ you {first.cut('|').0} here; you {second.cut('|').0} there ]",
+    "{kind} <player> {first} here; {kind} <player> {second} there",
+  )
+  expect written.ends_with(" you {second.cut('|').0} there.")
+    == (is_first_helper != is_second_helper)
+}
+
+test "only an ordinary verb is a command, follows may, or takes each as its object" {
+  (forms, is_helper) = verbs[each(0..verbs.size)]
+  (verb, phrase) = (forms.cut('|').0, "action <anyone> {forms} near <thing>")
+  expect played("you {verb} near self", phrase).starts_with("You ") == is_helper
+  expect played("may {each("you", "self")} {verb} near self", phrase).contains("may decide")
+    == is_helper
+  expect played("you {verb} near each card", phrase).starts_with("For each card") == is_helper
+}
