@@ -10,6 +10,11 @@ pub fn Forms.pick(self, is_plain: Bool) -> Str {
   if is_plain { @plain } else { @inflected }
 }
 
+// Whether a verb is like "can't", "don't" or "are", which can't be a command or follow "may".
+pub fn Forms.is_helper_verb(self) -> Bool {
+  @plain == @inflected or @plain == "are" or @plain.ends_with("n't") or @plain.ends_with("n’t")
+}
+
 const cardinals: List<Text> = [
   "zero", "one", "two", "three", "four", "five", "six", "seven", "eight", "nine", "ten",
 ]

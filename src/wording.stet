@@ -81,10 +81,8 @@ fn Writer.keyword(edit self, use: Use) {
 // Whether the terms are certainly one and the same, which "a creature" and "a creature" aren't.
 fn is_same(first: Term, second: Term) -> Bool { first == second and first is not :any(_) }
 
-// Whether the verb can be a command or follow "may", as "draw" can and "can't" and "are" can't.
 fn is_command(clause: Clause) -> Bool {
-  verb = clause.phrase.verb
-  clause.phrase.kind == :action and verb.plain != verb.inflected and verb.plain != "are"
+  clause.phrase.kind == :action and not clause.phrase.verb.is_helper_verb()
 }
 
 fn Writer.name(edit self, term: Term) { @prose.say(@context.name(term)) }
@@ -226,7 +224,7 @@ fn Writer.series(edit self, steps: [Step]) {
       }
       :effect(:clause(clause)) if index == 0 => @instruction(clause)
       :effect(:clause(clause)) =>
-        @clause(clause, says_subject: not share_subject(steps[index - 1], step))
+        @clause(clause, says_subject: not can_omit_subject(steps[index - 1], clause))
       :effect(:branch(action, [], [])) => _ = @offer(action)
       else => panic("a nested effect has sentences of its own")
     }
@@ -240,6 +238,13 @@ fn share_subject(first: Step, second: Step) -> Bool {
     and is_same(earlier.subject, later.subject)
 }
 
+// A verb after "you" has no ending to set it apart, so "can't attack and draw" would forbid both.
+fn can_omit_subject(previous: Step, clause: Clause) -> Bool {
+  :effect(:clause(earlier)) = previous else return false
+  are_alike = earlier.phrase.verb.is_helper_verb() == clause.phrase.verb.is_helper_verb()
+  is_same(earlier.subject, clause.subject) and (clause.subject != :you or are_alike)
+}
+
 // How many of the steps, from the first, go in one sentence.
 fn sentence_size(steps: [Step]) -> Int {
   var size = 1
@@ -251,11 +256,12 @@ fn sentence_size(steps: [Step]) -> Int {
 }
 
 // Whether "each creature" can be said inside the loop's steps, in place of "for each creature".
-// That's so if it's the subject of one joined sentence, or is used once by a lone action.
+// That's so if it's the subject of one joined sentence, or is used once by a lone command.
+// "You can't play each spell" would only forbid playing them all.
 fn can_fold_loop(over: Term, body: [Step]) -> Bool {
   is_subject = body.all(step => step is :effect(:clause(clause)) and clause.subject == over)
   is_lone_object = body is [:effect(:clause(clause))]
-    and clause.phrase.kind == :action
+    and is_command(clause)
     and clause.terms().count(term => term == over) == 1
   over.has_role(:each) and body.size <= steps_per_sentence and (is_subject or is_lone_object)
 }

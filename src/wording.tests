@@ -300,7 +300,8 @@ test "shortening doesn't change what can't covers" {
     == "You can't attack and you play with your hand revealed."
   expect played("you can't block; you draw a card", prohibitions)
     == "You can't block, then you draw a card."
-  expect played("you can't play each spell", prohibitions) == "For each spell, you can't play it."
+  expect played("you can't play each spell", prohibitions)
+    == "For each spell, you can't play that spell."
 }
 
 test "can't and doesn't aren't written as commands" {
