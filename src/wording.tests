@@ -343,3 +343,19 @@ test "only an ordinary verb is a command, follows may, or takes each as its obje
     == is_helper
   expect played("you {verb} near each card", phrase).starts_with("For each card") == is_helper
 }
+
+test "a count of one is only a where an article can go" {
+  expect played(
+    "you look at the top 1 card of your deck",
+    "action <player> look|looks at the top <count> card|cards of <their> deck",
+  ) == "Look at the top one card of your deck."
+  expect played(
+    "if you control 1 or more creatures [ you win the game ]",
+    "condition <player> control|controls <count> or more creatures",
+  ) == "If you control one or more creatures, win the game."
+}
+
+test "a phrase's own article suits the word that fills its slot" {
+  summon = "words token Elf; action <player> summon|summons a <token>"
+  expect played("you summon {each("a", "an")} Elf", summon) == "Summon an Elf."
+}
