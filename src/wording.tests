@@ -359,3 +359,52 @@ test "a phrase's own article suits the word that fills its slot" {
   summon = "words token Elf; action <player> summon|summons a <token>"
   expect played("you summon {each("a", "an")} Elf", summon) == "Summon an Elf."
 }
+
+// What may come before a count: as it's declared, as it's typed, and whether "a" can follow.
+const lead_ins: List<(Text, Text, Bool)> = [
+  ("", "", true),
+  ("for", "for", true),
+  ("<player>", "target player", true),
+  ("the", "the", false),
+  ("at the top", "at the top", false),
+  ("<their> next", "your next", false),
+  ("any", "any", false),
+]
+
+// What may come after one: as it's declared, as it's typed, and its article if it can have one.
+const follow_ons: List<(Text, Text, Text?)> = [
+  ("coin|coins", "coin", "a"),
+  ("extra coin|coins", "extra coin", "an"),
+  ("<resource>", "energy", "an"),
+  ("<bonus> badge|badges", "+1/+1 badge", "a"),
+  ("", "", none),
+  ("again", "again", none),
+  ("more coin|coins", "more coin", none),
+  ("or more coins", "or more coins", none),
+  ("of <their> coins", "of your coins", none),
+  ("from each pile|piles", "from each pile", none),
+  ("<thing>", "target creature", none),
+]
+
+test "a count of one reads as English wherever a phrase has it" {
+  (before, typed_before, allows_article) = lead_ins[each(0..lead_ins.size)]
+  (after, typed_after, article) = follow_ons[each(0..follow_ons.size)]
+  one = if allows_article and article is some(word) { word } else { "one" }
+  expect played(
+    "you grab {typed_before} 1 {typed_after}",
+    "action <player> grab|grabs {before} <count> {after}",
+  ) == "{"Grab {typed_before} {one} {typed_after}".words().list().join(" ")}."
+}
+
+test "either article can be declared or typed before a slot, and the right one is printed" {
+  (slot, printed) = each(
+    ("<resource>", "an energy"),
+    ("<resource>", "a point"),
+    ("<number>", "an 8"),
+    ("<bonus>", "a +1/+1"),
+  )
+  expect played(
+    "you grab {each("a", "an")} {printed.cut(' ').1 else ""}",
+    "action <player> grab|grabs {each("a", "an")} {slot}",
+  ) == "Grab {printed}."
+}
