@@ -145,8 +145,11 @@ fn Reader.objects(edit self, edit scope: Scope, phrase: Phrase, subject: Term) -
   }
 
   var objects = List<Term>()
-  for part in phrase.parts {
+  for at, part in phrase.parts {
     match part {
+      :fixed(_) if phrase.is_open_article(at) => if not @eat("a") and not @eat("an") {
+        fail @expected("`a` or `an`")
+      }
       :slot(slot) => objects.push(@term(edit scope, slot, phrase.kind == :event))
       :fixed(word) => if not @eat(word.plain) and not @eat(word.inflected) {
         fail @expected("`{word.inflected}`")

@@ -15,6 +15,22 @@ pub fn Forms.is_helper_verb(self) -> Bool {
   @plain == @inflected or @plain == "are" or @plain.ends_with("n't") or @plain.ends_with("n’t")
 }
 
+pub fn is_article(word: Str) -> Bool { word is "a" | "an" }
+
+// Whether the word begins a noun phrase, which then has no room for an article.
+pub fn is_determiner(word: Str) -> Bool {
+  is_article(word)
+    or word is "the" | "your" | "their" | "each" | "any" | "another" | "this" | "that" | "these"
+      | "those"
+}
+
+// Whether the word can come after "one" but not after "a", as in "one of" and "one more".
+pub fn refuses_article(word: Str) -> Bool {
+  is_determiner(word)
+    or word is "of" | "or" | "and" | "more" | "less" | "fewer" | "other" | "to" | "from" | "in"
+      | "into" | "on" | "at" | "for" | "with" | "by" | "per"
+}
+
 const cardinals: List<Text> = [
   "zero", "one", "two", "three", "four", "five", "six", "seven", "eight", "nine", "ten",
 ]
@@ -29,7 +45,7 @@ pub fn cardinal(number: Int) -> Text {
 
 // Reads a whole number written as "2" or "two", or as "a" for 1.
 pub fn read_number(word: Str) -> Int? {
-  if word is "a" | "an" { return 1 }
+  if is_article(word) { return 1 }
   if cardinals.find_where(name => name == word) is some(number) { return number }
   Int.of(try word.to_u64())
 }

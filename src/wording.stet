@@ -113,19 +113,24 @@ fn Writer.object(edit self, term: Term, subject: Term, is_singular: Bool) -> Tex
 // Writes what follows the verb. A noun agrees with the number before it, or else is plural.
 fn Writer.predicate(edit self, clause: Clause) {
   var next_object = 0, is_singular = false, owes_article = false
-  for part in clause.phrase.parts {
+  for at, part in clause.phrase.parts {
     words: Text = match part {
       :their => clause.subject.possessive()
       :fixed(word) => {
         @context.hear(word.plain)
-        if word.plain is "a" | "an" { is_singular = true }
+        if english.is_article(word.plain) { is_singular = true }
+        if clause.phrase.is_open_article(at) {
+          owes_article = true
+          continue
+        }
+
         word.pick(is_singular)
       }
       :slot(slot) => {
         term = clause.objects[next_object]
         next_object += 1
         if slot is :number | :count { is_singular = term == :number(1) }
-        if slot is :count and is_singular and not owes_article {
+        if slot is :count and is_singular and clause.phrase.allows_article(at) {
           owes_article = true
           continue
         }
@@ -141,8 +146,6 @@ fn Writer.predicate(edit self, clause: Clause) {
     @prose.say(if owes_article { english.with_article(words) } else { words })
     owes_article = false
   }
-
-  if owes_article { @prose.say("one") }
 }
 
 fn Writer.clause(edit self, clause: Clause, says_subject: Bool = true) {
