@@ -112,3 +112,19 @@ test "keywords in the wrong place are refused" {
   expect complaint("{start} always [ Zap self ] ]").starts_with("5: Zap can't go here")
   expect complaint("{start} Zap self ]").starts_with("4: expected an ability")
 }
+
+test "a label can't turn a step into a comment" {
+  expect complaint("card A [ on play [ you tap target creature as #1; #1 deals 2 damage to you ] ]")
+    == "3: a line that starts with `#` is a comment, so choose another label"
+}
+
+test "an unusual line break doesn't hide the lines after it" {
+  expect parse("card A\r  on play\r    you draw a card\r") fails outline.Mistake {
+    line_number: 1,
+    ..,
+  }
+
+  expect parse(
+    "card A\n  on play\n    # note\u{2028}    you draw a card\n    you win the game"
+  ) fails outline.Mistake { line_number: 3, .. }
+}
