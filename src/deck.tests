@@ -128,3 +128,34 @@ test "an unusual line break doesn't hide the lines after it" {
     "card A\n  on play\n    # note\u{2028}    you draw a card\n    you win the game"
   ) fails outline.Mistake { line_number: 3, .. }
 }
+
+fn is_refused_or_read_as(source: Str, expected: Deck) -> Bool {
+  (parse(source) == expected) catch _ { true }
+}
+
+test "no step is lost, whatever its label starts with and whatever ends a line" {
+  set_time_limit(120s)
+  lines = [
+    "card A",
+    "  on play",
+    "    you tap target creature as LABEL",
+    "    # note",
+    "    LABEL deals 2 damage to you",
+  ]
+  source = lines.join("\n")
+  expected = parse(source)
+  for code in 0..0x2100 {
+    c = Char.of(u32(code)) else panic("surrogates come later")
+    expect (code, is_refused_or_read_as(source.replace("LABEL", "{c}1"), expected)) == (code, true)
+
+    // Any control character but a tab may show as a line break, as Unicode's two separators do.
+    if unicode.category(c) is not :control | :line_separator | :paragraph_separator or c == '\t' {
+      continue
+    }
+
+    for at in 1..lines.size {
+      broken = "{lines[..at].join("\n")}{c}{lines[at..].join("\n")}"
+      expect (broken, is_refused_or_read_as(broken, expected)) == (broken, true)
+    }
+  }
+}
