@@ -18,6 +18,10 @@ pub fn Scope.add_label(edit self, entry: Entry, label: Str, term: Term) {
     fail entry.mistake("`{label}` already means something here, so choose another label")
   }
 
+  if outline.is_comment(label) {
+    fail entry.mistake("a line that starts with `#` is a comment, so choose another label")
+  }
+
   @labels[label] = term
 }
 

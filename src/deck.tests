@@ -115,7 +115,8 @@ test "keywords in the wrong place are refused" {
 
 test "a label can't turn a step into a comment" {
   expect complaint("card A [ on play [ you tap target creature as #1; #1 deals 2 damage to you ] ]")
-    == "3: a line that starts with `#` is a comment, so choose another label"
+    == "3: a line that starts with `#` is a comment, so choose another label. "
+      + "The phrase is `<player> tap|taps <thing>`"
 }
 
 test "an unusual line break doesn't hide the lines after it" {

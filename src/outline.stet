@@ -22,12 +22,27 @@ pub fn Entry.expect_no_children(self) {
 
 data Line { indent: Text, entry: Entry }
 
+pub fn is_comment(text: Str) -> Bool { text.starts_with("#") }
+
+// An editor may show what follows this on a line of its own, as it does after a lone CR.
+fn may_break_line(c: Char) -> Bool {
+  c != '\t' and unicode.category(c) is :control | :line_separator | :paragraph_separator
+}
+
 fn read_lines(source: Str) -> List<Line> {
   var lines = List<Line>()
   for index, text in source.trim_prefix("\u{feff}").lines() {
     line_number = index + 1
+    (visible, _) = unicode.split_suffix_where(text, c => c.is_space())
+    if visible.chars.any(may_break_line) {
+      fail Mistake {
+        line_number,
+        message: "this line has a control character or an unusual line break. End lines with LF or CR LF",
+      }
+    }
+
     (indent, content) = unicode.split_prefix_where(text, c => c.is_space())
-    if content.is_empty() or content.starts_with("#") { continue }
+    if content.is_empty() or is_comment(content) { continue }
 
     words = unicode.words(content).map(word => unicode.nfc(word))
     if words.any(word => word.chars.any(c => c.is_unsafe_to_print())) {

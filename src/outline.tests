@@ -19,6 +19,7 @@ test "a line that doesn't line up is refused" {
 
 test "control characters are refused" {
   expect parse("a\nb\u{1b}[2J") fails Mistake { line_number: 2, .. }
+  expect parse("a\nb\u{202e}c") fails Mistake { line_number: 2, .. }
 }
 
 test "any text is read or refused" (source: Text) {
