@@ -82,3 +82,19 @@ test "a keyword is found wherever its arguments put its costs" {
   expect spotted(buy, "cost you pay {price}; cost you pay 2 gold; you tap self", "activate")
     == "all Buy"
 }
+
+// "N0:number N1:number …", and the costs that pay each of them in a resource of its own.
+fn price_list(size: Int) -> (Text, Text) {
+  names = List.filled_by(size, at => "m{at}").join(" ")
+  parameters = List.filled_by(size, at => "N{at}:number").join(" ")
+  costs = List.filled_by(size, at => "cost you pay N{at} m{at}; ").join("")
+  (
+    "words resource {names}; keyword Price {parameters} [ activate [ {costs} you tap self ] ]",
+    costs,
+  )
+}
+
+test "a keyword with eight prices is found in good time" {
+  (definition, costs) = price_list(8)
+  expect spotted(definition, "{costs.replace("N", "")} you tap self", "activate") == "all Price"
+}
