@@ -98,3 +98,32 @@ test "a keyword with eight prices is found in good time" {
   (definition, costs) = price_list(8)
   expect spotted(definition, "{costs.replace("N", "")} you tap self", "activate") == "all Price"
 }
+
+type Amount = Int where 0 <= it <= 11
+type Resource = life | energy | gold
+
+// One cost of a keyword. Its amount and its resource may each be a parameter, which others share.
+data Price { amount: Amount, is_amount_open: Bool, resource: Resource, is_resource_open: Bool }
+
+test "a keyword is found whatever its costs are, and a card that misses by one is passed over" (
+  prices: [Price; 12],
+  last: Amount,
+) {
+  var parameters = Set<Text>(), defined = "", typed = ""
+  for Price { amount, is_amount_open, resource, is_resource_open } in prices[..=last] {
+    if is_amount_open { parameters.add("N{amount}:number") }
+    if is_resource_open { parameters.add("R{resource}:resource") }
+    defined += "cost you pay {if is_amount_open { "N" } else { "" }}{amount} "
+    defined += "{if is_resource_open { "R" } else { "" }}{resource}; "
+
+    // The arguments are chosen so that the card's costs sort differently from the definition's.
+    typed += "cost you pay {if is_amount_open { 11 - amount } else { amount }} "
+    typed += "{Resource.all[if is_resource_open { 2 - Int(resource) } else { Int(resource) }]}; "
+  }
+
+  definition = "keyword Price {parameters.keys().join(" ")} "
+    + "[ activate [ {defined} cost you pay 20 points; you tap self ] ]"
+  expect spotted(definition, "{typed} cost you pay 20 points; you tap self", "activate")
+    == "all Price"
+  expect spotted(definition, "{typed} cost you pay 21 points; you tap self", "activate") == "-"
+}
