@@ -69,11 +69,6 @@ pub fn blank_use(keyword: Frozen<Keyword>) -> Use {
   }
 }
 
-pub fn Use.with_argument(take self, at: Int, term: Term) -> Use {
-  @arguments[at] = term
-  self
-}
-
 // Keeps the numbers and words, but puts the parameters' names back for things and players.
 pub fn Use.without_subjects(self) -> Use {
   var general = blank_use(@keyword)

@@ -1,6 +1,6 @@
 // Finds where keywords apply. A quick guess proposes a keyword's arguments, and the keyword is
 // only used if its definition, filled in with those, is exactly what the card says.
-import ./effects { Ability, Effect, Opening, Term, terms_in }
+import ./effects { Ability, Clause, Effect, Term, terms_in }
 import ./keywords { Keyword, Use }
 import ./matching
 
@@ -10,9 +10,12 @@ spec fn has_all_blanks(use: Use) -> Bool {
   use.arguments.size == use.keyword.parameters.size and use.locals.size == use.keyword.locals.size
 }
 
-// Lines the card's terms up with the definition's, and takes the one opposite each blank.
-fn guess(keyword: Frozen<Keyword>, terms: [Term]) -> Use? {
-  pattern = keyword.terms()
+// A definition's terms, each opposite one of the card's.
+data Lineup { pattern: List<Term>, terms: List<Term> }
+
+// Takes the term opposite each blank.
+fn guess(keyword: Frozen<Keyword>, lineup: Lineup) -> Use? {
+  Lineup { pattern, terms } = lineup
   if pattern.size != terms.size { return none }
   Use {
     keyword,
@@ -72,7 +75,7 @@ fn match_start(keyword: Frozen<Keyword>, block: [Effect], whole: [Term]) -> Use?
   size = keyword.effects.size
   if keyword.opening is not none or size > block.size { return none }
   part = terms_in(block[..size])
-  use = try guess(keyword, part)
+  use = try guess(keyword, Lineup { pattern: keyword.terms(), terms: part })
   if is_faithful(use, part, whole) and use.effects() == block[..size] { use } else { none }
 }
 
@@ -111,22 +114,40 @@ pub fn shorten(block: [Effect], defined: [Frozen<Keyword>], whole: [Term]) -> Li
   steps
 }
 
-// Costs are sorted after a keyword is filled in, so an argument may have moved to any of them.
-fn guesses_among_costs(first: Use, opening: Opening) -> List<Use> {
-  proved require has_all_blanks(first)
-  claim every use in result { use.keyword == first.keyword and has_all_blanks(use) }
-
-  var uses: List<Use> = [first]
-  if first.keyword.opening is not some(:activate(_)) { return uses }
-  cost_terms = opening.terms()
-  for at, argument in first.arguments {
-    if not cost_terms.has(argument) { continue }
-    kind = first.keyword.parameters[at].kind()
-    candidates = Set.of(cost_terms.filter(term => term.fits(kind))).keys()
-    uses = uses.flat_map(use => candidates.map(term => use.with_argument(at, term)))
+// Puts a card's cost opposite a definition's, unless they differ or a blank would get two values.
+fn Lineup.with_cost(self, defined: Clause, cost: Clause) -> Lineup? {
+  if defined.phrase != cost.phrase { return none }
+  (pattern, terms) = (@pattern + defined.terms(), @terms + cost.terms())
+  for at in @pattern.size..pattern.size {
+    term = pattern[at]
+    expected = if term is :parameter(_, _) { terms[position(term, pattern)] } else { term }
+    if terms[at] != expected { return none }
   }
 
-  uses
+  Lineup { pattern, terms }
+}
+
+// Costs are sorted after a keyword is filled in, so each may have moved to any of the card's.
+fn Lineup.with_costs(self, defined: [Clause], costs: [Clause]) -> Lineup? {
+  // The one with the fewest places to go is paired first, so that a dead end shows at once.
+  next = defined.find_min_by(own => costs.count(cost => @with_cost(own, cost) is not none))
+    else return self
+  others = defined[..next] + defined[next + 1..]
+  for at, cost in costs {
+    if costs[..at].has(cost) { continue }
+    longer = @with_cost(defined[next], cost) else continue
+    if longer.with_costs(others, costs[..at] + costs[at + 1..]) is some(whole) { return whole }
+  }
+
+  none
+}
+
+fn line_up(keyword: Keyword, ability: Ability) -> Lineup? {
+  (some(:activate(defined)), :activate(costs)) = (keyword.opening, ability.opening)
+    else return Lineup { pattern: keyword.terms(), terms: ability.terms() }
+  (pattern, terms) = (terms_in(keyword.effects), terms_in(ability.effects))
+  if pattern.size != terms.size or defined.size != costs.size { return none }
+  Lineup { pattern, terms }.with_costs(defined, costs)
 }
 
 fn match_ability(keyword: Frozen<Keyword>, ability: Ability, terms: [Term]) -> Use? {
@@ -135,8 +156,8 @@ fn match_ability(keyword: Frozen<Keyword>, ability: Ability, terms: [Term]) -> U
   }
 
   if keyword.opening is none { return none }
-  uses = guesses_among_costs(try guess(keyword, terms), ability.opening)
-  uses.first_where(use => is_faithful(use, terms, terms) and use.ability() == ability)
+  use = try guess(keyword, try line_up(keyword.value, ability))
+  if is_faithful(use, terms, terms) and use.ability() == ability { use } else { none }
 }
 
 // The keyword that stands for this whole ability, with its trigger or costs, if there's one.
