@@ -47,3 +47,11 @@ test "in a definition, a word that's left blank is a rival for it" {
   expect wording.definition(keywords.blank_use(parsed.keywords[0]))[0].text
     == "Mine R: Tap this card, then gain 1 R, then untap this card."
 }
+
+test "every keyword in an ability gets its reminder, in order" {
+  numbers = List.filled_by(each(1..6), at => at + 1)
+  definitions = numbers.map(n => "keyword Tip{n} [ you gain {n} gold ]").join(" ")
+  steps = numbers.map(n => "you gain {n} gold").join("; ")
+  expect box("{definitions} card A [ on play [ {steps} ] ]").lines()[1..].join(" ")
+    == numbers.map(n => "(Tip{n}: Gain {n} gold.)").join(" ")
+}

@@ -408,3 +408,31 @@ test "either article can be declared or typed before a slot, and the right one i
     "action <player> grab|grabs {each("a", "an")} {slot}",
   ) == "Grab {printed}."
 }
+
+test "every number reaches the text as it was typed" {
+  (number, word) = each((3, "three"), (4, "four"), (10, "ten"), (11, "11"))
+  expect played("you draw {number} cards") == "Draw {word} cards."
+  expect played("you gain {number} life") == "Gain {number} life."
+  expect played("repeat {number} [ you tap self ]").lower_ascii()
+    == "{word} times in a row, tap this card."
+  expect played("choose {number} [ {"option [ you win the game ] ".repeat(12)} ]")
+    == "Choose {word}:{"\n• Win the game.".repeat(12)}"
+}
+
+test "so does each side of a bonus, with its sign" (power: i16, toughness: i16) {
+  bonus = [power, toughness].map(side => if side < 0 { "{side}" } else { "+{side}" }).join("/")
+  expect text("always [ self gets {bonus} ]") == "This card gets {bonus}."
+}
+
+test "so does every adjective" {
+  expect played("you banish target untapped enemy damaged attacking creature")
+    == "Banish target attacking damaged enemy untapped creature."
+}
+
+test "what a keyword hides rules out it, however many keywords came before" {
+  rests = "Rest; ".repeat(each(0..4))
+  expect text(
+    "when self dies [ {rests} Zap 1; you banish self ]",
+    "{shorthand} keyword Rest [ you untap self ]",
+  ).ends_with("Zap 1. Banish this card.")
+}
