@@ -15,6 +15,7 @@ fn listed(list: Str, known: Vocabulary) -> Place { one_of(known.spellings(list))
 
 fn place(part: Part, known: Vocabulary) -> Place {
   match part {
+    :fixed(word) if english.is_article(word.plain) => one_of(["a", "an", word.inflected])
     :fixed(word) => one_of([word.plain, word.inflected])
     :their => one_of(["your", "their"])
     :slot(:word(list)) => listed(list, known)

@@ -122,3 +122,9 @@ test "whatever is printed for a step or two can't be a keyword's name" {
   expect names.size > 300
   expect names.filter(name => complaint("keyword {name} [ you lose 1 life ]") == "accepted") == []
 }
+
+test "a keyword can't get past a phrase by its article" {
+  summon = "words token Elf; action <player> summon|summons {each("a", "an")} <token>"
+  expect complaint("{summon}; keyword Summon {each("a", "an")} Elf [ you tap self ]")
+    .contains("players could take")
+}

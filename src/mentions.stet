@@ -70,8 +70,7 @@ pub fn Context.is_self_contained(self, terms: [Term]) -> Bool {
 }
 
 fn Context.add(edit self, mention: Mention) {
-  // Each "a card" or "a creature" is a new one, and a parameter is nearest again whenever it's
-  // said.
+  // Each "a card" or "a creature" is a new one, and a parameter is nearest again once it's said.
   if mention.term() is none | some(:any(_) | :parameter(_, _)) or not @mentions.has(mention) {
     @mentions.push(mention)
   }
