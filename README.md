@@ -73,10 +73,10 @@ A phrase or a keyword that players could take for something else is refused, suc
 
 Proved, for calls that return:
 - **A keyword is picked only if its whole definition matches:** the same steps in the same order, and for a whole ability, the same trigger or costs. Its arguments are of the right kinds. Each target that it hides is just as the definition describes, and isn't an argument, another hidden target or used outside it. No effect is lost or reordered. src/matching.stet says all this apart from the code. That the writer asks about the right effects and prints the answer, and that a keyword is spotted wherever it applies, are only tested.
-- **A thing is named "it" exactly when it has been named before, and no other thing or noun has come up.** Naming a thing always counts as its coming up. Noting the nouns of a phrase, and what a keyword or an option brings up, is only tested. So is the use of "itself".
+- **A thing is named "it" exactly when the writer has noted it, and no other thing or noun.** Naming a thing always notes it. Noting the nouns of a phrase and what a keyword brings up is only tested, as is when an option may leave the options above it out of account. So is the use of "itself".
 - **Every card is laid out with every word of its rules, in order,** or else no sheets are made. That cards with room for their rules are accepted is only tested.
 - **Every row of text is drawn inside its card's margins, and every card inside its sheet,** by the program's own measure of the text. That each row does get drawn, at its indent and clear of the others, and that a sheet fits the paper, is only tested, by reading the page back. No test opens it in a browser.
 
 Checked on every deck: **no two cards that do different things read the same,** and nor do any two abilities. The finished texts are compared, and it's proved that a deck which fails this is refused. Cards in different decks aren't compared. Refusing a misleading phrase or keyword even when no other card clashes with it is only tested, and doesn't find every one.
 
-Only tested: **identical effects get identical text.** That's tried on two sets of over 10,000 small abilities, each typed in two ways: every nesting of up to four parts from a few steps, and smaller ones with each kind of trigger, costs, traits, adjectives and `other`. The same abilities show that different ones do get different text, and are used to count what each "it" could mean. Reading deck files, the grammar, reminders and the plain-text listings are tested by examples.
+Only tested: **identical effects get identical text.** That's tried on two sets of over 10,000 small abilities, each typed in two ways: every nesting of up to four parts from a few steps, and smaller ones with each kind of trigger, costs, traits, adjectives and `other`. The same abilities show that different ones do get different text, and are used to count what each "it" could mean. That "that creature", "the second targeted player" and the like have one reading is tried after every run of up to five mentions of 14 kinds. Reading deck files, the grammar, reminders and the plain-text listings are tested by examples.
