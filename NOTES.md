@@ -1,13 +1,8 @@
 # Notes
 
 ## Open questions
-- **When are two effects identical?** Here, when they have the same steps in the same order. Labels, the order of adjectives and of costs, and whether a keyword was typed or spelled out make no difference. Reordered steps or options count as different, and so do "draw 2" and "draw 1" twice, since a game may tell them apart.
-- **What if the rules alone don't fit on a card?** The type shrinks as far as 6 points. Past that, no sheets are made and the card is named, since a deck with a card missing would spoil a playtest.
-- **What if a deck's own words would make different things read the same?** The deck is refused, and its author rewords it. The program could instead add words, such as "When you play this card", but no such wording would be safe from a deck's own phrases either.
-- **Should a name be refused for looking like the program's own words?** `keyword Choose X:thing` prints "Choose target creature", just as naming a target does, and is only refused if two cards clash. A parameter called `You` gives a reminder such as "You draws a card". Refusing these would take a list of banned names, which could never be complete.
 - **May one word be both an adjective and a type, as in "artifact creature"?** After `words adjective artifact`, a plain `target artifact` is refused. It could be read either way, but then "that artifact" would have to be told from an artifact creature too.
 - **Should `sheets` protect other files?** It won't replace the deck that it reads, but it replaces any other OUT, so `sheets *.cards` with two decks loses the second. It could refuse an OUT that isn't a page of sheets.
-- **Should a deck's size have limits?** There are none, so a slip in `copies` can fill the disk, and 18 keywords that each use the one before twice make a card that takes over half a minute. Any limit would be made up.
 
 ## Rules that must always hold
 1. Identical effects get identical rules text, whichever card they're on.
@@ -17,6 +12,7 @@
 5. Shorter wording never changes the meaning: cards that do different things never read the same.
 
 ## Other rules
+- Two effects are identical when they have the same steps in the same order. Labels, the order of adjectives and of costs, and whether a keyword was typed or spelled out make no difference. Reordered steps or options are different, and so are "draw 2" and "draw 1" twice.
 - A card always calls itself "this card", and an event's trigger always starts with "Whenever".
 - "It" looks back only within one ability, and never means a player. Any other noun but "turn", "start" and "end" rules it out, even "damage", and so does a word after the first in a keyword's name, or in a reminder, a parameter for a thing. "Itself" always means the subject of its clause.
 - A deck's words, phrases and keywords can't contain "it" or "its". A card's name, type, cost and stats are free text.
@@ -31,8 +27,10 @@
 - The player who takes a `may` action decides on it. If a thing takes it, you decide.
 - Keywords are matched from first step to last. The longest wins, then the one with fewer parameters, then the first by name, even if the card was typed with another.
 - A keyword never stands for just a cost or for the action on a `may` line, and can't take `a creature` as an argument.
-- A card gets the largest type, from 9 points down, that its rules fit in. Reminders take what's left, in order, and `sheets` says which cards lost any. A word is never split, so one that's too wide for the card is refused.
+- A card gets the largest type, from 9 points down to 6, that its rules fit in. If they don't fit at 6, no sheets are made and the card is named. Reminders take what's left, in order, and `sheets` says which cards lost any. A word is never split, so one that's too wide for the card is refused.
 - An action that could be printed as a trait is refused, and the reverse, since neither `on play` nor `always` is printed. So is a keyword that could be printed as an action, a trait or another keyword, or whose last step could, as in "Once, draw a card". Case, "and", "then" and "may" make no difference.
 - A deck is refused if two of its cards, or two of its abilities, do different things and would still read the same. Each deck is judged by itself.
+- No name is banned for looking like the program's own words, so `keyword Choose X:thing` and a parameter called `You` are allowed.
+- `copies` goes from 1 to 999, and anything else is a mistake in the deck for every command. There's no other limit on a deck's size.
 - A label can't start with `#`. Lines end with LF or CR LF, and a line with any other break or control character in it is refused, even a comment.
 - Only a deck's first mistake is reported. Two cards, or two keywords, can't share a name, whatever its case.

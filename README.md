@@ -69,6 +69,8 @@ A player or a thing is `you`, `self` (this card), or `target`, `each` or `a` fol
 
 A phrase or a keyword that players could take for something else is refused, such as `keyword Draw a card`, or an action that reads as a trait. For a lasting bonus that's given once, declare `action <thing> get|gets <bonus> permanently`.
 
+There's no list of banned names, so names that look like the program's own words are yours to avoid. `keyword Choose X:thing` prints "Choose target creature", just as naming a target does, and a parameter called `You` gives a reminder such as "You draws a card".
+
 ## What's proved, and what's tested
 
 Proved, for calls that return:
