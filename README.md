@@ -35,7 +35,7 @@ becomes
       Whenever this card attacks, it gets +1/+0 until end of turn. You may discard a card. If you do, Drain 2.
       (Drain 2: Each opponent loses 2 life. You gain 2 life.)
 
-Indent a line below the one that it belongs to. A line that starts with `#` is a comment. `type`, `cost`, `stats` and `copies` are optional, and a card may have any number of abilities:
+Indent a line below the one that it belongs to. A line that starts with `#` is a comment. `type`, `cost`, `stats` and `copies` (from 1 to 999) are optional, and a card may have any number of abilities:
 
 | An ability starts with | And below it go |
 |-|-|

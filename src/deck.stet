@@ -8,7 +8,9 @@ import ./outline { Entry }
 import ./vocabulary { Vocabulary }
 import ./wording { Wording }
 
-pub type Copies = Int where it >= 1
+const max_copies = 999  // The owner chose this, so that a slip can't fill the disk.
+
+pub type Copies = Int where 1 <= it <= max_copies
 
 // A card's type, cost and stats are printed as they were typed, and may be empty.
 pub data Card {
@@ -39,8 +41,8 @@ fn read_card(entry: Entry, known: Vocabulary, defined: [Frozen<Keyword>]) -> Car
       "type" => card.type_line = value
       "cost" => card.cost = value
       "stats" => card.stats = value
-      else => card.copies =
-        read_copies(value) else fail line.mistake("expected a number of copies, from 1 up")
+      else => card.copies = read_copies(value)
+        else fail line.mistake("expected a number of copies, from 1 to {max_copies}")
     }
   }
 

@@ -32,7 +32,7 @@ test "mistakes in a card name their line" {
   expect complaint("card") == "1: a card needs a name"
   expect complaint("card Imp; card IMP") == "2: there's already a card called IMP"
   expect complaint("card A [ cost 1; cost 2 ]") == "3: this card already has its cost"
-  expect complaint("card A [ copies 0 ]") == "2: expected a number of copies, from 1 up"
+  expect complaint("card A [ copies 0 ]") == "2: expected a number of copies, from 1 to 999"
   expect complaint("card A; cost 1").starts_with("2: expected an indent, or card")
   expect complaint("card A [ you draw a card ]").starts_with("2: expected an ability")
 }

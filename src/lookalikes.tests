@@ -111,6 +111,11 @@ test "keywords may share some of their words with each other and with actions" {
   expect complaint(headings.map(heading => keyword(heading)).join(" ")) == "accepted"
 }
 
+test "names that look like the program's own words are the author's to avoid" {
+  expect complaint("keyword Choose X:thing [ you tap X ]") == "accepted"
+  expect complaint("keyword Gift You:player [ You draws a card ]") == "accepted"
+}
+
 test "whatever is printed for a step or two can't be a keyword's name" {
   set_time_limit(120s)
   abilities = (samples.nested(2) + samples.varied(2)).map(sample => sample.typed())

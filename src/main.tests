@@ -79,6 +79,26 @@ test "the reference has every card, with its keywords spelled out" with scenario
   })
 }
 
+test "a card may have 999 copies" with scenarios {
+  with_deck("card Coin [ copies 999; on play [ you gain 1 gold ] ]", () => {
+    expect run_command("reference deck")
+      == CommandResult { stdout: "Coin (999 copies)\n  Rules:\n    Gain 1 gold.\n" }
+  })
+}
+
+test "more copies are a mistake for every command" with scenarios {
+  copies = each("1000", "99999999999999999999")
+  command = each("text deck", "glossary deck", "reference deck", "sheets deck out")
+  with_deck("card Coin [ copies {copies}; on play [ you gain 1 gold ] ]", () => {
+    expect run_command(command) == CommandResult {
+      exit_code: 1,
+      stderr: "deck:2: expected a number of copies, from 1 to 999\n",
+    }
+
+    expect read_file("out") is none
+  })
+}
+
 test "no command cuts a card with several abilities, or an ability with several lines"
     with scenarios {
   with_deck(

@@ -168,7 +168,7 @@ fn draw_sheet(faces: [Html]) -> Html {
 
 const page_start: Html = embed "sheets.html"
 
-// Passes the page to `add` a sheet at a time, since a deck may ask for any number of copies.
+// Passes the page to `add` a sheet at a time, since a deck may have any number of cards.
 pub fn write<E>(cards: [FittedCard], add: fn([u8]) fails E) {
   add(page_start.text())
   var faces = List<Html>()

@@ -30,3 +30,7 @@ expect_count reference 'In full:' 4500
 "$PROGRAM" sheets deck sheets.html
 expect_count sheets.html '<svg' 1000
 expect_count sheets.html 'turn\.</text>' 9000
+
+printf 'card Coin\n  copies 999\n' > coins
+"$PROGRAM" sheets coins coins.html
+expect_count coins.html '>Coin</text>' 999
