@@ -188,3 +188,18 @@ test "the sheets never replace the deck" with scenarios {
     expect read_file("deck") == "card A"
   })
 }
+
+fn refusal(name: Str) -> CommandResult {
+  CommandResult {
+    exit_code: 2,
+    stderr: "cardtext: {name} isn't a page of sheets, so it was left as it was\n",
+  }
+}
+
+test "the sheets don't replace another deck" with scenarios {
+  with_deck("card Study [ on play [ you draw 2 cards ] ]", () => {
+    write_file("b.cards", "card Rest\n  on play\n    you gain 3 life\n")
+    expect run_command("sheets deck b.cards") == refusal("b.cards")
+    expect run_command("text b.cards") == CommandResult { stdout: "Rest\n  Gain 3 life.\n" }
+  })
+}
