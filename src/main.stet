@@ -8,6 +8,29 @@ import ./outline
 import ./sheets
 import ./vocabulary
 
+// Sheets go only where nothing would be lost, and no file is changed in any other way.
+claim before io.save_or_print(out, _) { out is some(path) and has_nothing_to_lose(path) }
+claim never uses files except [files.read, io.save_or_print]
+
+// What was seen of the path shows that it's no ordinary file, or is empty, or begins as sheets do.
+spec fn has_nothing_to_lose(path: Path) -> Bool {
+  is_standard_stream(path)
+    or (last io.stat(path) returned found
+      and (if found is some(stat) { stat.kind != :file or stat.size == 0 }))
+    or (any io.File.read_exact(file, at, _) returned found {
+      file.name == path.display()
+        and at == 0
+        and found is some(start)
+        and start == sheets.signature.bytes
+    })
+}
+
+// These are written to and never replaced, even where the shell has sent them to a file.
+fn is_standard_stream(path: Path) -> Bool {
+  path.display() is "/dev/stdout" | "/dev/stderr" | "/dev/fd/1" | "/dev/fd/2" | "/proc/self/fd/1"
+    | "/proc/self/fd/2"
+}
+
 // Writes consistent rules text from a deck file's descriptions of card effects.
 data Options { command: Command }
 

@@ -1,5 +1,5 @@
 // These tests run the real main on a simulated machine.
-import server/scenarios { CommandResult, read_file, run_command, write_file }
+import server/scenarios { CommandResult, read_file, read_file_bytes, run_command, write_file }
 import ./helpers { unfold_outline }
 
 fn with_deck(folded: Str, scene: fn()) {
@@ -201,5 +201,52 @@ test "the sheets don't replace another deck" with scenarios {
     write_file("b.cards", "card Rest\n  on play\n    you gain 3 life\n")
     expect run_command("sheets deck b.cards") == refusal("b.cards")
     expect run_command("text b.cards") == CommandResult { stdout: "Rest\n  Gain 3 life.\n" }
+  })
+}
+
+// Pages that people have already saved begin like this, whatever sheets.html says by now.
+const saved_start =
+  "<!doctype html>\n<html lang=\"en\">\n<meta charset=\"utf-8\">\n<title>Cards to cut out</title>"
+
+fn expect_replaced(contents: [u8]) {
+  write_file("out", contents)
+  expect run_command("sheets deck out") == CommandResult {}
+  expect printed_words(read_file("out") else panic("no sheets")) == "A"
+}
+
+fn expect_kept(contents: [u8]) {
+  write_file("out", contents)
+  expect run_command("sheets deck out") == refusal("out")
+  expect read_file_bytes("out") is some(kept) and kept == contents
+}
+
+test "sheets replace an empty file, and sheets that were just made" with scenarios {
+  with_deck("card A", () => {
+    expect_replaced("")
+    write_file("other", "card B")
+    expect run_command("sheets other made") == CommandResult {}
+    expect_replaced(read_file("made") else panic("no sheets"))
+  })
+}
+
+test "a page of sheets is known by its start, whatever follows" (rest: List<u8>) with scenarios {
+  with_deck("card A", () => expect_replaced(concat([saved_start, rest])))
+}
+
+test "a file that holds anything else is kept" (first: u8, rest: List<u8>) with scenarios {
+  with_deck("card A", () => {
+    expect_kept(concat([[first], rest]))
+    expect_kept(concat([[first], saved_start, rest]))
+  })
+}
+
+test "so is one that stops short of that start, or differs from it anywhere" with scenarios {
+  with_deck("card A", () => {
+    for at in 0..saved_start.size {
+      expect_kept("{saved_start[..at]}?{saved_start[at + 1..]}\n<p>My rules</p>\n")
+      if at > 0 { expect_kept(saved_start[..at]) }
+    }
+
+    expect_kept(saved_start.replace("Cards to cut out", "My game") + "\n<p>The rules.</p>\n")
   })
 }

@@ -168,6 +168,11 @@ fn draw_sheet(faces: [Html]) -> Html {
 
 const page_start: Html = embed "sheets.html"
 
+// How every page of sheets begins. Pages that are already saved are known by it, so it can't
+// change.
+pub const signature =
+  "<!doctype html>\n<html lang=\"en\">\n<meta charset=\"utf-8\">\n<title>Cards to cut out</title>"
+
 // Passes the page to `add` a sheet at a time, since a deck may have any number of cards.
 pub fn write<E>(cards: [FittedCard], add: fn([u8]) fails E) {
   add(page_start.text())

@@ -28,3 +28,36 @@ expect_text err 'no such file or folder'
 
 expect_exit 0 "$PROGRAM" --help
 expect_text out usage
+
+# A link is judged by the file that it leads to, and stays a link.
+echo 'my notes' > notes
+ln -s notes notes.html
+expect_exit 2 "$PROGRAM" sheets in notes.html
+expect_text err "notes.html isn't a page of sheets"
+
+ln -s page link
+expect_exit 0 "$PROGRAM" sheets in link
+cp page fresh
+echo 'stale' >> page
+expect_exit 0 "$PROGRAM" sheets in link
+test -L link
+cmp fresh page
+
+# Sending the output to a file doesn't make that file safe to replace.
+expect_exit 2 sh -c '"$PROGRAM" sheets in notes >> notes'
+echo 'my notes' | cmp - notes
+
+# Devices and pipes aren't read, and a standard stream goes wherever the shell sent it.
+expect_exit 0 "$PROGRAM" sheets in /dev/null
+"$PROGRAM" sheets in /dev/stdout | cmp - fresh
+mkfifo pipe
+timeout 60 cat pipe > piped &
+expect_exit 0 timeout 60 "$PROGRAM" sheets in pipe
+wait
+cmp fresh piped
+
+for stream in /dev/stdout /dev/stderr /dev/fd/1 /dev/fd/2; do
+  cp notes log
+  "$PROGRAM" sheets in "$stream" >> log 2>&1
+  cat notes fresh | cmp - log
+done
