@@ -2,7 +2,6 @@
 
 ## Open questions
 - **May one word be both an adjective and a type, as in "artifact creature"?** After `words adjective artifact`, a plain `target artifact` is refused. It could be read either way, but then "that artifact" would have to be told from an artifact creature too.
-- **Should `sheets` protect other files?** It won't replace the deck that it reads, but it replaces any other OUT, so `sheets *.cards` with two decks loses the second. It could refuse an OUT that isn't a page of sheets.
 
 ## Rules that must always hold
 1. Identical effects get identical rules text, whichever card they're on.
@@ -10,6 +9,7 @@
 3. The word "it" appears only when there's one thing it could mean.
 4. Reminders may be dropped to fit a card, but rules text is never cut.
 5. Shorter wording never changes the meaning: cards that do different things never read the same.
+6. Making sheets never changes a file that holds anything but earlier sheets.
 
 ## Other rules
 - Two effects are identical when they have the same steps in the same order. Labels, the order of adjectives and of costs, and whether a keyword was typed or spelled out make no difference. Reordered steps or options are different, and so are "draw 2" and "draw 1" twice.
@@ -28,6 +28,9 @@
 - Keywords are matched from first step to last. The longest wins, then the one with fewer parameters, then the first by name, even if the card was typed with another.
 - A keyword never stands for just a cost or for the action on a `may` line, and can't take `a creature` as an argument.
 - A card gets the largest type, from 9 points down to 6, that its rules fit in. If they don't fit at 6, no sheets are made and the card is named. Reminders take what's left, in order, and `sheets` says which cards lost any. A word is never split, so one that's too wide for the card is refused.
+- A page of sheets is known by its exact bytes up to and including `</title>`, so that start can never change. A link is judged by the file that it leads to, and a file that can't be read isn't replaced.
+- OUT is judged after the deck, so a problem with the deck, or an OUT that is the deck, gives exit code 1 first.
+- /dev/stdout and /dev/stderr, or their numbers in /dev/fd or /proc/self/fd, are devices even where the shell has sent them to a file, so `>> log` adds to the log.
 - An action that could be printed as a trait is refused, and the reverse, since neither `on play` nor `always` is printed. So is a keyword that could be printed as an action, a trait or another keyword, or whose last step could, as in "Once, draw a card". Case, "and", "then" and "may" make no difference.
 - A deck is refused if two of its cards, or two of its abilities, do different things and would still read the same. Each deck is judged by itself.
 - No name is banned for looking like the program's own words, so `keyword Choose X:thing` and a parameter called `You` are allowed.

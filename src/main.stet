@@ -46,11 +46,22 @@ Options is cli.Cli { command as "COMMAND" }
 // A problem that the deck's author can mend.
 type BadDeck { message: Text }
 
+// An OUT that holds something other than sheets.
+type NotSheets { name: Text }
+
 fn load(file: cli.File) -> deck.Deck {
   source = io.read_text(file.path())
   deck.parse(source) catch outline.Mistake { line_number, message } {
     fail BadDeck { message: "{file.text()}:{line_number}: {message}" }
   }
+}
+
+fn can_take_sheets(path: Path) -> Bool {
+  if is_standard_stream(path) { return true }
+  stat = io.stat(path) else return true
+  if stat.kind != :file or stat.size == 0 { return true }
+  io.open(path).read_exact(0, sheets.signature.size) is some(start)
+    and start == sheets.signature.bytes
 }
 
 fn save_sheets(file: cli.File, out: cli.File) {
@@ -66,6 +77,8 @@ fn save_sheets(file: cli.File, out: cli.File) {
     }
   }
 
+  // This comes last, to leave the least time for the file to change.
+  if not can_take_sheets(out.path()) { fail NotSheets { name: out.text() } }
   io.save_or_print(out.path(), add => sheets.write(cards, add))
   for fitted in cards {
     if fitted.dropped_reminders == 0 { continue }
@@ -89,6 +102,8 @@ fn main() -> u8 {
   run(options.command) catch failure {
     return match failure {
       BadDeck(bad) => io.report(1, "{system.unquoted_line(bad.message)}")
+      NotSheets(out) =>
+        io.report(2, "cardtext: {out.name} isn't a page of sheets, so it was left as it was")
       io.Error(error) => io.report(2, "cardtext: {error}")
     }
   }
