@@ -436,3 +436,13 @@ test "what a keyword hides rules out it, however many keywords came before" {
     "{shorthand} keyword Rest [ you untap self ]",
   ).ends_with("Zap 1. Banish this card.")
 }
+
+const artifacts = "words adjective artifact"
+
+test "a deck can have both artifacts and artifact creatures" {
+  expect played("you destroy target artifact", artifacts) == "Destroy target artifact."
+  expect played("you destroy target artifact creature", artifacts)
+    == "Destroy target artifact creature."
+  expect text("when an artifact as part enters [ you untap part ]", artifacts)
+    == "Whenever an artifact enters, untap it."
+}
