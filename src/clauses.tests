@@ -50,3 +50,51 @@ test "a line that fits two phrases is refused" {
   expect complaint("you draw a card", "action <player> draw a card")
     .starts_with("this line fits both")
 }
+
+// Words of each sort, with the noun that each can be and whether it can come before one.
+table Word | noun: Str? | can_lead: Bool {
+  other    | none       | true
+  tapped   | none       | true
+  artifact | "artifact" | true
+  goblin   | "goblin"   | true
+  goblins  | "goblin"   | false
+  creature | "creature" | false
+  dies     | none       | false
+}
+
+// Every run of up to this many words, with no `other` straight after another.
+fn runs(size: Int) -> List<List<Word>> {
+  var found: List<List<Word>> = [[]]
+  if size == 0 { return found }
+  for rest in runs(size - 1) {
+    for word in Word.all {
+      if word != :other or rest.first() != Word.other { found.push([word] + rest) }
+    }
+  }
+
+  found
+}
+
+test "a description is the longest start of the words that's adjectives and then a type" {
+  var known = vocabulary.standard()
+  known.learn(outline.parse("words type goblin|goblins\nwords adjective artifact goblin"))
+  determiner = each("target", "each", "a")
+  for run in runs(4) {
+    line = "{determiner} {run.map(word => "{word.name}").join(" ")}"
+    entries = outline.parse(line)
+    var reader = Reader { vocabulary: known, entry: entries[0] }, scope = Scope {}
+    end = List
+        .filled_by(run.size, at => at)
+        .last_where(at => run[at].noun is not none and run[..at].all(word => word.can_lead)) else {
+      expect reader.term(edit scope, :thing) fails Mistake { .. }
+      continue
+    }
+
+    :entity(Entity { description, .. }) | :any(description) =
+      reader.term(edit scope, :thing) else panic("{line} describes something")
+    adjectives = Set.of(run[..end].filter(word => word != :other).map(word => "{word.name}"))
+    expect (line, reader.at) == (line, end + 2)
+    expect description.noun == run[end].noun and Set.of(description.adjectives) == adjectives
+    expect description.is_other == run[..end].has(:other)
+  }
+}

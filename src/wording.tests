@@ -446,3 +446,34 @@ test "a deck can have both artifacts and artifact creatures" {
   expect text("when an artifact as part enters [ you untap part ]", artifacts)
     == "Whenever an artifact enters, untap it."
 }
+
+// Each place where a description can go, with # standing for it.
+const described: List<Text> = [
+  "on play [ you tap target # ]",
+  "on play [ target # as x; repeat 2 [ you untap x ] ]",
+  "on play [ target # deals 1 damage to target # ]",
+  "on play [ you return each other # to the owner's hand ]",
+  "on play [ you revive target # tapped ]",
+  "on play [ for each # [ you draw a card ] ]",
+  "on play [ if you control another # [ you draw a card ] ]",
+  "on play [ if target # is tapped [ may you sacrifice another # ] ]",
+  "on play [ Duel target # target # ]",
+  "when another # deals damage to another # as x [ you draw a card ]",
+  "activate [ cost you sacrifice another #; you draw a card ]",
+  "always [ each # can't block ]",
+]
+
+test "wherever a description can go, a type reads the same if it's also an adjective" {
+  ability = described[each(0..described.size)].replace("#", each("artifact", "enemy artifact"))
+  declarations = "{shorthand} action <player> revive|revives <thing> tapped"
+  expect text(ability, "{declarations}; {artifacts}") == text(ability, declarations)
+}
+
+test "for keywords, an artifact and an artifact creature are different" {
+  defined = each("artifact", "artifact creature", "creature")
+  typed = each("artifact", "artifact creature", "creature")
+  expect played(
+    "you destroy target {typed}",
+    "{artifacts}; keyword Shatter [ you destroy target {defined} ]",
+  ) == if typed == defined { "Shatter." } else { "Destroy target {typed}." }
+}
