@@ -1,7 +1,7 @@
 # Notes
 
 ## Open questions
-- **May one word be both an adjective and a type, as in "artifact creature"?** After `words adjective artifact`, a plain `target artifact` is refused. It could be read either way, but then "that artifact" would have to be told from an artifact creature too.
+None.
 
 ## Rules that must always hold
 1. Identical effects get identical rules text, whichever card they're on.

@@ -58,6 +58,8 @@ Indent a line below the one that it belongs to. A line that starts with `#` is a
 
 A player or a thing is `you`, `self` (this card), or `target`, `each` or `a` followed by any adjectives and a type, `player` or `opponent`. `other` leaves out this card. To come back to a target, an `each`, or the `a` in a trigger, label it with `as`, as in `when a creature as visitor enters`.
 
+A word may be both an adjective and a type. After `words adjective artifact`, you can write both `target artifact` and `target artifact creature`, which are different to a keyword. A description runs to the last type that it can reach, and the words before that are adjectives.
+
 **Keywords** stand for a run of effects or for one whole ability, and may use the keywords above them. A parameter is a capitalized name and a kind: `number`, `thing`, `player`, `anyone`, `bonus` (as in +1/+1), or a word list such as `resource`.
 
 **Your own vocabulary** goes in the deck file, in the form that `words` prints. A word that isn't declared is refused, so "life" can't become "health" on one card. `<number>` prints as 2, and `<count>` as "two".

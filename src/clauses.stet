@@ -46,24 +46,29 @@ pub fn Reader.expect_end(self) {
   if not @peek().is_empty() { fail @expected("the end of the line") }
 }
 
+fn Reader.peek_noun(self) -> Text? {
+  if @peek() is "player" | "opponent" { return "{@peek()}" }
+  (try @vocabulary.find_word("type", @peek())).plain
+}
+
+// A word may be both an adjective and a type, so this runs to the last type that it can reach.
 fn Reader.description(edit self, starts_with_another: Bool) -> Description {
   var is_other = starts_with_another, adjectives = List<Text>()
+  var longest: (Description, Int)? = none
   loop {
     if @eat("other") { is_other = true }
+    if @peek_noun() is some(noun) {
+      longest = (Description { is_other, adjectives: adjectives.sorted(), noun }, @at + 1)
+    }
+
     adjective = @vocabulary.find_word("adjective", @peek()) else break
     adjectives.push_unique(adjective.plain)
     @at += 1
   }
 
-  noun: Text = if @peek() is "player" | "opponent" {
-    @peek()
-  } else {
-    (@vocabulary.find_word("type", @peek()) else fail @expected("a known adjective or type")).plain
-  }
-
-  @at += 1
-  description = Description { is_other, adjectives: adjectives.sorted(), noun }
-  if is_other and description.is_player() {
+  (description, end) = longest else fail @expected("a known adjective or type")
+  @at = end
+  if description.is_other and description.is_player() {
     fail @entry.mistake("`other` means other than this card. For a player, write `opponent`")
   }
 
