@@ -58,7 +58,7 @@ Indent a line below the one that it belongs to. A line that starts with `#` is a
 
 A player or a thing is `you`, `self` (this card), or `target`, `each` or `a` followed by any adjectives and a type, `player` or `opponent`. `other` leaves out this card. To come back to a target, an `each`, or the `a` in a trigger, label it with `as`, as in `when a creature as visitor enters`.
 
-A word may be both an adjective and a type. After `words adjective artifact`, you can write both `target artifact` and `target artifact creature`, which are different to a keyword. A description runs to the last type that it can reach, and the words before that are adjectives.
+A word may be both an adjective and a type. After `words adjective artifact`, you can write both `target artifact` and `target artifact creature`, which are different to a keyword. A description runs to the last type that it can reach, and the words before that are adjectives. Those that are also types are printed last, as in "enemy artifact creature".
 
 **Keywords** stand for a run of effects or for one whole ability, and may use the keywords above them. A parameter is a capitalized name and a kind: `number`, `thing`, `player`, `anyone`, `bonus` (as in +1/+1), or a word list such as `resource`.
 

@@ -58,7 +58,9 @@ fn Reader.description(edit self, starts_with_another: Bool) -> Description {
   loop {
     if @eat("other") { is_other = true }
     if @peek_noun() is some(noun) {
-      longest = (Description { is_other, adjectives: adjectives.sorted(), noun }, @at + 1)
+      adjectives.sort()
+      also_types = adjectives.filter(word => @vocabulary.find_word("type", word) is not none)
+      longest = (Description { is_other, adjectives, noun, also_types }, @at + 1)
     }
 
     adjective = @vocabulary.find_word("adjective", @peek()) else break

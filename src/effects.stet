@@ -9,6 +9,12 @@ pub data Description {
   is_other: Bool,          // not the card itself
   adjectives: List<Text>,  // sorted, so that the order they were typed in is lost
   noun: Text,
+  also_types: List<Text> = [],  // the adjectives that are types too, as "artifact" may be
+}
+
+// Adjectives that are types too stay next to the noun, as in "enemy artifact creature".
+pub fn Description.words(self) -> Text {
+  (@adjectives.sorted_by(word => @also_types.has(word)) + [@noun]).join(" ")
 }
 
 pub fn Description.is_player(self) -> Bool { @noun is "player" | "opponent" }

@@ -79,6 +79,47 @@ test "the reference has every card, with its keywords spelled out" with scenario
   })
 }
 
+test "a deck with artifacts and artifact creatures" with scenarios {
+  with_deck(
+    """
+      words adjective artifact;
+      keyword Shatter [ you destroy target artifact ]
+      card Smash [ on play [ you destroy target artifact ] ]
+      card Scrap [ on play [ you destroy target artifact creature ] ]
+      card Rust [ on play [ you banish target artifact enemy creature ] ]
+      card Corrode [ on play [ you banish target enemy artifact creature ] ]
+      card Oil Can [ when an artifact as part enters [ you untap part ] ]
+      card Forge [ activate [
+        cost you sacrifice an artifact;
+        each artifact friendly creature gets +1/+1 until end of turn
+      ] ]
+      """,
+    () => {
+      expect run_command("text deck").stdout == """
+        Smash
+          Shatter.
+          (Shatter: Destroy target artifact.)
+
+        Scrap
+          Destroy target artifact creature.
+
+        Rust
+          Banish target enemy artifact creature.
+
+        Corrode
+          Banish target enemy artifact creature.
+
+        Oil Can
+          Whenever an artifact enters, untap it.
+
+        Forge
+          Sacrifice an artifact: Each friendly artifact creature gets +1/+1 until end of turn.
+
+        """
+    },
+  )
+}
+
 test "a card may have 999 copies" with scenarios {
   with_deck("card Coin [ copies 999; on play [ you gain 1 gold ] ]", () => {
     expect run_command("reference deck")

@@ -167,7 +167,7 @@ pub fn Context.name(edit self, term: Term) -> Text {
 type Determiner = a | target | each
 
 fn Context.introduce(edit self, determiner: Determiner, description: Description) -> Text {
-  noun = (description.adjectives + [description.noun]).join(" ")
+  noun = description.words()
 
   // Once anything else has come up, a bare "other" could mean other than that.
   says_other = description.is_other and not @has_rival(:this_card)

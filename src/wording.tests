@@ -477,3 +477,23 @@ test "for keywords, an artifact and an artifact creature are different" {
     "{artifacts}; keyword Shatter [ you destroy target {defined} ]",
   ) == if typed == defined { "Shatter." } else { "Destroy target {typed}." }
 }
+
+test "adjectives that are also types come last, however they were typed" {
+  var words: List<Text> = ["artifact", "enemy", "goblin", "tapped"]
+  for at in 1..words.size { words.swap(at, each(0..at + 1)) }
+  expect played(
+    "you banish target {words.join(" ")} creature",
+    "words adjective goblin artifact; words type goblin",
+  ) == "Banish target enemy tapped artifact goblin creature."
+}
+
+test "the article suits the adjective that's printed first" {
+  expect played("you sacrifice an artifact friendly creature", artifacts)
+    == "Sacrifice a friendly artifact creature."
+}
+
+test "moving an adjective doesn't reorder the costs" {
+  costs = "cost you tap a damaged creature; cost you tap an artifact enemy creature"
+  expect text("activate [ {costs}; you draw a card ]", artifacts)
+    == "Tap an enemy artifact creature, tap a damaged creature: Draw a card."
+}
