@@ -497,3 +497,31 @@ test "moving an adjective doesn't reorder the costs" {
   expect text("activate [ {costs}; you draw a card ]", artifacts)
     == "Tap an enemy artifact creature, tap a damaged creature: Draw a card."
 }
+
+test "an artifact creature counts among the artifacts, and is recalled as a creature" {
+  expect played(
+    "you tap target artifact as part; you untap target artifact creature; you destroy part",
+    artifacts,
+  )
+    == "Tap target artifact, then untap target artifact creature, then destroy the first targeted artifact."
+  expect played(
+    "you tap target artifact creature; you untap target artifact as part; you destroy part",
+    artifacts,
+  )
+    == "Tap target artifact creature, then untap target artifact, then destroy the second targeted artifact."
+  expect played(
+    "you tap target artifact creature as golem; you untap target artifact; you destroy golem",
+    artifacts,
+  ) == "Tap target artifact creature, then untap target artifact, then destroy that creature."
+  expect played(
+    "you tap target artifact as part; you untap target creature; you destroy part",
+    artifacts,
+  ) == "Tap target artifact, then untap target creature, then destroy that artifact."
+}
+
+test "a loop's artifact is told from an artifact creature that has just come up again" {
+  expect played(
+    "target artifact creature as golem; for each artifact as part [ you tap golem; you untap part ]",
+    artifacts,
+  ).ends_with("For each artifact, tap that creature, then untap the artifact in question.")
+}
