@@ -67,6 +67,24 @@ table Cue         | nouns: Str {
   each_opponent   | "player opponent"
   some_player     | "player opponent"
   someone         | "creature player opponent"
+  first_artifact  | "artifact"
+  second_artifact | "artifact"
+  new_artifact    | "artifact"
+  each_artifact   | "artifact"
+  target_golem    | "artifact creature"
+  new_golem       | "artifact creature"
+  each_golem      | "artifact creature"
+}
+
+fn golem(id: Int, role: effects.Role) -> Term {
+  description = Description {
+    is_other: false,
+    adjectives: ["artifact"],
+    noun: "creature",
+    also_types: ["artifact"],
+  }
+
+  :entity(Entity { id, role, description })
 }
 
 // The term that the program names, or none for a deck's own words.
@@ -82,15 +100,24 @@ fn Cue.term(self) -> Term? {
     :some_thing => Term.parameter("X", :thing)
     :some_player => Term.parameter("P", :player)
     :someone => Term.parameter("A", :anyone)
+    :first_artifact | :second_artifact => entity(Int(self), :target, "artifact")
+    :new_artifact => entity(Int(self), :trigger, "artifact")
+    :each_artifact => entity(Int(self), :each, "artifact")
+    :target_golem => golem(Int(self), :target)
+    :new_golem => golem(Int(self), :trigger)
+    :each_golem => golem(Int(self), :each)
     :capitalized | :possessive => none
   }
 }
 
-// Whether the text brought it in with this role and noun. An opponent is a player too.
+// Whether the text brought it in with this role and noun. An opponent is a player too, and an
+// artifact creature is an artifact.
 fn Cue.was_called(self, role: effects.Role, noun: Str) -> Bool {
   some(:entity(own)) = @term() else return false
   own.role == role
-    and (own.description.noun == noun or (own.description.noun, noun) == ("opponent", "player"))
+    and (own.description.noun == noun
+      or (own.description.noun, noun) == ("opponent", "player")
+      or (@name.ends_with("golem") and noun == "artifact"))
 }
 
 // What a reader could take the words for, after all that was said. None if they don't look back.
@@ -104,23 +131,26 @@ fn readings(words: Str, said: [Cue]) -> List<Cue>? {
       if fitting.last() is some(last) and last.was_called(:each, noun) { return [last] }
       Set.of(fitting).keys()
     }
-    ["the", noun, "in", "question"] => known.filter(cue => cue.name == "each_{noun}")
+    ["the", noun, "in", "question"] =>
+      known.filter(cue => cue.name.replace("golem", "creature") == "each_{noun}")
     ["the", "triggering", noun] => known.filter(cue => cue.was_called(:trigger, noun))
     ["the", "targeted", noun] => known.filter(cue => cue.was_called(:target, noun))
-    ["the", ordinal, "targeted", noun] => {
+    ["the", ordinal, role, noun] if role is "targeted" | "triggering" => {
       position = ["first", "second", "third"].find(ordinal) else panic("no cue is the {ordinal}")
-      targets = known.filter(cue => cue.was_called(:target, noun))
-      if targets.get(position) is some(cue) { [cue] } else { [] }
+      peers = known.filter(
+        cue => cue.was_called(if role == "targeted" { :target } else { :trigger }, noun)
+      )
+      if peers.get(position) is some(cue) { [cue] } else { [] }
     }
     else => none
   }
 }
 
 // Tries every way for the text to go on, and returns how many names looked back.
-fn check_names(context: Context, said: [Cue], length: Int) -> Int {
+fn check_names(context: Context, choices: [Cue], said: [Cue], length: Int) -> Int {
   if said.size == length { return 0 }
   var checked = 0
-  for cue in Cue.all {
+  for cue in choices {
     var next = copy context
     if cue.term() is some(term) {
       words = next.name(term)
@@ -132,7 +162,7 @@ fn check_names(context: Context, said: [Cue], length: Int) -> Int {
       next.hear(if cue == :capitalized { "a Creature token" } else { "a creature's name" })
     }
 
-    checked += check_names(next, said + [cue], length)
+    checked += check_names(next, choices, said + [cue], length)
   }
 
   checked
@@ -140,5 +170,13 @@ fn check_names(context: Context, said: [Cue], length: Int) -> Int {
 
 test "a name that looks back can only be read as the one that it's for" {
   set_time_limit(120s)
-  expect check_names(Context(), [], 5) > 50_000
+  expect check_names(Context(), Cue.all.filter(cue => not cue.nouns.contains("artifact")), [], 5)
+    > 50_000
+}
+
+test "so can one among artifacts, creatures and artifact creatures" {
+  set_time_limit(120s)
+  choices =
+    Cue.all.filter(cue => cue.nouns.contains("artifact") or cue is :first_creature | :visitor)
+  expect check_names(Context(), choices, [], 5) > 10_000
 }

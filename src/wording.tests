@@ -525,3 +525,58 @@ test "a loop's artifact is told from an artifact creature that has just come up 
     artifacts,
   ).ends_with("For each artifact, tap that creature, then untap the artifact in question.")
 }
+
+const forge = """
+  words adjective artifact Artifact non-artifact;
+  action <player> build|builds a <adjective> <token>;
+  keyword Scrap [ you destroy target artifact creature ]
+  keyword Melt [ you sacrifice an artifact creature ]
+  keyword Assemble A:adjective [ you build a A Soldier ]
+  """
+
+// Each way to bring up something else, and what a target artifact from before is then called.
+const interruptions: List<(Text, Text)> = [
+  ("you tap target enemy artifact creature", "the first targeted artifact"),
+  ("you tap target Artifact creature", "the first targeted artifact"),
+  ("Scrap", "the first targeted artifact"),
+  ("you sacrifice an artifact creature", "the targeted artifact"),
+  ("you tap each artifact creature", "the targeted artifact"),
+  ("Melt", "the targeted artifact"),
+  ("you build an artifact Soldier", "the targeted artifact"),
+  ("Assemble artifact", "the targeted artifact"),
+  ("if self is artifact [ you win the game ]", "the targeted artifact"),
+  ("you tap target enemy creature", "that artifact"),
+  ("you tap target non-artifact creature", "that artifact"),
+  ("you build a tapped Soldier", "that artifact"),
+]
+
+test "that artifact isn't said once anything else has been called an artifact" {
+  (step, name) = interruptions[each(0..interruptions.size)]
+  between = each(step, either("you win the game", step))
+  written = played("you tap target artifact as part; {between}; you destroy part", forge)
+  expect written.lower_ascii().ends_with("destroy {name}.")
+}
+
+test "calling a thing an artifact doesn't rule out it" {
+  expect played("if target creature as c is artifact [ you destroy c ]", artifacts)
+    == "If target creature is artifact, destroy it."
+}
+
+test "the artifact in question has one reading, whichever loops are around it" {
+  others: List<Text> =
+    each([], ["artifact creature"], ["enemy creature"], ["artifact spell", "artifact creature"])
+  position = each(0..others.size + 1)
+  loops = others[..position] + ["artifact as part"] + others[position..]
+  finished = each("", "for each artifact token [ you draw a card ];")
+  written = played(
+    "{finished} {loops.map(over => "for each {over} [ ").join("")} you sacrifice an artifact; you tap part {"] ".repeat(loops.size)}",
+    artifacts,
+  )
+  ordinal = if others.any(over => over.contains("artifact")) {
+    ["first ", "second ", "third "][position]
+  } else {
+    ""
+  }
+
+  expect written.ends_with("tap the {ordinal}artifact in question.")
+}
