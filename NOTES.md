@@ -10,6 +10,7 @@ None.
 4. Reminders may be dropped to fit a card, but rules text is never cut.
 5. Shorter wording never changes the meaning: cards that do different things never read the same.
 6. Making sheets never changes a file that holds anything but earlier sheets.
+7. "That artifact", "the targeted artifact" and the like have just one reading, the right one, also among artifact creatures.
 
 ## Other rules
 - Two effects are identical when they have the same steps in the same order. Labels, the order of adjectives and of costs, and whether a keyword was typed or spelled out make no difference. Reordered steps or options are different, and so are "draw 2" and "draw 1" twice.
@@ -18,6 +19,8 @@ None.
 - A deck's words, phrases and keywords can't contain "it" or "its". A card's name, type, cost and stats are free text.
 - Where "that creature" could mean two things, the text says "the targeted creature", "the triggering creature", "the second targeted creature", or for a loop's own, "the creature in question". In a reminder, a parameter may be one of the two.
 - Targets are counted from the top of the ability, through every option. A target inside a keyword is counted too, after the keyword's arguments. An opponent counts among the players, but not the reverse.
+- An artifact creature counts among the artifacts, even if the adjective's case differs, but is recalled as a creature. A plain artifact doesn't count among the creatures. An adjective by itself, as in "if target creature is artifact", rules out "that artifact" but not "it".
+- Under headings for both each artifact and each artifact creature, "the artifact in question" is numbered from the outermost heading, as in "the first artifact in question".
 - The options above count against "it", "that creature" and "another", since a player reads them all. But an option of `choose one` is worded without them if it names nothing from before the choice, has no `other`, and there's at most one target in it and before the choice.
 - Each target is chosen once and separately, so two targets may be the same creature.
 - "If …", "For each …" and the like cover the rest of their sentence, or else the list below them.

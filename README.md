@@ -58,7 +58,7 @@ Indent a line below the one that it belongs to. A line that starts with `#` is a
 
 A player or a thing is `you`, `self` (this card), or `target`, `each` or `a` followed by any adjectives and a type, `player` or `opponent`. `other` leaves out this card. To come back to a target, an `each`, or the `a` in a trigger, label it with `as`, as in `when a creature as visitor enters`.
 
-A word may be both an adjective and a type. After `words adjective artifact`, you can write both `target artifact` and `target artifact creature`, which are different to a keyword. A description runs to the last type that it can reach, and the words before that are adjectives. Those that are also types are printed last, as in "enemy artifact creature".
+A word may be both an adjective and a type. After `words adjective artifact`, you can write both `target artifact` and `target artifact creature`, which are different to a keyword. A description runs to the last type that it can reach, and the words before that are adjectives. Those that are also types are printed last, as in "enemy artifact creature". An artifact creature counts among the artifacts, so a card may say "the second targeted artifact".
 
 **Keywords** stand for a run of effects or for one whole ability, and may use the keywords above them. A parameter is a capitalized name and a kind: `number`, `thing`, `player`, `anyone`, `bonus` (as in +1/+1), or a word list such as `resource`.
 
@@ -84,4 +84,4 @@ Proved, for calls that return:
 
 Checked on every deck: **no two cards that do different things read the same,** and nor do any two abilities. The finished texts are compared, and it's proved that a deck which fails this is refused. Cards in different decks aren't compared. Refusing a misleading phrase or keyword even when no other card clashes with it is only tested, and doesn't find every one.
 
-Only tested: **identical effects get identical text.** That's tried on two sets of over 10,000 small abilities, each typed in two ways: every nesting of up to four parts from a few steps, and smaller ones with each kind of trigger, costs, traits, adjectives and `other`. The same abilities show that different ones do get different text, and are used to count what each "it" could mean. That "that creature", "the second targeted player" and the like have one reading is tried after every run of up to five mentions of 14 kinds. Reading deck files, the grammar, reminders and the plain-text listings are tested by examples.
+Only tested: **identical effects get identical text.** That's tried on two sets of over 10,000 small abilities, each typed in two ways: every nesting of up to four parts from a few steps, and smaller ones with each kind of trigger, costs, traits, adjectives and `other`. The same abilities show that different ones do get different text, and are used to count what each "it" could mean. That "that creature", "the second targeted player" and the like have one reading is tried after every run of up to five mentions of 14 kinds, and again with nine kinds of artifact, creature and artifact creature. Reading deck files, the grammar, reminders and the plain-text listings are tested by examples.

@@ -5,8 +5,9 @@ import ./english
 
 pub type Mention =
   | spoken(Term)
-  | implied(Term)  // by a keyword, so that only a player who knows the keyword has it in mind
-  | noun(Text)     // any other word that may name something, such as the card in "draw a card"
+  | implied(Term)    // by a keyword, so that only a player who knows the keyword has it in mind
+  | noun(Text)       // any other word that may name something, such as the card in "draw a card"
+  | adjective(Text)  // no rival for "it", but "is artifact" is one for "that artifact"
 
 // Words that "it" can't be taken to mean. Any other word might name a thing, since a deck can
 // bring in its own.
@@ -18,20 +19,34 @@ const harmless_words: Set<Text> = Set.of(
 fn Mention.term(self) -> Term? {
   match self {
     :spoken(term) | :implied(term) => term
-    :noun(_) => none
+    :noun(_) | :adjective(_) => none
   }
 }
 
 fn Mention.is_rival_of(self, term: Term) -> Bool {
-  other = @term() else return true
+  other = @term() else return self is :noun(_)
   other != term and other.kind() is :thing | :anyone
+}
+
+// Whether the adjective is the description's type, in any case.
+fn is_type_of(adjective: Str, description: Description) -> Bool {
+  not description.is_player() and unicode.name_key(adjective) == unicode.name_key(description.noun)
+}
+
+// Whether an adjective puts the first among the second's type, as with an artifact creature.
+fn is_also(own: Description, other: Description) -> Bool {
+  own.adjectives.any(word => is_type_of(word, other))
 }
 
 // Whether "that NOUN" could be taken to mean this.
 fn Mention.answers_to(self, description: Description) -> Bool {
   noun = match (self, @term()) {
     (:noun(word), _) => word
-    (_, some(:entity(Entity { description: own, .. }) | :any(own))) => own.noun
+    (:adjective(word), _) => return is_type_of(word, description)
+    (_, some(:entity(Entity { description: own, .. }) | :any(own))) => {
+      if is_also(own, description) { return true }
+      own.noun
+    }
     (_, some(:parameter(_, slot))) =>
       return slot == :anyone or slot == (if description.is_player() { :player } else { :thing })
     else => return false
@@ -44,8 +59,11 @@ fn Mention.answers_to(self, description: Description) -> Bool {
   }
 }
 
-// What one ability has said, in order of first mention.
-pub type Context { mentions: List<Mention> }
+// What one ability has said.
+pub type Context {
+  mentions: List<Mention>,     // in order of first mention
+  pub loops: List<Term> = [],  // what each heading that covers this point is over, outermost first
+}
 
 pub fn Context.new() -> Context { Context { mentions: [] } }
 
@@ -100,6 +118,8 @@ pub fn Context.hear(edit self, text: Str) {
   }
 }
 
+pub fn Context.hear_adjective(edit self, word: Str) { @add(:adjective(word)) }
+
 fn Context.has_rival(self, term: Term) -> Bool {
   @mentions.any(mention => mention.is_rival_of(term))
 }
@@ -121,7 +141,9 @@ spec fn Context.is_only_thing(self, term: Term) -> Bool {
     and may_be_thing(term)
     and @mentions.has(:spoken(term))
     and every mention in @mentions {
-      mention is :spoken(other) | :implied(other) and (other == term or not may_be_thing(other))
+      mention is :adjective(_)
+        or (mention is :spoken(other) | :implied(other)
+          and (other == term or not may_be_thing(other)))
     }
 }
 
@@ -188,22 +210,45 @@ fn Context.introduce(edit self, determiner: Determiner, description: Description
 // Names an entity again, in the fewest words that tell it from the others.
 fn Context.recall(edit self, entity: Entity) -> Text {
   noun = entity.description.noun
+
+  // "That creature" makes an artifact creature the nearest artifact again.
+  for word in entity.description.adjectives {
+    if not is_type_of(word, entity.description) { @hear_adjective(word) }
+  }
+
   alike = @mentions.filter(mention => mention.answers_to(entity.description))
   own = Mention.spoken(:entity(entity))
   if alike.size == 1 or (entity.role == :each and alike.last() == own) { return "that {noun}" }
 
   // From here on, "that creature" could be taken for this one, and not for a loop's.
   @add(:noun(noun))
-  if entity.role == :each { return "the {noun} in question" }
+  if entity.role == :each { return @in_question(entity) }
 
-  // An opponent counts among the players, but not the reverse.
+  // An opponent counts among the players, and an artifact creature among the artifacts, but not
+  // the reverse.
   peers = alike.filter(
     mention => mention.term() is some(:entity(peer))
       and peer.role == entity.role
-      and (peer.description.noun == noun or (noun == "player" and peer.description.is_player()))
+      and (peer.description.noun == noun
+        or (noun == "player" and peer.description.is_player())
+        or is_also(peer.description, entity.description))
   )
   role = if entity.role == :target { "targeted" } else { "triggering" }
   if peers.size == 1 { return "the {role} {noun}" }
   position = peers.find(own) else panic("a recalled entity has been mentioned")
   "the {english.ordinal(position + 1)} {role} {noun}"
+}
+
+// A loop over artifacts may be inside one over artifact creatures, or around it.
+fn Context.in_question(self, entity: Entity) -> Text {
+  noun = entity.description.noun
+  peers = @loops.filter(
+    over => over is :entity(peer)
+      and (peer == entity or is_also(peer.description, entity.description))
+  )
+  if peers.size > 1 and peers.find(:entity(entity)) is some(position) {
+    return "the {english.ordinal(position + 1)} {noun} in question"
+  }
+
+  "the {noun} in question"
 }

@@ -95,7 +95,10 @@ fn Writer.term(edit self, term: Term, is_singular: Bool) -> Text {
       @context.hear(name)
       name
     }
-    :word("adjective", word) => word.plain
+    :word("adjective", word) => {
+      @context.hear_adjective(word.plain)
+      word.plain
+    }
     :word(_, word) => {
       @context.hear(word.plain)
       word.pick(is_singular)
@@ -374,7 +377,9 @@ fn Writer.repetition(edit self, over: Term, body: [Effect], depth: Int) {
     else => @prose.say("for {@context.name(over)}")
   }
 
+  @context.loops.push(over)
   @nested(body, depth)
+  _ = @context.loops.pop()
 }
 
 // A player may take just one option, but reads them all in order to choose.
