@@ -207,13 +207,22 @@ fn Context.introduce(edit self, determiner: Determiner, description: Description
   "{words} other than this card"
 }
 
+fn Context.has_had_loop_over(self, word: Str, besides: Entity) -> Bool {
+  @mentions.any(
+    mention => mention is :spoken(:entity(other))
+      and other.role == :each
+      and other != besides
+      and is_type_of(word, other.description)
+  )
+}
+
 // Names an entity again, in the fewest words that tell it from the others.
 fn Context.recall(edit self, entity: Entity) -> Text {
   noun = entity.description.noun
 
-  // "That creature" makes an artifact creature the nearest artifact again.
+  // "That creature" makes an artifact creature nearer than a loop's artifact.
   for word in entity.description.adjectives {
-    if not is_type_of(word, entity.description) { @hear_adjective(word) }
+    if @has_had_loop_over(word, entity) { @hear_adjective(word) }
   }
 
   alike = @mentions.filter(mention => mention.answers_to(entity.description))
