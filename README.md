@@ -80,7 +80,7 @@ Proved, for calls that return:
 - **A thing is named "it" exactly when the writer has noted it, and no other thing or noun.** Naming a thing always notes it. Noting the nouns of a phrase and what a keyword brings up is only tested, as is when an option may leave the options above it out of account. So is the use of "itself".
 - **Every card is laid out with every word of its rules, in order,** or else no sheets are made. That cards with room for their rules are accepted is only tested.
 - **Every row of text is drawn inside its card's margins, and every card inside its sheet,** by the program's own measure of the text. That each row does get drawn, at its indent and clear of the others, and that a sheet fits the paper, is only tested, by reading the page back. No test opens it in a browser.
-- **Sheets are saved over an ordinary file only if it was just seen to be empty, or to begin as a page of sheets does,** and the program changes files in no other way. Standard output and error go wherever the shell sent them, and a file that another program writes while the sheets are being drawn isn't noticed. That the start it looks for is the one that pages have, that earlier sheets do get replaced, and that links are followed, are only tested.
+- **Sheets are saved over an ordinary file only if it was just seen to be empty, or to begin as a page of sheets does,** and the program changes files in no other way. Standard output and error go wherever the shell sent them, and a file that another program writes while the sheets are being drawn isn't noticed. That the start it looks for is the one that pages have, which names are standard output and error, that earlier sheets do get replaced, and that links are followed, are only tested.
 
 Checked on every deck: **no two cards that do different things read the same,** and nor do any two abilities. The finished texts are compared, and it's proved that a deck which fails this is refused. Cards in different decks aren't compared. Refusing a misleading phrase or keyword even when no other card clashes with it is only tested, and doesn't find every one.
 
