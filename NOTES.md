@@ -1,7 +1,8 @@
 # Notes
 
 ## Open questions
-None.
+1. If Mentor gives Elusive, does "destroy target creature with Mentor" count as giving Elusive? For now it doesn't, in the glossary or in the rule of one name, since that card gives nothing. It does get Elusive's reminder. Only the definitions of keywords that a card has or gives are followed.
+2. Are a keyword's arguments part of its name? If `Price 1 2` and `Price 2 1` stand for the same costs, a deck that has or gives both is refused for now, since identical effects would get different text.
 
 ## Rules that must always hold
 1. Identical effects get identical rules text, whichever card they're on.
@@ -11,6 +12,8 @@ None.
 5. Shorter wording never changes the meaning: cards that do different things never read the same.
 6. Making sheets never changes a file that holds anything but earlier sheets.
 7. "That artifact", "the targeted artifact" and the like have just one reading, the right one, also among artifact creatures.
+8. In one deck, an ability never goes by two names, and asking about a keyword never misses an ability that fits its definition.
+9. Every keyword that a card's rules or reminders name has its reminder on that card, unless it's dropped for room.
 
 ## Other rules
 - Two effects are identical when they have the same steps in the same order. Labels, the order of adjectives and of costs, and whether a keyword was typed or spelled out make no difference. Reordered steps or options are different, and so are "draw 2" and "draw 1" twice.
@@ -20,7 +23,7 @@ None.
 - Where "that creature" could mean two things, the text says "the targeted creature", "the triggering creature", "the second targeted creature", or for a loop's own, "the creature in question". In a reminder, a parameter may be one of the two.
 - Targets are counted from the top of the ability, through every option. A target inside a keyword is counted too, after the keyword's arguments. An opponent counts among the players, but not the reverse.
 - An artifact creature counts among the artifacts, even if the adjective's case differs, but is recalled as a creature. A plain artifact doesn't count among the creatures. An adjective by itself, as in "if target creature is artifact", rules out "that artifact" but not "it".
-- Under headings for both each artifact and each artifact creature, "the artifact in question" is numbered from the outermost heading, as in "the first artifact in question".
+- Under headings for both each artifact and each artifact creature, "the artifact in question" is numbered from the outermost heading, as in "the first artifact in question". So is "the player in question" under headings for both each player and each opponent.
 - The options above count against "it", "that creature" and "another", since a player reads them all. But an option of `choose one` is worded without them if it names nothing from before the choice, has no `other`, and there's at most one target in it and before the choice.
 - Each target is chosen once and separately, so two targets may be the same creature.
 - "If …", "For each …" and the like cover the rest of their sentence, or else the list below them.
@@ -30,6 +33,14 @@ None.
 - The player who takes a `may` action decides on it. If a thing takes it, you decide.
 - Keywords are matched from first step to last. The longest wins, then the one with fewer parameters, then the first by name, even if the card was typed with another.
 - A keyword never stands for just a cost or for the action on a `may` line, and can't take `a creature` as an argument.
+- The name of a keyword that's given or asked about counts as a noun, and so do the words among its arguments. So it rules out "it", and a name such as Creature Bane rules out "that creature". What its definition mentions doesn't count, nor do its targets.
+- A given keyword's arguments are printed as they are after the keyword by itself, as in "gains Price 1 and 2". Where one keyword's name starts with another's, the longest that fits the words is meant.
+- `with K` comes before "other than this card". Gaining and losing a keyword come last among an ability's costs.
+- When a definition is matched, what it gives or asks about is compared by name. So "gains Scavenge" doesn't fit a definition that says "gains Salvage 1", even if Scavenge is `Salvage 1`.
+- A line that fits a declared phrase, or a keyword's parameters, with no `with K` is read that way. A declared phrase also wins over `gains K`, `loses K` and `has K`, even after a subject with `with K`. Such a line names no keyword.
+- The forms for giving and asking don't make any declaration misleading. A deck is still refused if two of its abilities come to read the same.
+- Asking about Salvage and having `Salvage 2` get a reminder each, since their arguments differ. A keyword's reminder comes before those of the keywords in its arguments.
+- A deck that gives an ability two names, or asks in a way that would miss one, is refused at the later of the two cards. Keywords that no card has, gives or asks about don't count.
 - A card gets the largest type, from 9 points down to 6, that its rules fit in. If they don't fit at 6, no sheets are made and the card is named. Reminders take what's left, in order, and `sheets` says which cards lost any. A word is never split, so one that's too wide for the card is refused.
 - A page of sheets is known by its exact bytes up to and including `</title>`, so that start can never change. A link is judged by the file that it leads to, and a file that can't be read isn't replaced.
 - OUT is judged after the deck, so a problem with the deck, or an OUT that is the deck, gives exit code 1 first.
