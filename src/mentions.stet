@@ -38,6 +38,12 @@ fn is_also(own: Description, other: Description) -> Bool {
   own.adjectives.any(word => is_type_of(word, other))
 }
 
+// An opponent counts among the players, and an artifact creature among the artifacts, but not the
+// reverse.
+fn counts_among(own: Description, other: Description) -> Bool {
+  own.noun == other.noun or (other.noun == "player" and own.is_player()) or is_also(own, other)
+}
+
 // Whether "that NOUN" could be taken to mean this.
 fn Mention.answers_to(self, description: Description) -> Bool {
   noun = match (self, @term()) {
@@ -233,14 +239,10 @@ fn Context.recall(edit self, entity: Entity) -> Text {
   @add(:noun(noun))
   if entity.role == :each { return @in_question(entity) }
 
-  // An opponent counts among the players, and an artifact creature among the artifacts, but not
-  // the reverse.
   peers = alike.filter(
     mention => mention.term() is some(:entity(peer))
       and peer.role == entity.role
-      and (peer.description.noun == noun
-        or (noun == "player" and peer.description.is_player())
-        or is_also(peer.description, entity.description))
+      and counts_among(peer.description, entity.description)
   )
   role = if entity.role == :target { "targeted" } else { "triggering" }
   if peers.size == 1 { return "the {role} {noun}" }
@@ -248,12 +250,12 @@ fn Context.recall(edit self, entity: Entity) -> Text {
   "the {english.ordinal(position + 1)} {role} {noun}"
 }
 
-// A loop over artifacts may be inside one over artifact creatures, or around it.
+// A loop over artifacts may be inside one over artifact creatures, or around it, and so may one
+// over players and one over opponents.
 fn Context.in_question(self, entity: Entity) -> Text {
   noun = entity.description.noun
   peers = @loops.filter(
-    over => over is :entity(peer)
-      and (peer == entity or is_also(peer.description, entity.description))
+    over => over is :entity(peer) and counts_among(peer.description, entity.description)
   )
   if peers.size > 1 and peers.find(:entity(entity)) is some(position) {
     return "the {english.ordinal(position + 1)} {noun} in question"

@@ -280,7 +280,22 @@ test "that creature isn't said where a parameter or a deck's word could be the o
 test "that player isn't said just after an outer loop's opponent" {
   expect played(
     "for each opponent as o [ for each player as p [ o draws a card; p loses 1 life ] ]"
-  ).ends_with("the opponent in question draws a card, then the player in question loses 1 life.")
+  )
+    .ends_with(
+      "the opponent in question draws a card, then the second player in question loses 1 life."
+    )
+}
+
+test "the player in question is numbered only under a loop over opponents too" {
+  expect played(
+    "for each player as host [ for each opponent as foe [ host draws 1 card; foe discards 1 card ] ]"
+  ) == """
+    For each player:
+    – For each opponent, the first player in question draws a card, then the opponent in question discards a card.
+    """
+  expect played(
+    "for each opponent [ you draw a card ]; for each player as p [ self deals 1 damage to an opponent; p draws a card ]"
+  ).ends_with("then the player in question draws a card.")
 }
 
 test "a lone target opponent isn't called the second" {
