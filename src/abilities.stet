@@ -19,7 +19,7 @@ fn Parser.clause(edit self, entry: Entry, start: Int, kind: PhraseKind) -> Claus
     fail entry.mistake("a keyword such as {keyword.name} needs a line of its own")
   }
 
-  var reader = Reader { vocabulary: @vocabulary, entry, at: start }
+  var reader = Reader { vocabulary: @vocabulary, keywords: @keywords, entry, at: start }
   clause = reader.clause(edit @scope, kind)
   if kind is :action | :trait and clause.subject is :any(_) {
     fail entry.mistake("say which one does this, with `target`, `each` or a label")
@@ -101,13 +101,10 @@ fn Parser.close_loops(
   steps
 }
 
-// The keyword with the longest name that the words start with.
+// The keyword that the words start with, unless they start with a label.
 fn Parser.find_keyword(self, words: [Text]) -> Frozen<Keyword>? {
   if words.first() is some(first) and @scope.labels.has(first) { return none }
-  line = "{words.join(" ")} "
-  @keywords
-    .filter(keyword => line.starts_with("{keyword.name} "))
-    .max_by(keyword => keyword.name.size)
+  keywords.at_start(words, @keywords)
 }
 
 fn Parser.arguments(edit self, entry: Entry, keyword: Keyword) -> List<Term> {
@@ -187,6 +184,14 @@ fn check_else(entry: Entry, earlier: [Entry]) {
   }
 }
 
+// Directly below `always`, `self has K` would be a second way to say `K`.
+fn refuse_own_keyword(entry: Entry, steps: [Effect]) {
+  if steps is [:clause(Clause { phrase, subject: :this_card, .. })]
+      and phrase.keyword is some((_, name)) {
+    fail entry.mistake("this card always has {name}, so put {name} on a line of its own")
+  }
+}
+
 fn Parser.block(edit self, parent: Entry, entries: [Entry]) -> List<Effect> {
   var block = List<Effect>()
   for index, entry in entries {
@@ -200,7 +205,11 @@ fn Parser.block(edit self, parent: Entry, entries: [Entry]) -> List<Effect> {
       "for" | "repeat" => block.push(@repetition(entry))
       "choose" => block.push(@choice(entry))
       "cost" => fail entry.mistake("an ability's costs go first below `activate`")
-      else => if not @declare_target(entry) { block.append(@step(entry)) }
+      else => if not @declare_target(entry) {
+        steps = @step(entry)
+        if parent.head() == "always" { refuse_own_keyword(entry, steps) }
+        block.append(steps)
+      }
     }
   }
 

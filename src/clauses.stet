@@ -1,6 +1,8 @@
 // Reads the words of one line as a clause, such as `self deals 2 damage to target creature as x`.
 import ./effects { Clause, Description, Entity, Role, Term }
 import ./english
+import ./keyword_phrases { Form }
+import ./keywords { Keyword }
 import ./outline { Entry, Mistake }
 import ./vocabulary { Phrase, PhraseKind, Slot, Vocabulary }
 
@@ -25,7 +27,12 @@ pub fn Scope.add_label(edit self, entry: Entry, label: Str, term: Term) {
   @labels[label] = term
 }
 
-pub data Reader { vocabulary: read Vocabulary, entry: read Entry, at: Int = 0 }
+pub data Reader {
+  vocabulary: read Vocabulary,
+  keywords: [Frozen<Keyword>] = [],  // those that the line may give or ask about
+  entry: read Entry,
+  at: Int = 0,
+}
 
 fn Reader.peek(self) -> Str {
   if @at < @entry.words.size { @entry.words[@at] } else { "" }
@@ -44,6 +51,19 @@ fn Reader.expected(self, what: Str) -> Mistake {
 
 pub fn Reader.expect_end(self) {
   if not @peek().is_empty() { fail @expected("the end of the line") }
+}
+
+// Reads the name of a keyword that's given or asked about, if one comes next.
+fn Reader.keyword(edit self) -> Frozen<Keyword>? {
+  keyword = try keywords.at_start(@entry.words[@at..], @keywords)
+  @at += keyword.name.words().count()
+  if keyword.opening is none {
+    fail @entry.mistake(
+      "{keyword.name} stands for effects, and not for a whole ability, so no card can have it"
+    )
+  }
+
+  keyword
 }
 
 fn Reader.peek_noun(self) -> Text? {
@@ -173,15 +193,41 @@ fn Reader.objects(edit self, edit scope: Scope, phrase: Phrase, subject: Term) -
   objects
 }
 
-// Reads the rest of the line. Several phrases may share a verb, but only one may fit the line.
-pub fn Reader.clause(edit self, edit scope: Scope, kind: PhraseKind) -> Clause {
-  subject = @term(edit scope, :anyone, kind == :event)
-  var readings = List<(Clause, Scope)>(), misses = List<(Int, Text)>()
+// Reads what follows the verb in a form that names a keyword, or returns none if it names none.
+fn Reader.keyword_clause(edit self, edit scope: Scope, form: Form, subject: Term) -> Clause? {
+  keyword = try @keyword()
+  phrase = form.phrase(keyword.value, @vocabulary)
+  objects = {
+    arguments = form.slots(keyword.value).map(slot => @term(edit scope, slot))
+    arguments + @objects(edit scope, phrase, subject)
+  } catch mistake {
+    fail @entry.mistake(explained(mistake, phrase))
+  }
+
+  Clause { phrase: Frozen.of(phrase), subject, objects }
+}
+
+fn explained(mistake: Mistake, phrase: Phrase) -> Text {
+  "{mistake.message}. The phrase is `{phrase.pattern}`"
+}
+
+// How far into the line each phrase got, and why it got no further.
+type Misses = List<(Int, Text)>
+
+// Reads from the verb on as a declared phrase. Several may share a verb, but only one may fit.
+fn Reader.declared_clause(
+  self,
+  edit scope: Scope,
+  kind: PhraseKind,
+  subject: Term,
+  edit misses: Misses,
+) -> Clause? {
+  var readings = List<(Clause, Scope)>()
   for phrase in @vocabulary.phrases {
     if phrase.kind != kind or not phrase.verb.has(@peek()) { continue }
     var attempt = Reader { ..self, at: @at + 1 }, scope_after = copy scope
     objects = attempt.objects(edit scope_after, phrase.value, subject) catch mistake {
-      misses.push((attempt.at, "{mistake.message}. The phrase is `{phrase.pattern}`"))
+      misses.push((attempt.at, explained(mistake, phrase.value)))
       continue
     }
 
@@ -194,14 +240,32 @@ pub fn Reader.clause(edit self, edit scope: Scope, kind: PhraseKind) -> Clause {
     )
   }
 
-  (clause, scope_after) = readings.pop() else {
-    if misses.max_by(miss => miss.0) is some((_, message)) { fail @entry.mistake(message) }
-    verbs = Set.of(
-      @vocabulary.phrases.filter(phrase => phrase.kind == kind).map(phrase => phrase.verb.plain)
-    )
-    fail @expected("a known {kind} ({verbs.keys().sorted().join(", ")})")
-  }
-
+  (clause, scope_after) = try readings.pop()
   scope = scope_after
   clause
+}
+
+fn Reader.verbs(self, kind: PhraseKind) -> List<Text> {
+  declared = @vocabulary.phrases.filter(phrase => phrase.kind == kind)
+  forms = Form.all.filter(form => form.kind == kind)
+  verbs = declared.map(phrase => phrase.verb.plain) + forms.map(form => "{form.verb}")
+  Set.of(verbs).keys().sorted()
+}
+
+// Reads the rest of the line. A phrase that's declared wins over a form that names a keyword.
+pub fn Reader.clause(edit self, edit scope: Scope, kind: PhraseKind) -> Clause {
+  subject = @term(edit scope, :anyone, kind == :event)
+  var misses: Misses = []
+  if @declared_clause(edit scope, kind, subject, edit misses) is some(clause) { return clause }
+
+  if keyword_phrases.find(kind, @peek()) is some(form) {
+    var attempt = Reader { ..self, at: @at + 1 }
+    if attempt.keyword_clause(edit scope, form, subject) is some(clause) { return clause }
+    if misses.is_empty() or subject.fits(:thing) {
+      misses.insert(0, (attempt.at, attempt.expected("the name of a known keyword").message))
+    }
+  }
+
+  if misses.max_by(miss => miss.0) is some((_, message)) { fail @entry.mistake(message) }
+  fail @expected("a known {kind} ({@verbs(kind).join(", ")})")
 }

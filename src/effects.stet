@@ -92,7 +92,8 @@ pub type Opening = on_play | always | when(Clause) | at(Text) | activate(costs: 
 pub fn activation(costs: [Clause]) -> Opening {
   :activate(costs.sorted_by(cost => {
     terms = cost.terms()
-    (cost.phrase.rank, "{terms.filter(term => term.kind() != :number)}", "{terms}")
+    others = terms.filter(term => term.kind() != :number)
+    (cost.phrase.rank, cost.phrase.pattern, "{others}", "{terms}")
   }))
 }
 

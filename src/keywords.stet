@@ -14,6 +14,14 @@ pub fn Keyword.terms(self) -> List<Term> {
   (@opening else Opening.on_play).terms() + effects.terms_in(@effects)
 }
 
+// The keyword with the longest name that the words start with.
+pub fn at_start(words: [Text], defined: [Frozen<Keyword>]) -> Frozen<Keyword>? {
+  line = "{words.join(" ")} "
+  defined
+    .filter(keyword => line.starts_with("{keyword.name} "))
+    .max_by(keyword => keyword.name.size)
+}
+
 // A keyword, with a term in place of each of its parameters and locals.
 pub data Use { keyword: Frozen<Keyword>, arguments: List<Term>, locals: List<Term> }
 

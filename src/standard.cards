@@ -55,3 +55,10 @@ condition <player> have|has at least <number> <resource>
 condition <player> have|has at most <number> <resource>
 condition <player> have|has no cards in hand
 condition <anyone> are|is <adjective>
+
+# K is a keyword for a whole ability. Give it with its arguments, as in `Salvage 2`:
+#   action <thing> gain|gains K until end of turn
+#   trait <thing> have|has K
+# Ask about it by its name alone:
+#   action <thing> lose|loses K until end of turn
+#   condition <thing> have|has K

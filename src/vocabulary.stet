@@ -36,6 +36,9 @@ pub type Part =
 
 pub type PhraseKind = action | trait | event | condition
 
+// What a card may have to do with a keyword. Taking one away counts as asking about it.
+pub type Relation = has | gives | asks
+
 // A sentence with gaps, such as `<player> draw|draws <count> card|cards`.
 pub data Phrase {
   kind: PhraseKind,
@@ -43,6 +46,8 @@ pub data Phrase {
   pattern: Text,  // as it was declared, for messages
   subject: Slot,
   verb: Forms,
+  // A keyword that's named straight after the verb. Its arguments are the clause's only objects.
+  keyword: (Relation, Text)? = none,
   parts: List<Part>,
 }
 

@@ -55,8 +55,12 @@ fn Writer.keyword_words(edit self, use: Use) {
 
   // The first word reads as a verb, but a later one may name a thing, as in "Wake the Dragon".
   @context.hear(use.keyword.name.cut(' ').1 else "")
-  for index, argument in use.arguments {
-    previous = use.arguments[..index].last()
+  @arguments(use.arguments)
+}
+
+fn Writer.arguments(edit self, arguments: [Term]) {
+  for index, argument in arguments {
+    previous = arguments[..index].last()
     if previous is some(term)
         and term.fits(:anyone) == argument.fits(:anyone)
         and argument.kind() is not :word(_) {
@@ -115,6 +119,12 @@ fn Writer.object(edit self, term: Term, subject: Term, is_singular: Bool) -> Tex
 
 // Writes what follows the verb. A noun agrees with the number before it, or else is plural.
 fn Writer.predicate(edit self, clause: Clause) {
+  if clause.phrase.keyword is some((_, name)) {
+    @prose.say(name)
+    @context.hear(name)
+    @arguments(clause.objects)
+  }
+
   var next_object = 0, is_singular = false, owes_article = false
   for at, part in clause.phrase.parts {
     words: Text = match part {

@@ -1,0 +1,151 @@
+import ./deck
+import ./helpers { complaint, unfold_outline }
+
+// These take up lines 1 to 12.
+const defined = """
+  keyword Elusive [ always [ self can't be blocked ] ]
+  keyword Salvage N:number [ when self dies [ you draw N cards ] ]
+  keyword Drain N:number [ each opponent loses N life; you gain N life ]
+  keyword Last Word [ when self dies [ self deals 1 damage to target creature ] ]
+  """
+
+fn text(ability: Str, declarations: Str = "") -> Text {
+  parsed = deck.parse(unfold_outline("{defined} {declarations}; card A [ {ability} ]"))
+  parsed.cards[0].rules[0].lines.map(line => line.indented()).join("\n")
+}
+
+fn played(steps: Str, declarations: Str = "") -> Text { text("on play [ {steps} ]", declarations) }
+
+// The ability starts on line 14.
+fn mistake_in(ability: Str) -> Text { complaint("{defined} card A [ {ability} ]") }
+
+test "a keyword is given with its arguments, and joined like any action or trait" {
+  expect played("each friendly creature gain Salvage two until end of turn")
+    == "Each friendly creature gains Salvage 2 until end of turn."
+  expect played("may self gains Last Word until end of turn")
+    == "You may have this card gain Last Word until end of turn."
+  expect text("always [ for each other creature as c [ c gets +1/+1; c has Elusive ] ]")
+    == "Each other creature gets +1/+1 and has Elusive."
+  expect text(
+    "always [ each creature has Hire 2 1 points ]",
+    "keyword Hire N:count M:number R:resource [ when self dies [ you draw N cards; you gain M R ] ]",
+  ) == "Each creature has Hire 2 and 1 point."
+}
+
+test "a keyword is taken away or checked for by its name alone" {
+  expect played("target creature loses Salvage until end of turn")
+    == "Target creature loses Salvage until end of turn."
+  expect text("always [ if self has Salvage [ self can't block ] ]")
+    == "As long as this card has Salvage, this card can't block."
+  expect mistake_in("on play [ self loses Salvage 2 until end of turn ]")
+    == "15: expected `until`, but found `2`. "
+      + "The phrase is `<thing> lose|loses Salvage until end of turn`"
+}
+
+test "a keyword's name rules out it, as any noun does" {
+  expect text("when self attacks [ self gains Elusive until end of turn; you untap self ]")
+    == "Whenever this card attacks, it gains Elusive until end of turn. Untap this card."
+  expect played(
+    "target creature as c gains Creature Bane until end of turn; you untap c",
+    "keyword Creature Bane [ when self blocks [ you gain 1 life ] ]",
+  ).ends_with("Untap the targeted creature.")
+}
+
+test "what the keyword's definition mentions doesn't count, nor do its targets" {
+  start = "target creature as c gains Last Word until end of turn"
+  expect played("{start}; you untap c").ends_with("Untap that creature.")
+  expect played("{start}; you tap target creature as d; you untap d")
+    .ends_with("untap the second targeted creature.")
+}
+
+test "a definition may give the keywords above it, and is spotted only with the same keyword" {
+  bequeath = """
+    keyword Mourn N:number [ when self dies [ you gain N life ] ]
+    keyword Bequeath N:number [ target creature gains Salvage N until end of turn ]
+    """
+  expect played("target creature gains Salvage 3 until end of turn", bequeath) == "Bequeath 3."
+  expect played("target creature gains Mourn 3 until end of turn", bequeath)
+    == "Target creature gains Mourn 3 until end of turn."
+  expect complaint(
+    "keyword Echo [ always [ each creature has {each("Echo", "Elusive")} ] ] {defined}"
+  ).starts_with("3: expected the name of a known keyword, but found `E")
+}
+
+test "the order of costs that name keywords doesn't matter" {
+  costs = ["Elusive", "Salvage"].map(name => "cost self loses {name} until end of turn")
+  expect text(
+    "activate [ {each(costs, costs.reversed()).join("; ")}; cost you tap self; you win the game ]"
+  )
+    == "Tap this card, it loses Elusive until end of turn, "
+      + "this card loses Salvage until end of turn: Win the game."
+}
+
+test "a keyword for effects can't be given or asked about" {
+  ability = each(
+    "on play [ target creature gains Drain 2 until end of turn ]",
+    "on play [ self loses Drain until end of turn ]",
+    "on play [ if self has Drain [ you win the game ] ]",
+    "always [ each creature has Drain 2 ]",
+  )
+  expect mistake_in(ability)
+    .starts_with("15: Drain stands for effects, and not for a whole ability")
+}
+
+test "a card can't always have a keyword by a trait, unless that's inside if or for each" {
+  expect mistake_in("always [ self can't block; self has Salvage 2 ]")
+    == "16: this card always has Salvage, so put Salvage on a line of its own"
+  expect complaint("{defined} keyword Sly [ always [ self has Elusive ] ]")
+    .starts_with("15: this card")
+  ability = each(
+    "if self is tapped [ self has Elusive ]",
+    "if self is tapped [ self can't block ] else [ self has Elusive ]",
+    "for each artifact [ self has Salvage 1 ]",
+  )
+  expect mistake_in("always [ {ability} ]") == "accepted"
+}
+
+test "other mistakes say what was expected" {
+  expect mistake_in("on play [ self gains Salvage until end of turn ]")
+    == "15: expected a whole number, but found `until`. "
+      + "The phrase is `<thing> gain|gains Salvage <number> until end of turn`"
+  expect mistake_in("on play [ self gains Flying until end of turn ]")
+    == "15: expected the name of a known keyword, but found `Flying`"
+  expect mistake_in("always [ you have Elusive ]").starts_with("15: the subject has to be a thing")
+}
+
+fn keyword_in(ability: Str, declarations: Str) -> (Relation, Text)? {
+  parsed = deck.parse(unfold_outline("{defined} {declarations}; card A [ {ability} ]"))
+  [:clause(clause) | :branch(clause, _, _)] =
+    parsed.cards[0].rules[0].ability.effects else panic("{ability} has one step")
+  clause.phrase.keyword
+}
+
+test "a line that fits a deck's own phrase keeps that meaning" {
+  name = each("Elusive", "Drain")
+  (phrase, ability) = each(
+    (
+      "action <thing> gain|gains <keyword> until end of turn",
+      "on play [ self gains K until end of turn ]",
+    ),
+    ("action <thing> lose|loses K until end of turn", "on play [ self loses K until end of turn ]"),
+    ("trait <thing> have|has <keyword>", "always [ self has K ]"),
+    ("condition <anyone> has K", "on play [ if self has K [ you win the game ] ]"),
+    ("action <thing> have|has <keyword>", "on play [ self has K ]"),
+    ("trait <thing> gain|gains K until end of turn", "always [ self gains K until end of turn ]"),
+  )
+  declarations = "words keyword Elusive Drain; {phrase.replace("K", name)}"
+  expect keyword_in(ability.replace("K", name), declarations) is none
+}
+
+test "a line that doesn't fit the deck's own phrase can still name a keyword" {
+  expect keyword_in(
+    "on play [ self gains Salvage 1 until end of turn ]",
+    "words keyword Salvage; action <thing> gain|gains <keyword> until end of turn",
+  ) == (Relation.gives, "Salvage")
+}
+
+test "the standard words show each form" {
+  form = each(Form.all)
+  pattern = "{form.kind} <thing> {form.verb}|{form.inflected} K {form.ending}"
+  expect vocabulary.standard_source().contains("{pattern.trim()}\n")
+}
