@@ -31,7 +31,11 @@ fn Parser.clause(edit self, entry: Entry, start: Int, kind: PhraseKind) -> Claus
 // Reads `target creature as NAME`, and returns false if the line is anything else.
 fn Parser.declare_target(edit self, entry: Entry) -> Bool {
   if entry.head() != "target" { return false }
-  var reader = Reader { vocabulary: @vocabulary, entry }, scope = copy @scope
+  var reader = Reader { vocabulary: @vocabulary, keywords: @keywords, entry }, scope = copy @scope
+  if reader.has_qualifier_ahead() and reader.literal_clause(edit scope, @step_kind) is not none {
+    return false
+  }
+
   _ = reader.term(edit scope, :anyone)
   if reader.at < entry.words.size { return false }
 
@@ -109,9 +113,9 @@ fn Parser.find_keyword(self, words: [Text]) -> Frozen<Keyword>? {
 
 fn Parser.arguments(edit self, entry: Entry, keyword: Keyword) -> List<Term> {
   entry.expect_no_children()
-  var reader = Reader { vocabulary: @vocabulary, entry, at: keyword.name.words().count() }
-  arguments = keyword.parameters.map(parameter => reader.term(edit @scope, parameter.kind()))
-  reader.expect_end()
+  at = keyword.name.words().count()
+  var reader = Reader { vocabulary: @vocabulary, keywords: @keywords, entry, at }
+  arguments = reader.arguments(edit @scope, keyword.parameters.map(parameter => parameter.kind()))
   if arguments.any(argument => argument is :any(_)) {
     fail entry.mistake("say which one {keyword.name} applies to, with `target`, `each` or a label")
   }
@@ -131,7 +135,7 @@ fn Parser.repetition(edit self, entry: Entry) -> Effect {
     fail entry.mistake("expected `for each`, as in `for each opponent as foe`")
   }
 
-  var reader = Reader { vocabulary: @vocabulary, entry, at: 1 }
+  var reader = Reader { vocabulary: @vocabulary, keywords: @keywords, entry, at: 1 }
   over = reader.term(edit @scope, if entry.head() == "for" { :anyone } else { :number })
   reader.expect_end()
   known = @scope.entities.size

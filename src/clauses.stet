@@ -1,5 +1,5 @@
 // Reads the words of one line as a clause, such as `self deals 2 damage to target creature as x`.
-import ./effects { Clause, Description, Entity, Role, Term }
+import ./effects { Clause, Description, Entity, Qualifier, Role, Term }
 import ./english
 import ./keyword_phrases { Form }
 import ./keywords { Keyword }
@@ -45,7 +45,11 @@ fn Reader.eat(edit self, word: Str) -> Bool {
 }
 
 fn Reader.expected(self, what: Str) -> Mistake {
-  found: Text = if @peek().is_empty() { "the line ends" } else { "found `{@peek()}`" }
+  var found: Text = if @peek().is_empty() { "the line ends" } else { "found `{@peek()}`" }
+  if @entry.words[@at..] is ["with" | "without", next, ..] and not @is_at_qualifier() {
+    found += ", and `{next}` isn't a known keyword"
+  }
+
   @entry.mistake("expected {what}, but {found}")
 }
 
@@ -65,6 +69,21 @@ fn Reader.keyword(edit self) -> Frozen<Keyword>? {
 
   keyword
 }
+
+fn Reader.is_at_qualifier(self) -> Bool {
+  @peek() is "with" | "without"
+    and keywords.at_start(@entry.words[@at + 1..], @keywords) is not none
+}
+
+fn Reader.qualifier(edit self) -> Qualifier? {
+  if not @is_at_qualifier() { return none }
+  is_with = @peek() == "with"
+  @at += 1
+  Qualifier { is_with, keyword: (try @keyword()).name }
+}
+
+// A reader that leaves `with K` alone, for a deck that has its own use for those words.
+pub fn Reader.literal(self) -> Reader { Reader { ..self, keywords: [] } }
 
 fn Reader.peek_noun(self) -> Text? {
   if @peek() is "player" | "opponent" { return "{@peek()}" }
@@ -94,7 +113,8 @@ fn Reader.description(edit self, starts_with_another: Bool) -> Description {
     fail @entry.mistake("`other` means other than this card. For a player, write `opponent`")
   }
 
-  description
+  if description.is_player() { return description }
+  Description { ..description, qualifier: @qualifier() }
 }
 
 fn Reader.entity(edit self, edit scope: Scope, role: Role, is_other: Bool = false) -> Term {
@@ -167,6 +187,23 @@ pub fn Reader.term(edit self, edit scope: Scope, slot: Slot, is_trigger: Bool = 
   }
 
   term
+}
+
+fn Reader.terms_to_end(edit self, edit scope: Scope, slots: [Slot]) -> List<Term> {
+  terms = slots.map(slot => @term(edit scope, slot))
+  @expect_end()
+  terms
+}
+
+// Reads the rest of the line as a keyword's arguments. "With" may be one of them.
+pub fn Reader.arguments(edit self, edit scope: Scope, slots: [Slot]) -> List<Term> {
+  var literal = @literal(), scope_after = copy scope
+  arguments = literal.terms_to_end(edit scope_after, slots) catch _ {
+    return @terms_to_end(edit scope, slots)
+  }
+
+  scope = scope_after
+  arguments
 }
 
 // Reads what follows the verb, to the end of the line.
@@ -252,10 +289,36 @@ fn Reader.verbs(self, kind: PhraseKind) -> List<Text> {
   Set.of(verbs).keys().sorted()
 }
 
-// Reads the rest of the line. A phrase that's declared wins over a form that names a keyword.
+// Reads the rest of the line as a declared phrase, if it fits one without naming a keyword.
+pub fn Reader.literal_clause(self, edit scope: Scope, kind: PhraseKind) -> Clause? {
+  var reader = @literal(), scope_after = copy scope, misses: Misses = []
+  subject = reader.term(edit scope_after, :anyone, kind == :event) catch _ { return none }
+  clause = try reader.declared_clause(edit scope_after, kind, subject, edit misses)
+  scope = scope_after
+  clause
+}
+
+pub fn Reader.has_qualifier_ahead(self) -> Bool {
+  for at in @at..@entry.words.size {
+    if Reader { ..self, at }.is_at_qualifier() { return true }
+  }
+
+  false
+}
+
+// Reads the rest of the line. A deck's own phrases may say "with Elusive" or "gains Elusive", so
+// words are taken for a keyword's name only where no declared phrase accounts for them.
 pub fn Reader.clause(edit self, edit scope: Scope, kind: PhraseKind) -> Clause {
+  if @has_qualifier_ahead() and @literal_clause(edit scope, kind) is some(clause) { return clause }
+
   subject = @term(edit scope, :anyone, kind == :event)
   var misses: Misses = []
+  if @has_qualifier_ahead()
+      and @literal().declared_clause(edit scope, kind, subject, edit misses) is some(clause) {
+    return clause
+  }
+
+  misses.clear()
   if @declared_clause(edit scope, kind, subject, edit misses) is some(clause) { return clause }
 
   if keyword_phrases.find(kind, @peek()) is some(form) {

@@ -4,17 +4,23 @@ import ./english { Forms }
 import ./matching
 import ./vocabulary { Phrase, Slot }
 
+// Narrows a description to the things that have a keyword, or to those that don't.
+pub data Qualifier { is_with: Bool, keyword: Text }
+
 // A class of things or players, such as "other enemy creature".
 pub data Description {
   is_other: Bool,          // not the card itself
   adjectives: List<Text>,  // sorted, so that the order they were typed in is lost
   noun: Text,
   also_types: List<Text> = [],  // the adjectives that are types too, as "artifact" may be
+  qualifier: Qualifier? = none,
 }
 
 // Adjectives that are types too stay next to the noun, as in "enemy artifact creature".
 pub fn Description.words(self) -> Text {
-  (@adjectives.sorted_by(word => @also_types.has(word)) + [@noun]).join(" ")
+  plain = (@adjectives.sorted_by(word => @also_types.has(word)) + [@noun]).join(" ")
+  Qualifier { is_with, keyword } = @qualifier else return plain
+  "{plain} {if is_with { "with" } else { "without" }} {keyword}"
 }
 
 pub fn Description.is_player(self) -> Bool { @noun is "player" | "opponent" }
@@ -59,6 +65,12 @@ pub fn Term.fits(self, slot: Slot) -> Bool {
     (:player | :thing, :anyone) | (:number, :count) => true
     (kind, wanted) => kind == wanted
   }
+}
+
+// The keyword in this term's `with K` or `without K`.
+pub fn Term.asked_keyword(self) -> Text? {
+  :entity(Entity { description, .. }) | :any(description) = self else return none
+  description.qualifier?.keyword
 }
 
 pub fn Term.has_role(self, role: Role) -> Bool { self is :entity(entity) and entity.role == role }

@@ -86,6 +86,9 @@ test "a keyword for effects can't be given or asked about" {
     "on play [ self loses Drain until end of turn ]",
     "on play [ if self has Drain [ you win the game ] ]",
     "always [ each creature has Drain 2 ]",
+    "on play [ you tap target creature with Drain ]",
+    "on play [ target creature without Drain as c; you tap c ]",
+    "on play [ for each creature with Drain [ you win the game ] ]",
   )
   expect mistake_in(ability)
     .starts_with("15: Drain stands for effects, and not for a whole ability")
@@ -148,4 +151,103 @@ test "the standard words show each form" {
   form = each(Form.all)
   pattern = "{form.kind} <thing> {form.verb}|{form.inflected} K {form.ending}"
   expect vocabulary.standard_source().contains("{pattern.trim()}\n")
+}
+
+// Each is an ability with a description in another place, and its text.
+const places: List<(Text, Text)> = [
+  ("on play [ you tap target enemy creature Q ]", "Tap target enemy creature Q."),
+  ("on play [ target creature Q as c; you tap c ]", "Tap target creature Q."),
+  ("on play [ for each token Q [ you draw a card ] ]", "For each token Q, draw a card."),
+  ("on play [ Stun target creature Q ]", "Stun target creature Q."),
+  (
+    "on play [ if you control an artifact Q [ Stun self ] ]",
+    "If you control an artifact Q, Stun this card.",
+  ),
+  ("on play [ may you sacrifice a creature Q ]", "You may sacrifice a creature Q."),
+  ("always [ each other creature Q has Elusive ]", "Each other creature Q has Elusive."),
+  (
+    "when another creature Q as c dies [ you banish c ]",
+    "Whenever another creature Q dies, banish that creature.",
+  ),
+  ("activate [ cost you tap a creature Q; you win the game ]", "Tap a creature Q: Win the game."),
+  (
+    "on play [ you draw a card; you tap each other creature Q ]",
+    "Draw a card, then tap each creature Q other than this card.",
+  ),
+]
+
+test "with or without a keyword can follow a thing's type wherever a description can go" {
+  (ability, expected) = places[each(0..places.size)]
+  qualifier = "{each("with", "without")} {each("Salvage", "Last Word")}"
+  expect text(
+    ability.replace("Q", qualifier),
+    "keyword Stun X:thing [ X gets -1/-1 until end of turn ]",
+  ) == expected.replace("Q", qualifier)
+}
+
+test "a thing is recalled without its keyword, and is still one of its type" {
+  expect played("you tap target creature with Elusive as c; you tap target creature; you banish c")
+    .ends_with("then banish the first targeted creature.")
+}
+
+test "to a keyword, a description with a keyword is a different one" {
+  qualifiers = ["", "with Elusive", "without Elusive", "with Salvage"]
+  (own, typed) = (qualifiers[each(0..4)], qualifiers[each(0..4)])
+  start = "you destroy {each("target", "each", "a")} creature"
+  expect (played("{start} {typed}", "keyword Shoot [ {start} {own} ]") == "Shoot.")
+    == (own == typed)
+}
+
+test "the order of costs that differ only in a keyword doesn't matter" {
+  costs = ["", "with Elusive", "with Salvage"].map(rest => "cost you tap a creature {rest}")
+  expect text("activate [ {costs.join("; ")}; you win the game ]")
+    == text("activate [ {costs.reversed().join("; ")}; you win the game ]")
+}
+
+test "a description takes one keyword, by name alone, and only for a thing" {
+  step = each(
+    "you tap target creature with Elusive without Salvage",
+    "you tap target creature with Salvage 2",
+    "you tap target creature as c with Elusive",
+    "self deals 1 damage to target player with Elusive",
+  )
+  expect mistake_in("on play [ {step} ]").starts_with("15: expected the end of the line")
+  expect mistake_in("on play [ you tap target creature with Flying ]")
+    .contains("but found `with`, and `Flying` isn't a known keyword")
+  expect mistake_in("on play [ target with Elusive deals 1 damage to you ]")
+    == "15: expected a known adjective or type, but found `with`"
+}
+
+// The keywords that the ability's descriptions ask about.
+fn asked_in(ability: Str, declarations: Str) -> List<Text> {
+  source = "{defined} words ability Elusive Drain; {declarations}; card A [ {ability} ]"
+  terms = deck.parse(unfold_outline(source)).cards[0].rules[0].ability.terms()
+  terms.filter_map(term => term.asked_keyword())
+}
+
+test "a deck's own with keeps its meaning" {
+  (declaration, ability) = each(
+    (
+      "action <player> destroy|destroys <thing> with <ability>",
+      "on play [ you destroy a token with K ]",
+    ),
+    (
+      "event <thing> without <ability> die|dies",
+      "when a token without K dies [ you win the game ]",
+    ),
+    ("trait <thing> with <ability> can't block", "always [ target token with K can't block ]"),
+    ("action <thing> with <ability>", "on play [ target token with K ]"),
+    (
+      "words link with; keyword Arm X:thing L:link A:ability [ X bonds L A ] action <thing> bond|bonds <link> <ability>",
+      "on play [ Arm target token with K ]",
+    ),
+  )
+  expect asked_in(ability.replace("K", each("Elusive", "Drain")), declaration) == []
+}
+
+test "one line may have both a deck's own with and a keyword's" {
+  own = "action <thing> fight|fights <thing> with <ability>"
+  expect asked_in("on play [ target token with Salvage fights a token with Elusive ]", own)
+    == ["Salvage"]
+  expect asked_in("on play [ self fights a token with Salvage with Elusive ]", own) == ["Salvage"]
 }

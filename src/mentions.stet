@@ -176,6 +176,7 @@ pub fn Context.name(edit self, term: Term) -> Text {
   claim @mentions.has(:spoken(term)) and (old @mentions).is_prefix_of(@mentions)
 
   if @can_say_it(term) { return "it" }
+  is_described = term is :any(_) or not @has_spoken_of(term)
   words: Text = match term {
     :you => "you"
     :this_card => "this card"
@@ -189,6 +190,7 @@ pub fn Context.name(edit self, term: Term) -> Text {
   }
 
   @add(:spoken(term))
+  if is_described and term.asked_keyword() is some(keyword) { @hear(keyword) }
   words
 }
 

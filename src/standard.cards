@@ -62,3 +62,4 @@ condition <anyone> are|is <adjective>
 # Ask about it by its name alone:
 #   action <thing> lose|loses K until end of turn
 #   condition <thing> have|has K
+#   `with K` or `without K` after a thing's type, as in `target creature with K as prey`
