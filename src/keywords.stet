@@ -1,6 +1,7 @@
 // Keywords, which are shorthand for a run of effects or for a whole ability.
 import ./effects { Ability, Clause, Effect, Entity, Opening, Term }
 import ./matching
+import ./vocabulary { Relation }
 
 pub data Keyword {
   name: Text,
@@ -77,9 +78,14 @@ pub fn blank_use(keyword: Frozen<Keyword>) -> Use {
   }
 }
 
-// Keeps the numbers and words, but puts the parameters' names back for things and players.
-pub fn Use.without_subjects(self) -> Use {
-  var general = blank_use(@keyword)
+// A keyword as a card names it. One that's asked about has no arguments.
+pub data Naming { relation: Relation, name: Text, arguments: List<Term> = [] }
+
+// Keeps the numbers and words, but has the parameters' names for things and players, and for all
+// the arguments of a keyword that's asked about.
+pub fn Naming.general_use(self, defined: [Frozen<Keyword>]) -> Use {
+  keyword = defined.first_where(each => each.name == @name) else panic("{@name} is defined")
+  var general = blank_use(keyword)
   for at, argument in @arguments {
     if not argument.fits(:anyone) { general.arguments[at] = argument }
   }

@@ -10,13 +10,13 @@ fn indented(lines: [Line], margin: Str) -> Text {
   lines.map(line => "{margin}{line.indented()}\n").join("")
 }
 
-fn text_box(card: Card) -> Text {
-  indented(card_text.passages(card.rules).flat_map(passage => passage.lines), "  ")
+fn text_box(card: Card, deck: Deck) -> Text {
+  indented(card_text.passages(card.rules, deck.keywords).flat_map(passage => passage.lines), "  ")
 }
 
 // Each card's name and text, in the deck's order.
 pub fn texts(deck: Deck) -> Text {
-  deck.cards.map(card => "{card.name}\n{text_box(card)}").join("\n")
+  deck.cards.map(card => "{card.name}\n{text_box(card, deck)}").join("\n")
 }
 
 // Sorts by letter, whatever the case and accents.
@@ -32,8 +32,8 @@ fn cards_by_name(deck: Deck) -> List<Card> { deck.cards.sorted_by(card => alphab
 pub fn glossary(deck: Deck) -> Text {
   var cards_with = Map<Text, Set<Text>>()
   for card in cards_by_name(deck) {
-    for use in card.rules.flat_map(rule => rule.uses) {
-      cards_with.get_or_insert(use.keyword.name, Set()).add(card.name)
+    for naming in card.rules.flat_map(rule => rule.named) {
+      if naming.relation == :has { cards_with.get_or_insert(naming.name, Set()).add(card.name) }
     }
   }
 
@@ -44,7 +44,7 @@ pub fn glossary(deck: Deck) -> Text {
       "Not on any card."
     }
 
-    lines = wording.definition(keywords.blank_use(keyword))
+    lines = wording.definition(keywords.blank_use(keyword)).lines()
     "{lines[0].text}\n{indented(lines[1..], "  ")}  {usage}\n"
   })
 

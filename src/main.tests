@@ -145,7 +145,9 @@ test "no command cuts a card with several abilities, or an ability with several 
   with_deck(
     """
       keyword Fork [ choose 1 [ option [ you draw a card ] option [ you gain 1 life ] ] ]
-      card A [ on play [ Fork ] at the end of your turn [ repeat 2 [ may you tap self; you win the game ] ] ]
+      card A [
+        on play [ Fork ] at the end of your turn [ repeat 2 [ may you tap self; you win the game ] ]
+      ]
       """,
     () => {
       expect run_command("text deck").stdout == """
@@ -289,5 +291,178 @@ test "so is one that stops short of that start, or differs from it anywhere" wit
     }
 
     expect_kept(saved_start.replace("Cards to cut out", "My game") + "\n<p>The rules.</p>\n")
+  })
+}
+
+const abilities = """
+  keyword Elusive [ always [ self can't be blocked ] ]
+  keyword Salvage N:number [ when self dies [ you draw N cards ] ]
+  """
+
+fn expect_printed(command: Str, folded: Str, expected: Str) {
+  with_deck("{abilities} {folded}", () => {
+    expect run_command("{command} deck") == CommandResult { stdout: expected }
+  })
+}
+
+test "cards give keywords" with scenarios {
+  expect_printed(
+    "text",
+    """
+      card Cloak [
+        on play [ target creature as friend gets +2/+2 until end of turn;
+        friend gains Elusive until end of turn; you untap friend ]
+      ]
+      card Captain [
+        Elusive; always [ for each other friendly creature as ally [ ally gets +1/+1;
+        ally has Elusive ] ]
+      ]
+      card Last Will [ on play [ each friendly creature gains Salvage 2 until end of turn ] ]
+      card Thief [ always [ if you control an artifact [ self has Elusive ] ] ]
+      card Sprite [ when self attacks [ self gains Elusive until end of turn ] ]
+      card Fog [ always [ each friendly creature can't be blocked ] ]
+      """,
+    """
+      Cloak
+        Target creature gets +2/+2 until end of turn, then gains Elusive until end of turn. Untap that creature.
+        (A card with Elusive has "This card can't be blocked.")
+
+      Captain
+        Elusive.
+        (Elusive: This card can't be blocked.)
+        Each other friendly creature gets +1/+1 and has Elusive.
+
+      Last Will
+        Each friendly creature gains Salvage 2 until end of turn.
+        (A card with Salvage 2 has "Whenever this card dies, draw two cards.")
+
+      Thief
+        As long as you control an artifact, this card has Elusive.
+        (A card with Elusive has "This card can't be blocked.")
+
+      Sprite
+        Whenever this card attacks, it gains Elusive until end of turn.
+        (A card with Elusive has "This card can't be blocked.")
+
+      Fog
+        Each friendly creature can't be blocked.
+
+      """,
+  )
+}
+
+test "cards ask about keywords" with scenarios {
+  expect_printed(
+    "text",
+    """
+      card Quake [ on play [ self deals 2 damage to each creature without Elusive ] ]
+      card Broker [
+        when another friendly creature with Salvage as newcomer enters [ you untap newcomer ]
+      ]
+      card Ground [ on play [ target creature loses Salvage until end of turn ] ]
+      card Snipe [
+        on play [ if target creature as prey has Elusive [ you destroy prey ] else [ you tap prey ]
+        ]
+      ]
+      card Altar [
+        activate [ cost you sacrifice a creature with Salvage;
+        you tap target enemy creature with Elusive ] Elusive
+      ]
+      """,
+    """
+      Quake
+        This card deals 2 damage to each creature without Elusive.
+        (A card with Elusive has "This card can't be blocked.")
+
+      Broker
+        Whenever another friendly creature with Salvage enters, untap that creature.
+        (A card with Salvage N has "Whenever this card dies, draw N cards.")
+
+      Ground
+        Target creature loses Salvage until end of turn.
+        (A card with Salvage N has "Whenever this card dies, draw N cards.")
+
+      Snipe
+        If target creature has Elusive, destroy that creature. Otherwise, tap that creature.
+        (A card with Elusive has "This card can't be blocked.")
+
+      Altar
+        Sacrifice a creature with Salvage: Tap target enemy creature with Elusive.
+        (A card with Salvage N has "Whenever this card dies, draw N cards.")
+        (A card with Elusive has "This card can't be blocked.")
+        Elusive.
+
+      """,
+  )
+}
+
+const passed_on = """
+  keyword Bequeath N:number [ target creature gains Salvage N until end of turn ]
+  keyword Shoot [ you destroy target creature with Elusive ]
+  card Heirloom [ on play [ target creature gains Salvage 3 until end of turn ] ]
+  card Arrow [ on play [ you destroy target creature with Elusive ] ]
+  card Pit [ on play [ you destroy target creature without Elusive ] ]
+  card Doom [ on play [ you destroy target creature ] ]
+  card Wisp [ Elusive; always [ each other creature has Elusive ] ]
+  """
+
+test "keywords give and ask about other keywords" with scenarios {
+  expect_printed("text", passed_on, """
+    Heirloom
+      Bequeath 3.
+      (Bequeath 3: Target creature gains Salvage 3 until end of turn.)
+      (A card with Salvage 3 has "Whenever this card dies, draw three cards.")
+
+    Arrow
+      Shoot.
+      (Shoot: Destroy target creature with Elusive.)
+      (A card with Elusive has "This card can't be blocked.")
+
+    Pit
+      Destroy target creature without Elusive.
+      (A card with Elusive has "This card can't be blocked.")
+
+    Doom
+      Destroy target creature.
+
+    Wisp
+      Elusive.
+      (Elusive: This card can't be blocked.)
+      Each other creature has Elusive.
+
+    """)
+}
+
+test "a deck that fakes a keyword with its own words prints as it did" with scenarios {
+  expect_printed(
+    "text",
+    """
+      words ability Elusive; action <thing> gain|gains <ability> until end of turn;
+      card Cloak [ on play [ target creature gains Elusive until end of turn ] ]
+      card Tribute [
+        on play [ for each player as host [ for each opponent as foe [ host draws 1 card;
+        foe discards 1 card ] ] ]
+      ]
+      """,
+    """
+      Cloak
+        Target creature gains Elusive until end of turn.
+
+      Tribute
+        For each player:
+        – For each opponent, the first player in question draws a card, then the opponent in question discards a card.
+
+      """,
+  )
+}
+
+test "the sheets have these reminders too, and drop them for room" with scenarios {
+  gift = "always [ each token has Elusive ] "
+  with_deck("{abilities} card A [ {gift} ] card B [ {gift.repeat(13)} ]", () => {
+    expect run_command("sheets deck out")
+      == CommandResult { stderr: "note: B had no room for 1 reminder\n" }
+    expect printed_words(read_file("out") else "").replace("&quot;", "\"").replace("&#39;", "'")
+      == "A Each token has Elusive. (A card with Elusive has \"This card can't be blocked.\") B"
+        + " Each token has Elusive.".repeat(13)
   })
 }

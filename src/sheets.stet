@@ -4,6 +4,7 @@ import markup
 import ./card_text
 import ./deck { Card, Deck }
 import ./font { Font }
+import ./keywords { Keyword }
 import ./layout { Band, Block, Face, card_height, card_width, gap, margin }
 
 const cards_across = 3
@@ -22,10 +23,10 @@ spec fn shows_all_rules(face: Face, card: Card) -> Bool {
   layout.rules_shown(face.blocks) == card.rules.flat_map(rule => layout.line_words(rule.lines))
 }
 
-fn fit_card(card: Card) -> FittedCard? {
+fn fit_card(card: Card, defined: [Frozen<Keyword>]) -> FittedCard? {
   claim if result is some(fitted) { fitted.card == card and shows_all_rules(fitted.face, card) }
 
-  passages = card_text.passages(card.rules)
+  passages = card_text.passages(card.rules, defined)
   spec given = passages.filter(passage => not passage.is_reminder).map(passage => passage.lines)
   prove layout.rules_given(passages) == given.flat_map(lines => layout.line_words(lines))
   prove card.rules.flat_map(rule => layout.line_words(rule.lines))
@@ -51,7 +52,11 @@ pub fn fit_cards(deck: Deck) -> List<FittedCard> {
       cards.size == at and every done in 0..at { cards[done].card == deck.cards[done] }
     }
 
-    if fit_card(card) is some(fitted) { cards.push(fitted) } else { names.push(card.name) }
+    if fit_card(card, deck.keywords) is some(fitted) {
+      cards.push(fitted)
+    } else {
+      names.push(card.name)
+    }
   }
 
   if not names.is_empty() { fail TooLong { names } }

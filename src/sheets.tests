@@ -218,12 +218,13 @@ test "so is every card from an empty one to the fullest, a row at a time" {
 const example: [u8] = embed "../examples/embers.cards"
 
 test "the example's cards are printed with all of their text" {
-  cards = deck.parse(example.utf8_lossy()).cards.map(card => Card { ..card, copies: 1 })
-  drawn = printed(fit_cards(Deck { keywords: [], cards })).flat_map(sheet => sheet.cards)
+  parsed = deck.parse(example.utf8_lossy())
+  cards = parsed.cards.map(card => Card { ..card, copies: 1 })
+  drawn = printed(fit_cards(Deck { ..parsed, cards })).flat_map(sheet => sheet.cards)
   expect drawn.size == cards.size
   for at, card in cards {
     expect_legible(drawn[at])
     text = reading(drawn[at].runs.filter(run => run.font.style != :bold))
-    expect text == as_read(card_text.passages(card.rules))
+    expect text == as_read(card_text.passages(card.rules, parsed.keywords))
   }
 }

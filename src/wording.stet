@@ -4,7 +4,7 @@
 // either the rest of that one sentence, or an indented list.
 import ./effects { Ability, Clause, Effect, Opening, Term }
 import ./english
-import ./keywords { Keyword, Use }
+import ./keywords { Keyword, Naming, Use }
 import ./mentions { Context }
 import ./prose { Line, Prose }
 import ./spotting { Step }
@@ -18,30 +18,39 @@ type Writer {
   terms: List<Term>,  // all of the ability's
   prose: Prose = Prose(),
   context: Context = Context(),
-  uses: List<Use> = [],
+  named: List<Naming> = [],
 }
 
 fn Writer.new(ability: Ability, defined: [Frozen<Keyword>]) -> Writer {
   Writer { keywords: defined, is_ongoing: ability.opening is :always, terms: ability.terms() }
 }
 
-// An ability, its text, and the keywords that the text uses.
-pub data Wording { ability: Ability, lines: List<Line>, uses: List<Use> }
+// An ability, its text, and the keywords that the text names, in reading order.
+pub data Wording { ability: Ability, lines: List<Line>, named: List<Naming> }
 
 pub fn rules_text(ability: Ability, defined: [Frozen<Keyword>]) -> Wording {
   var writer = Writer(ability, defined)
   writer.ability(ability)
-  Wording { ability, lines: writer.prose.lines(), uses: writer.uses }
+  Wording { ability, lines: writer.prose.lines(), named: writer.named }
 }
 
-// What a keyword means, in text that needs no other keyword, as in "Drain 2: Each opponent …".
-pub fn definition(use: Use) -> List<Line> {
+// What a keyword means. It names no other keyword, except those that it gives or asks about.
+pub data Definition { heading: Text, body: List<Line>, named: List<Naming> }
+
+// As in "Drain 2: Each opponent …".
+pub fn Definition.lines(self) -> List<Line> {
+  var lines = copy @body
+  lines[0].text.insert(0, "{@heading}: ")
+  lines
+}
+
+pub fn definition(use: Use) -> Definition {
   ability = use.ability()
   var writer = Writer(ability, [])
   writer.keyword_words(use)
-  writer.prose.stop(":")
+  heading = replace(edit writer.prose, Prose()).lines()[0].text
   writer.ability(ability)
-  writer.prose.lines()
+  Definition { heading, body: writer.prose.lines(), named: writer.named }
 }
 
 fn Writer.ability(edit self, ability: Ability) {
@@ -73,8 +82,8 @@ fn Writer.arguments(edit self, arguments: [Term]) {
 }
 
 fn Writer.keyword(edit self, use: Use) {
+  @named.push(Naming { relation: :has, name: use.keyword.name, arguments: use.arguments })
   @keyword_words(use)
-  @uses.push(use)
 
   meaning = use.ability()
   var in_full = Writer(meaning, [])
@@ -89,7 +98,14 @@ fn is_command(clause: Clause) -> Bool {
   clause.phrase.kind == :action and not clause.phrase.verb.is_helper_verb()
 }
 
-fn Writer.name(edit self, term: Term) { @prose.say(@context.name(term)) }
+// Every thing and player is put into words here, so that no `with K` goes unnoticed.
+fn Writer.words_for(edit self, term: Term) -> Text {
+  if term.asked_keyword() is some(name) { @named.push(Naming { relation: :asks, name }) }
+
+  @context.name(term)
+}
+
+fn Writer.name(edit self, term: Term) { @prose.say(@words_for(term)) }
 
 fn Writer.term(edit self, term: Term, is_singular: Bool) -> Text {
   match term {
@@ -107,7 +123,7 @@ fn Writer.term(edit self, term: Term, is_singular: Bool) -> Text {
       @context.hear(word.plain)
       word.pick(is_singular)
     }
-    else => @context.name(term)
+    else => @words_for(term)
   }
 }
 
@@ -119,7 +135,8 @@ fn Writer.object(edit self, term: Term, subject: Term, is_singular: Bool) -> Tex
 
 // Writes what follows the verb. A noun agrees with the number before it, or else is plural.
 fn Writer.predicate(edit self, clause: Clause) {
-  if clause.phrase.keyword is some((_, name)) {
+  if clause.phrase.keyword is some((relation, name)) {
+    @named.push(Naming { relation, name, arguments: clause.objects })
     @prose.say(name)
     @context.hear(name)
     @arguments(clause.objects)
@@ -335,13 +352,13 @@ fn Writer.optional(edit self, action: Clause, yes: [Effect], no: [Effect], depth
   @prose.stop()
   does = if chooser is :you { "do" } else { "does" }
   if not yes.is_empty() {
-    @prose.say("if {@context.name(chooser)} {does}")
+    @prose.say("if {@words_for(chooser)} {does}")
     @nested(yes, depth, has_otherwise: not no.is_empty())
   }
 
   if not no.is_empty() {
     _ = @prose.leave_list(depth)
-    @prose.say("if {@context.name(chooser)} {does}n't")
+    @prose.say("if {@words_for(chooser)} {does}n't")
     @nested(no, depth)
   }
 }
@@ -384,7 +401,7 @@ fn Writer.repetition(edit self, over: Term, body: [Effect], depth: Int) {
   match over {
     :number(number) => @prose.say(english.times(number))
     :parameter(name, _) => @prose.say("{name} times in a row")
-    else => @prose.say("for {@context.name(over)}")
+    else => @prose.say("for {@words_for(over)}")
   }
 
   @context.loops.push(over)

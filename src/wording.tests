@@ -265,7 +265,8 @@ test "rarer wordings keep their meaning" {
 test "that creature isn't said where a parameter or a deck's word could be the one" {
   trade =
     "keyword Trade P:player [ target player as q draws a card; P discards a card; q loses 1 life ]"
-  expect definition(keywords.blank_use(deck.parse(unfold_outline(trade)).keywords[0]))[0].text
+  expect definition(keywords.blank_use(deck.parse(unfold_outline(trade)).keywords[0]))
+      .lines()[0].text
     == "Trade P: Target player draws a card. P discards a card. The targeted player loses 1 life."
   expect played(
     "you tap target soldier as s; you create a Soldier token; you untap s",
