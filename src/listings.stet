@@ -1,9 +1,11 @@
 // The program's plain-text outputs.
 import unicode
 import ./card_text
+import ./dealings
 import ./deck { Card, Deck }
 import ./keywords
 import ./prose { Line }
+import ./vocabulary { Relation }
 import ./wording
 
 fn indented(lines: [Line], margin: Str) -> Text {
@@ -28,24 +30,31 @@ fn alphabetical(name: Str) -> (Text, Text) {
 
 fn cards_by_name(deck: Deck) -> List<Card> { deck.cards.sorted_by(card => alphabetical(card.name)) }
 
-// Each keyword's definition, and the cards that it's printed on.
+table label(relation: Relation) -> Str {
+  :has   => "On"
+  :gives => "Given by"
+  :asks  => "Asked about by"
+}
+
+// Each keyword's definition, and the cards that it's printed on, given by and asked about by.
 pub fn glossary(deck: Deck) -> Text {
-  var cards_with = Map<Text, Set<Text>>()
+  var cards_with = Map<(Text, Relation), Set<Text>>()
   for card in cards_by_name(deck) {
-    for naming in card.rules.flat_map(rule => rule.named) {
-      if naming.relation == :has { cards_with.get_or_insert(naming.name, Set()).add(card.name) }
+    for naming in dealings.of_card(card, deck.keywords) {
+      cards_with.get_or_insert((naming.name, naming.relation), Set()).add(card.name)
     }
   }
 
   entries = deck.keywords.sorted_by(keyword => alphabetical(keyword.name)).map(keyword => {
-    usage: Text = if cards_with.get(keyword.name) is some(names) {
-      "On: {names.keys().join("; ")}"
-    } else {
-      "Not on any card."
-    }
+    var usage = Relation.all.filter_map(relation => {
+      names = try cards_with.get((keyword.name, relation))
+      "{label(relation)}: {names.keys().join("; ")}"
+    })
+
+    if usage.is_empty() { usage.push("Not on any card.") }
 
     lines = wording.definition(keywords.blank_use(keyword)).lines()
-    "{lines[0].text}\n{indented(lines[1..], "  ")}  {usage}\n"
+    "{lines[0].text}\n{indented(lines[1..], "  ")}  {usage.join("\n  ")}\n"
   })
 
   if entries.is_empty() { "This deck has no keywords.\n" } else { entries.join("\n") }

@@ -433,6 +433,36 @@ test "keywords give and ask about other keywords" with scenarios {
     """)
 }
 
+test "the glossary says which cards give a keyword, and which ask about it" with scenarios {
+  expect_printed("glossary", passed_on, """
+    Bequeath N: Target creature gains Salvage N until end of turn.
+      On: Heirloom
+
+    Elusive: This card can't be blocked.
+      On: Wisp
+      Given by: Wisp
+      Asked about by: Arrow; Pit
+
+    Salvage N: Whenever this card dies, draw N cards.
+      Given by: Heirloom
+
+    Shoot: Destroy target creature with Elusive.
+      On: Arrow
+
+    """)
+}
+
+test "the reference keeps a keyword that's given or asked about by name" with scenarios {
+  with_deck("{abilities} {passed_on}", () => {
+    reference = run_command("reference deck").stdout
+    expect reference.contains("Shoot.\n  In full:\n    Destroy target creature with Elusive.\n")
+    expect reference.contains("In full:\n    Target creature gains Salvage 3 until end of turn.\n")
+    expect reference.ends_with(
+      "In full:\n    This card can't be blocked.\n    Each other creature has Elusive.\n"
+    )
+  })
+}
+
 test "a deck that fakes a keyword with its own words prints as it did" with scenarios {
   expect_printed(
     "text",
