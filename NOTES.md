@@ -1,7 +1,7 @@
 # Notes
 
 ## Open questions
-1. If Mentor gives Elusive, does "destroy target creature with Mentor" count as giving Elusive? For now it doesn't, in the glossary or in the rule of one name, since that card gives nothing. It does get Elusive's reminder. Only the definitions of keywords that a card has or gives are followed.
+1. If Mentor gives Elusive, does "destroy target creature with Mentor" count as giving Elusive? For now it doesn't in the glossary, since that card gives nothing. It does under the rule of one name, since the card's reminders show Elusive.
 2. Are a keyword's arguments part of its name? If `Price 1 2` and `Price 2 1` stand for the same costs, a deck that has or gives both is refused for now, since identical effects would get different text.
 
 ## Rules that must always hold
@@ -40,7 +40,7 @@
 - A line that fits a declared phrase, or a keyword's parameters, with no `with K` is read that way. A declared phrase also wins over `gains K`, `loses K` and `has K`, even after a subject with `with K`. Such a line names no keyword.
 - The forms for giving and asking don't make any declaration misleading. A deck is still refused if two of its abilities come to read the same.
 - Asking about Salvage and having `Salvage 2` get a reminder each, since their arguments differ. A keyword's reminder comes before those of the keywords in its arguments.
-- A deck that gives an ability two names, or asks in a way that would miss one, is refused at the later of the two cards. Keywords that no card has, gives or asks about don't count.
+- A deck that gives an ability two names, or asks in a way that would miss one, is refused at the later of the two cards. Keywords that no card's rules or reminders name don't count.
 - A card gets the largest type, from 9 points down to 6, that its rules fit in. If they don't fit at 6, no sheets are made and the card is named. Reminders take what's left, in order, and `sheets` says which cards lost any. A word is never split, so one that's too wide for the card is refused.
 - A page of sheets is known by its exact bytes up to and including `</title>`, so that start can never change. A link is judged by the file that it leads to, and a file that can't be read isn't replaced.
 - OUT is judged after the deck, so a problem with the deck, or an OUT that is the deck, gives exit code 1 first.

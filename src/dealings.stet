@@ -25,14 +25,19 @@ fn named_in(ability: Ability) -> List<Naming> {
 }
 
 // A card has the keywords that are printed in place of its effects. What a keyword that it gives
-// goes on to give or ask about counts too, but asking about a keyword does nothing that it does.
-pub fn of_card(card: Card, defined: [Frozen<Keyword>]) -> List<Naming> {
+// goes on to give or ask about counts too. A card that only asks about a keyword doesn't do what
+// that keyword does, so it's left to the caller whether to follow that definition.
+pub fn of_card(
+  card: Card,
+  defined: [Frozen<Keyword>],
+  follows_asking: Bool = false,
+) -> List<Naming> {
   var found = card.rules.flat_map(rule => rule.named.filter(naming => naming.relation == :has))
   var pending = card.rules.flat_map(rule => named_in(rule.ability)), seen = Set<Naming>()
   while pending.pop() is some(naming) {
     if seen.has(naming) { continue }
     seen.add(naming)
-    if naming.relation == :gives {
+    if naming.relation == :gives or follows_asking {
       pending.append(named_in(naming.general_use(defined).ability()))
     }
 

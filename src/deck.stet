@@ -1,6 +1,7 @@
 // Reads a whole deck file.
 import unicode
 import ./abilities
+import ./aliases { Alias }
 import ./clashes { Clash }
 import ./keywords { Keyword }
 import ./lookalikes
@@ -90,18 +91,40 @@ fn read_keywords(entries: [Entry], known: Vocabulary) -> List<Frozen<Keyword>> {
   defined
 }
 
+fn card_entry(entries: [Entry], at: Int) -> Entry {
+  entries.filter(entry => entry.head() == "card")[at]
+}
+
+fn describe(sighting: aliases.Sighting, cards: [Card]) -> Text {
+  use = sighting.use
+  name = if sighting.is_asked { use.keyword.name } else { wording.definition(use).heading }
+  "{name} on {cards[sighting.card].name}"
+}
+
+fn alias_mistake(alias: Alias, cards: [Card], entries: [Entry]) -> outline.Mistake {
+  (first, second) = (describe(alias.first, cards), describe(alias.second, cards))
+  message = if alias.first.is_asked {
+    "asking about {first} would miss {second}, which fits its definition"
+  } else {
+    "one ability would have two names: {first}, and {second}"
+  }
+
+  card_entry(entries, max(alias.first.card, alias.second.card)).mistake(message)
+}
+
 fn clash_mistake(clash: Clash, cards: [Card], entries: [Entry]) -> outline.Mistake {
   (earlier, later) = (cards[clash.earlier].name, cards[clash.later].name)
-  entries
-    .filter(entry => entry.head() == "card")[clash.later]
-    .mistake(
-      "\"{clash.text.replace("\n", " ")}\" would mean one thing on {later} and another on {earlier}. "
-        + "Reword a phrase or a keyword that it uses"
-    )
+  card_entry(entries, clash.later).mistake(
+    "\"{clash.text.replace("\n", " ")}\" would mean one thing on {later} and another on {earlier}. "
+      + "Reword a phrase or a keyword that it uses"
+  )
 }
 
 pub fn parse(source: Str) -> Deck {
   claim if succeeds { clashes.are_told_apart(result.cards) }
+  claim if succeeds {
+    aliases.are_clear(aliases.sightings(result.cards, result.keywords))
+  }
 
   entries = outline.parse(source)
   var known = vocabulary.standard()
@@ -125,6 +148,10 @@ pub fn parse(source: Str) -> Deck {
 
     names.add(key)
     cards.push(card)
+  }
+
+  if aliases.find(aliases.sightings(cards, defined)) is some(alias) {
+    fail alias_mistake(alias, cards, entries)
   }
 
   if clashes.find(cards) is some(clash) { fail clash_mistake(clash, cards, entries) }

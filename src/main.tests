@@ -496,3 +496,34 @@ test "the sheets have these reminders too, and drop them for room" with scenario
         + " Each token has Elusive.".repeat(13)
   })
 }
+
+// Each is the rest of a deck, and what's wrong with it.
+const keyword_mistakes: List<(Text, Text)> = [
+  (
+    """
+      keyword Drain N:number [ each opponent loses N life; you gain N life ]
+      card Fangs [ on play [ target creature gains Drain 2 until end of turn ] ]
+      """,
+    "12: Drain stands for effects, and not for a whole ability, so no card can have it",
+  ),
+  (
+    "card Wisp [ always [ self has Elusive ] ]",
+    "9: this card always has Elusive, so put Elusive on a line of its own",
+  ),
+  (
+    """
+      keyword Scavenge [ Salvage 1 ]
+      card Rat [ Salvage 1 ]
+      card Purge [ on play [ you banish target creature with Salvage ] ]
+      """,
+    "11: asking about Salvage on Purge would miss Scavenge on Rat, which fits its definition",
+  ),
+]
+
+test "a keyword that's misused is a mistake for every command" with scenarios {
+  (rest, message) = keyword_mistakes[each(0..keyword_mistakes.size)]
+  command = each("text deck", "glossary deck", "reference deck", "sheets deck out")
+  with_deck("{abilities} {rest}", () => {
+    expect run_command(command) == CommandResult { exit_code: 1, stderr: "deck:{message}\n" }
+  })
+}

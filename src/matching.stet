@@ -71,7 +71,7 @@ pub spec fn suits(argument: Term, slot: Slot) -> Bool {
     :number(_) => slot is :number | :count
     :bonus(_) => slot is :bonus
     :word(list, _) => slot is :word(wanted) and wanted == list
-    :parameter(_, _) => true  // A card has none.
+    :parameter(_, _) => true  // Only a keyword's definition has one.
   }
 }
 
