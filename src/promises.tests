@@ -1,4 +1,6 @@
 // Tries the rules in NOTES.md on every small ability, looking only at the finished English.
+import ./card_text
+import ./dealings
 import ./deck
 import ./listings
 import ./samples { Sample }
@@ -16,12 +18,13 @@ const definitions: List<Text> = [
   "keyword Meek [ always [ self can't block ] ]",
 ]
 
-type Family = nested | varied
+type Family = nested | varied | with_keywords
 
 fn Family.samples(self) -> List<Sample> {
   match self {
     :nested => samples.nested()
     :varied => samples.varied()
+    :with_keywords => samples.with_keywords()
   }
 }
 
@@ -57,7 +60,7 @@ test "labels, the order of declarations and the rest of the card don't change th
 // The claims only say that a keyword is never wrong, which a program that spotted none would meet.
 test "whatever a keyword is defined as, a card that spells it out gets the keyword" {
   set_time_limit(120s)
-  for sample in samples.nested(3) + samples.varied(2) {
+  for sample in samples.nested(3) + samples.varied(2) + samples.with_keywords(2) {
     texts = texts_of([sample.disguised()], ["keyword Trick [ {sample.typed()} ]"])
     expect (sample, texts[0]) == (sample, "Trick.")
   }
@@ -89,6 +92,7 @@ table newcomers(previous: Str, word: Str) -> Int {
   _   | "creature" or "gold" or "damage" => 1
   "a" | "card"                           => 1
   _   | "rest" or "nap" or "gift" or "sweep" or "snare" => 1
+  _   | "sly" or "lucky"                 => 1
   _   | "jab"                            => 2
   _   | _                                => 0
 }
@@ -158,7 +162,7 @@ test "exactly one thing comes before any it, and none but this card before a bar
 }
 
 fn creatures_in(words: [Text]) -> Int {
-  others_in(words.filter(word => word is not "card" | "gold" | "damage"))
+  others_in(words.filter(word => word is not "card" | "gold" | "damage" | "sly" | "lucky"))
 }
 
 test "outside a loop, exactly one creature comes before any that creature" {
@@ -182,6 +186,73 @@ test "targets are counted from the top of the ability, whichever options they're
   text = texts_of(["on play [ {tap.repeat(above)} choose {count} [ {options} ] ]"], [])[0]
   ordinal = ["first", "second", "third", "fourth", "fifth"][above + passed]
   expect text.ends_with("Banish the {ordinal} targeted creature.")
+}
+
+// All but the last of these bring another keyword into its reminder.
+const passing_on: List<Text> = [
+  "keyword Mentor N:number [ always [ each spell has Lucky N; each spell with Sly gets +1/+1 ] ]",
+  "keyword Bless T:thing [ T gains Sly until end of turn ]",
+  "keyword Cull [ you tap target creature with Sly ]",
+  "keyword Jinx [ self gains Lucky 2 until end of turn; self loses Lucky until end of turn ]",
+  "keyword Stun T:thing [ you tap T ]",
+]
+
+// The keywords in a line, as the headings that their reminders should have.
+fn headings_in(line: Str) -> List<Text> {
+  words = line.words().map(word => "{word.trim_chars(brackets)}")
+  var found = List<Text>()
+  for at, word in words {
+    if word is "Sly" | "Cull" | "Jinx" { found.push(word) }
+    if word is "Bless" | "Stun" { found.push("{word} T") }
+    if word is "Lucky" | "Mentor" {
+      found.push(
+        "{word} {if words.get(at + 1) is some(next) and next.to_int() is some(n) { "{n}" } else { "N" }}"
+      )
+    }
+  }
+
+  found
+}
+
+const brackets = ascii_set(",.:()\"")
+
+// Takes the reminders that these keywords need from the lines, each followed by its own.
+fn expect_reminders(headings: [Text], edit lines: Deque<Text>, edit covered: Set<Text>) {
+  for heading in headings {
+    if covered.has(heading) { continue }
+    covered.add(heading)
+    line = lines.pop_front() else ""
+    expect line.starts_with("({heading}: ") or line.starts_with("(A card with {heading} has \"")
+    expect_reminders(headings_in(line), edit lines, edit covered)
+  }
+}
+
+test "each keyword in the rules or in a reminder gets one reminder, as soon as it can" {
+  set_time_limit(120s)
+  other = each(
+    "Mentor 1",
+    "always [ each token has Mentor 2 ]",
+    "on play [ you banish a token with Mentor ]",
+  )
+  cards = samples.with_keywords(2)
+    .flat_map(sample => ["{sample.typed()} {other}", "{other}; {sample.typed()}"])
+  parsed = samples.deck_of(cards, passing_on)
+  for card in parsed.cards {
+    var lines = Deque<Text>(), covered = Set<Text>()
+    for passage in card_text.passages(card.rules, parsed.keywords) {
+      lines.push_back(passage.lines.map(line => line.text).join(" "))
+    }
+
+    while lines.pop_front() is some(rules) {
+      expect not rules.starts_with("(")
+      expect_reminders(headings_in(rules), edit lines, edit covered)
+    }
+
+    // The rule of one name is checked on the same keywords, though it finds them another way.
+    found = dealings.of_card(card, parsed.keywords, follows_asking: true)
+    expect Set.of(found.map(naming => naming.name))
+      == Set.of(covered.map(heading => "{heading.cut(' ').0}"))
+  }
 }
 
 const example: [u8] = embed "../examples/embers.cards"

@@ -1,5 +1,5 @@
 // Lists every small ability that can be built from a few openings and steps.
-import ./deck { Card }
+import ./deck { Card, Deck }
 import ./helpers { unfold_outline }
 
 // A step that uses one of these labels gets the target. E is the creature of a `for each`.
@@ -9,6 +9,7 @@ const declarations: List<Text> = [
   "target other creature as O",
   "target enemy tapped creature as F",
   "target player as P",
+  "target creature with Sly as W",
 ]
 
 // What abilities are built from.
@@ -16,6 +17,7 @@ data Kit {
   steps: List<Text>,
   loop_steps: List<Text>,
   loops: List<Text>,  // what a `for each` may be over
+  condition: Text = "self is tapped",
   is_ongoing: Bool = false,
 }
 
@@ -24,7 +26,7 @@ fn Kit.effects(self, size: Int, is_in_loop: Bool) -> List<Text> {
   offers: List<Text> = if @is_ongoing { [] } else { ["may you pay 1 gold"] }
   if size == 1 { return @steps + offers + @loop_steps.filter(_ => is_in_loop) }
 
-  tests = offers + ["if self is tapped"]
+  tests = offers + ["if {@condition}"]
   var headings = tests + offers.map(offer => "{offer}; else"), found = List<Text>()
   if not @is_ongoing { headings.push("repeat 2") }
   for body in @blocks(size - 1, is_in_loop) {
@@ -154,9 +156,55 @@ pub fn varied(max_size: Int = 3) -> List<Sample> {
     + traits.samples(max_size + 1, "always")
 }
 
+// No sample is either of these, so they're named only where they're given or asked about.
+const givable = """
+  keyword Sly [ always [ self can't attack ] ]
+  keyword Lucky N:number [ when self blocks [ self deals N damage to target creature ] ]
+  """
+
+// Every way to give a keyword or to ask about one.
+pub fn with_keywords(max_size: Int = 3) -> List<Sample> {
+  actions = Kit {
+    steps: [
+      "you tap X",
+      "you tap W",
+      "you tap self",
+      "you tap O",
+      "X gains Sly until end of turn",
+      "self gains Lucky 2 until end of turn",
+      "self loses Lucky until end of turn",
+    ],
+    loop_steps: ["E loses Sly until end of turn"],
+    loops: ["creature with Sly", "other creature without Sly"],
+    condition: "self has Lucky",
+  }
+
+  traits = Kit {
+    steps: ["self gets +1/+1", "X has Sly", "W has Lucky 2"],
+    loop_steps: ["E has Sly", "E has Lucky 1"],
+    loops: ["other creature", "creature without Lucky"],
+    condition: "self has Sly",
+    is_ongoing: true,
+  }
+
+  actions.samples(max_size, "on play")
+    + actions.samples(max_size, "when self attacks")
+    + actions.samples(max_size, "activate", ["you tap self"])
+    + actions.samples(max_size, "when a creature with Lucky as T dies")
+    + actions.samples(max_size, "activate", [
+      "self loses Sly until end of turn",
+      "you tap a creature",
+    ])
+    + traits.samples(max_size + 1, "always")
+}
+
 // Reads the abilities as a deck, with a card for each.
-pub fn cards_of(abilities: [Text], keywords: [Text]) -> List<Card> {
-  var source = keywords.join(" ")
+pub fn deck_of(abilities: [Text], keywords: [Text]) -> Deck {
+  var source = "{givable} {keywords.join(" ")}"
   for index, ability in abilities { source += " card {index} [ {ability} ]" }
-  deck.parse(unfold_outline(source)).cards
+  deck.parse(unfold_outline(source))
+}
+
+pub fn cards_of(abilities: [Text], keywords: [Text]) -> List<Card> {
+  deck_of(abilities, keywords).cards
 }
