@@ -31,6 +31,32 @@ expect_count reference 'In full:' 4500
 expect_count sheets.html '<svg' 1000
 expect_count sheets.html 'turn\.</text>' 9000
 
+# Each of 100 keywords gives the one above it twice, so the last is reached in 2^99 ways.
+awk 'BEGIN {
+  print "keyword Gift0 N:number\n  when self dies\n    you draw N cards"
+  for (k = 1; k < 100; k++) {
+    print "keyword Gift" k " N:number\n  always"
+    print "    each token has Gift" k - 1 " N\n    each spell has Gift" k - 1 " N"
+  }
+  for (c = 0; c < 9000; c++) {
+    print "card Imp " c "\n  on play"
+    print "    each creature without Gift0 gains Gift" (c < 90 ? 99 : 1) " " c " until end of turn"
+  }
+}' > gifts
+
+"$PROGRAM" text gifts > text
+expect_count text '(A card with Gift0 [0-9]' 9000
+expect_count text '(A card with Gift50 ' 90
+
+"$PROGRAM" glossary gifts > glossary
+expect_count glossary '^  Given by: ' 100
+
+"$PROGRAM" reference gifts > reference
+expect_count reference 'without Gift0' 9000
+
+"$PROGRAM" sheets gifts sheets.html 2> notes
+expect_count notes 'had no room' 90
+
 printf 'card Coin\n  copies 999\n' > coins
 "$PROGRAM" sheets coins coins.html
 expect_count coins.html '>Coin</text>' 999
