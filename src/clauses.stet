@@ -75,11 +75,11 @@ fn Reader.is_at_qualifier(self) -> Bool {
     and keywords.at_start(@entry.words[@at + 1..], @keywords) is not none
 }
 
-fn Reader.qualifier(edit self) -> Qualifier? {
+fn Reader.qualifier(edit self) -> Frozen<Qualifier>? {
   if not @is_at_qualifier() { return none }
   is_with = @peek() == "with"
   @at += 1
-  Qualifier { is_with, keyword: (try @keyword()).name }
+  Frozen.of(Qualifier { is_with, keyword: (try @keyword()).name })
 }
 
 // A reader that leaves `with K` alone, for a deck that has its own use for those words.

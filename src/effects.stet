@@ -12,15 +12,15 @@ pub data Description {
   is_other: Bool,          // not the card itself
   adjectives: List<Text>,  // sorted, so that the order they were typed in is lost
   noun: Text,
-  also_types: List<Text> = [],  // the adjectives that are types too, as "artifact" may be
-  qualifier: Qualifier? = none,
+  also_types: List<Text> = [],           // the adjectives that are types too, as "artifact" may be
+  qualifier: Frozen<Qualifier>? = none,  // behind a pointer, since terms are often copied
 }
 
 // Adjectives that are types too stay next to the noun, as in "enemy artifact creature".
 pub fn Description.words(self) -> Text {
   plain = (@adjectives.sorted_by(word => @also_types.has(word)) + [@noun]).join(" ")
-  Qualifier { is_with, keyword } = @qualifier else return plain
-  "{plain} {if is_with { "with" } else { "without" }} {keyword}"
+  qualifier = @qualifier else return plain
+  "{plain} {if qualifier.is_with { "with" } else { "without" }} {qualifier.keyword}"
 }
 
 pub fn Description.is_player(self) -> Bool { @noun is "player" | "opponent" }
