@@ -55,6 +55,17 @@ pub fn find(all: [Sighting]) -> Alias? {
 
   var first_with = Map<Ability, Int>()
   for at, second in all {
+    invariant every ability, seen in first_with {
+      0 <= seen < at and not all[seen].is_asked and all[seen].ability == ability
+    }
+
+    invariant every earlier in all[..at] {
+      earlier.is_asked
+        or (first_with.get(earlier.ability) is some(seen)
+          and all[seen].use.keyword.name == earlier.use.keyword.name
+          and all[seen].use.arguments == earlier.use.arguments)
+    }
+
     if second.is_asked { continue }
     first = all[first_with.get_or_insert(second.ability, at)]
     if first.use.keyword.name != second.use.keyword.name

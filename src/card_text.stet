@@ -5,10 +5,15 @@ import ./prose { Line }
 import ./wording { Wording }
 
 // One ability's rules, or one reminder.
-pub data Passage { is_reminder: Bool, lines: List<Line> }
+pub data Passage {
+  is_reminder: Bool,
+  lines: List<Line>,
+  named: List<Naming> = [],  // the keywords in its text, besides a reminder's own
+  explains: Topic? = none,
+}
 
 // What one reminder covers: a keyword and its arguments.
-data Topic { name: Text, arguments: List<Term> }
+pub data Topic { name: Text, arguments: List<Term> }
 
 fn topic(naming: Naming, defined: [Frozen<Keyword>]) -> Topic {
   // `N:count` and `N:number` are both printed as N.
@@ -19,7 +24,11 @@ fn topic(naming: Naming, defined: [Frozen<Keyword>]) -> Topic {
 
 // A reminder stands apart from the rules, and neither refers to the other, so that the rules read
 // the same whether or not it's dropped.
-fn reminder(naming: Naming, definition: wording.Definition) -> Passage {
+fn reminder(naming: Naming, defined: [Frozen<Keyword>]) -> Passage {
+  claim result.is_reminder and result.explains == topic(naming, defined)
+
+  definition = wording.definition(naming.general_use(defined))
+
   // "This card" would mislead on a card that doesn't have the keyword.
   (start, end) = if naming.relation == :has {
     ("({definition.heading}: ", ")")
@@ -31,7 +40,11 @@ fn reminder(naming: Naming, definition: wording.Definition) -> Passage {
   last = lines.size - 1
   lines[0].text.insert(0, start)
   lines[last].text += end
-  Passage { is_reminder: true, lines }
+  Passage { is_reminder: true, lines, named: definition.named, explains: topic(naming, defined) }
+}
+
+spec fn is_explained(wanted: Topic, all: [Passage]) -> Bool {
+  any passage in all { passage.is_reminder and passage.explains == wanted }
 }
 
 // The reminders that these keywords still need, each followed by those for the keywords in it.
@@ -40,14 +53,31 @@ fn reminders(
   defined: [Frozen<Keyword>],
   edit covered: Set<Topic>,
 ) -> List<Passage> {
+  claim every passage in result { passage.is_reminder }
+  claim every each in old covered { covered.has(each) }
+  claim every each in covered { (old covered).has(each) or is_explained(each, result) }
+  claim every naming in named { covered.has(topic(naming, defined)) }
+  claim every passage in result {
+    every naming in passage.named { covered.has(topic(naming, defined)) }
+  }
+
   var found = List<Passage>(), pending = named.reversed()
-  while pending.pop() is some(naming) {
-    own = topic(naming, defined)
+  while not pending.is_empty() {
+    invariant every passage in found { passage.is_reminder }
+    invariant every each in old covered { covered.has(each) }
+    invariant every each in covered { (old covered).has(each) or is_explained(each, found) }
+    invariant every naming in named { pending.has(naming) or covered.has(topic(naming, defined)) }
+    invariant every passage in found {
+      every naming in passage.named { pending.has(naming) or covered.has(topic(naming, defined)) }
+    }
+
+    next = pending.remove(pending.size - 1)
+    own = topic(next, defined)
     if covered.has(own) { continue }
     covered.add(own)
-    definition = wording.definition(naming.general_use(defined))
-    found.push(reminder(naming, definition))
-    pending.append(definition.named.reversed())
+    passage = reminder(next, defined)
+    pending.append(passage.named.reversed())
+    found.push(passage)
   }
 
   found
@@ -58,9 +88,29 @@ pub fn passages(rules: [Wording], defined: [Frozen<Keyword>]) -> List<Passage> {
   claim result.filter(passage => not passage.is_reminder).map(passage => passage.lines)
     == rules.map(rule => rule.lines)
 
+  // Every keyword that the rules or a reminder names has its reminder.
+  claim every rule in rules {
+    every naming in rule.named { is_explained(topic(naming, defined), result) }
+  }
+
+  claim every passage in result {
+    every naming in passage.named { is_explained(topic(naming, defined), result) }
+  }
+
   var all = List<Passage>(), covered = Set<Topic>()
-  for rule in rules {
-    all.push(Passage { is_reminder: false, lines: rule.lines })
+  for at, rule in rules {
+    invariant all.filter(passage => not passage.is_reminder).map(passage => passage.lines)
+      == rules[..at].map(done => done.lines)
+    invariant every each in covered { is_explained(each, all) }
+    invariant every done in rules[..at] {
+      every naming in done.named { covered.has(topic(naming, defined)) }
+    }
+
+    invariant every passage in all {
+      every naming in passage.named { covered.has(topic(naming, defined)) }
+    }
+
+    all.push(Passage { is_reminder: false, lines: rule.lines, named: rule.named })
     all.append(reminders(rule.named, defined, edit covered))
   }
 

@@ -1,11 +1,12 @@
 // Draws cards nine to a sheet, as a web page to print. Nine fit on both A4 and Letter paper.
 // The sheets are SVG, so that the browser can't wrap the text differently from the layout.
 import markup
-import ./card_text
+import ./card_text { Passage }
 import ./deck { Card, Deck }
 import ./font { Font }
 import ./keywords { Keyword }
 import ./layout { Band, Block, Face, card_height, card_width, gap, margin }
+import ./wording { Wording }
 
 const cards_across = 3
 const cards_per_sheet = 9
@@ -23,14 +24,17 @@ spec fn shows_all_rules(face: Face, card: Card) -> Bool {
   layout.rules_shown(face.blocks) == card.rules.flat_map(rule => layout.line_words(rule.lines))
 }
 
+proof fn same_lines_have_same_words(passages: [Passage], rules: [Wording]) {
+  require passages.filter(passage => not passage.is_reminder).map(passage => passage.lines)
+    == rules.map(rule => rule.lines)
+  claim layout.rules_given(passages) == rules.flat_map(rule => layout.line_words(rule.lines))
+}
+
 fn fit_card(card: Card, defined: [Frozen<Keyword>]) -> FittedCard? {
   claim if result is some(fitted) { fitted.card == card and shows_all_rules(fitted.face, card) }
 
   passages = card_text.passages(card.rules, defined)
-  spec given = passages.filter(passage => not passage.is_reminder).map(passage => passage.lines)
-  prove layout.rules_given(passages) == given.flat_map(lines => layout.line_words(lines))
-  prove card.rules.flat_map(rule => layout.line_words(rule.lines))
-    == card.rules.map(rule => rule.lines).flat_map(lines => layout.line_words(lines))
+  proof same_lines_have_same_words(passages, card.rules)
   face = try layout.fit(card, passages)
   FittedCard { card, dropped_reminders: passages.size - face.blocks.size, face }
 }
