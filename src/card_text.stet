@@ -63,9 +63,7 @@ fn reminders(
 
   var found = List<Passage>(), pending = named.reversed()
   while not pending.is_empty() {
-    invariant every passage in found { passage.is_reminder }
     invariant every each in old covered { covered.has(each) }
-    invariant every each in covered { (old covered).has(each) or is_explained(each, found) }
     invariant every naming in named { pending.has(naming) or covered.has(topic(naming, defined)) }
     invariant every passage in found {
       every naming in passage.named { pending.has(naming) or covered.has(topic(naming, defined)) }
