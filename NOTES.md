@@ -3,6 +3,7 @@
 ## Open questions
 1. If Mentor gives Elusive, does "destroy target creature with Mentor" count as giving Elusive? For now it doesn't in the glossary, since that card gives nothing. It does under the rule of one name, since the card's reminders show Elusive.
 2. Are a keyword's arguments part of its name? If `Price 1 2` and `Price 2 1` stand for the same costs, a deck that has or gives both is refused for now, since identical effects would get different text.
+3. If `Tutor N` is "each token has Salvage N", does "each token has Scavenge" fit Tutor's definition? For now it doesn't, since a keyword is given under the name that's typed. So "with Tutor" passes over that card, and the deck isn't refused for that.
 
 ## Rules that must always hold
 1. Identical effects get identical rules text, whichever card they're on.

@@ -6,7 +6,7 @@ Build it with `stet build`, which writes `tmp/main`. Then:
 
     tmp/main text examples/embers.cards                    # each card's text
     tmp/main sheets examples/embers.cards tmp/sheets.html  # open in a browser, and print at 100%
-    tmp/main glossary examples/embers.cards                # each keyword, and the cards it's on
+    tmp/main glossary examples/embers.cards                # each keyword, and the cards that use it
     tmp/main reference examples/embers.cards               # every card, with and without keywords
     tmp/main words                                         # the words and phrases you can start with
 
@@ -62,6 +62,20 @@ A word may be both an adjective and a type. After `words adjective artifact`, yo
 
 **Keywords** stand for a run of effects or for one whole ability, and may use the keywords above them. A parameter is a capitalized name and a kind: `number`, `thing`, `player`, `anyone`, `bonus` (as in +1/+1), or a word list such as `resource`.
 
+**A card can give a keyword, take it away or ask about it,** if the keyword stands for a whole ability. So can the definition of a keyword below that one, which may pass its parameters on.
+
+| To | Write | As in |
+|-|-|-|
+| give it for a turn | the action `THING gains K until end of turn` | `target creature gains Salvage 2 until end of turn` |
+| give it below `always` | the trait `THING has K` | `each other creature has Elusive` |
+| take it away | the action `THING loses K until end of turn` | `target creature loses Salvage until end of turn` |
+| check for it | the condition `THING has K` | `if prey has Elusive` |
+| pick things by it | one `with K` or `without K` after a thing's type | `target creature with Elusive as prey` |
+
+The first two take the keyword's arguments. The others ask by its name alone, whatever the arguments. `self has Elusive` can't go directly below `always`, so put `Elusive` on a line of its own. The card gets a reminder such as `(A card with Salvage 2 has "Whenever this card dies, draw two cards.")`, and the glossary lists it after `Given by:` or `Asked about by:`. A line that fits a phrase of your own keeps that meaning, and names no keyword, so delete any phrase that you used to fake these.
+
+**One ability has one name.** A card has a keyword under the name that's printed, and gives it under the name that's typed. If Scavenge is defined as `Salvage 1`, a card typed with `Salvage 1` prints "Scavenge". The deck is then refused if a card gives `Salvage 1`, or asks about Salvage, even through another keyword's definition.
+
 **Your own vocabulary** goes in the deck file, in the form that `words` prints. A word that isn't declared is refused, so "life" can't become "health" on one card. `<number>` prints as 2, and `<count>` as "two".
 
     words resource mana coin|coins
@@ -77,11 +91,14 @@ There's no list of banned names, so names that look like the program's own words
 
 Proved, for calls that return:
 - **A keyword is picked only if its whole definition matches:** the same steps in the same order, and for a whole ability, the same trigger or costs. Its arguments are of the right kinds. Each target that it hides is just as the definition describes, and isn't an argument, another hidden target or used outside it. No effect is lost or reordered. src/matching.stet says all this apart from the code. That the writer asks about the right effects and prints the answer, and that a keyword is spotted wherever it applies, are only tested.
-- **A thing is named "it" exactly when the writer has noted it, and no other thing or noun.** Naming a thing always notes it. Noting the nouns of a phrase and what a keyword brings up is only tested, as is when an option may leave the options above it out of account. So is the use of "itself".
+- **A thing is named "it" exactly when the writer has noted it, and no other thing or noun.** Naming a thing always notes it. Noting the nouns of a phrase, the name of a keyword that's given or asked about, and what a keyword brings up is only tested, as is when an option may leave the options above it out of account. So is the use of "itself".
+- **Each keyword that the writer has noted in a card's rules or reminders gets a reminder on that card,** for the same arguments, before any are dropped for room. That the writer notes every keyword that it prints is only tested, as are which arguments count as the same, the reminders' words and order, and that none is repeated.
 - **Every card is laid out with every word of its rules, in order,** or else no sheets are made. That cards with room for their rules are accepted is only tested.
 - **Every row of text is drawn inside its card's margins, and every card inside its sheet,** by the program's own measure of the text. That each row does get drawn, at its indent and clear of the others, and that a sheet fits the paper, is only tested, by reading the page back. No test opens it in a browser.
 - **Sheets are saved over an ordinary file only if it was just seen to be empty, or to begin as a page of sheets does,** and the program changes files in no other way. Standard output and error go wherever the shell sent them, and a file that another program writes while the sheets are being drawn isn't noticed. That the start it looks for is the one that pages have, which names are standard output and error, that earlier sheets do get replaced, and that links are followed, are only tested.
 
 Checked on every deck: **no two cards that do different things read the same,** and nor do any two abilities. The finished texts are compared, and it's proved that a deck which fails this is refused. Cards in different decks aren't compared. Refusing a misleading phrase or keyword even when no other card clashes with it is only tested, and doesn't find every one.
 
-Only tested: **identical effects get identical text.** That's tried on two sets of over 10,000 small abilities, each typed in two ways: every nesting of up to four parts from a few steps, and smaller ones with each kind of trigger, costs, traits, adjectives and `other`. The same abilities show that different ones do get different text, and are used to count what each "it" could mean. That "that creature", "the second targeted player" and the like have one reading is tried after every run of up to five mentions of 14 kinds, and again with nine kinds of artifact, creature and artifact creature. Reading deck files, the grammar, reminders and the plain-text listings are tested by examples.
+Also checked on every deck: **no ability goes by two names, and asking about a keyword misses none that fits its definition.** It's proved that the check finds a conflict exactly when there's one among the keywords that were found on the cards, and that such a deck is refused. Finding those keywords, working out the ability that each stands for, and noticing every ability that fits a definition are only tested.
+
+Only tested: **identical effects get identical text.** That's tried on three sets of over 10,000 small abilities, each typed in two ways: every nesting of up to four parts from a few steps, smaller ones with each kind of trigger, costs, traits, adjectives and `other`, and ones that give keywords or ask about them. The same abilities show that different ones do get different text, and are used to count what each "it" could mean. That "that creature", "the second targeted player" and the like have one reading is tried after every run of up to five mentions of 14 kinds, and again with nine kinds of artifact, creature and artifact creature. Reading deck files, the grammar and the plain-text listings are tested by examples.

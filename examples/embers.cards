@@ -104,3 +104,19 @@ card Last Rites of the Cinder Queen
       repeat 3
         self deals 1 damage to victim
     you create an Ember token
+
+card Smoke Cloak
+  type Spell
+  cost 1
+  on play
+    target creature as friend gets +1/+1 until end of turn
+    friend gains Elusive until end of turn
+
+card Grave Watcher
+  type Creature
+  cost 3
+  stats 2/2
+  when another creature with Salvage dies
+    you gain 1 life
+  always
+    each other friendly creature without Elusive has Salvage 1

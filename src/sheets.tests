@@ -54,7 +54,7 @@ fn read_run(tag: Str) -> Run {
       bottom: baseline + size * 23 / 100,
     },
     font: Font { size: u16(size), style },
-    text: between(tag, ">", "</text>").replace("&#39;", "'"),
+    text: between(tag, ">", "</text>").replace("&#39;", "'").replace("&quot;", "\""),
   }
 }
 
