@@ -1,9 +1,8 @@
 # Notes
 
 ## Open questions
-1. If Mentor gives Elusive, does "destroy target creature with Mentor" count as giving Elusive? For now it doesn't in the glossary, since that card gives nothing. It does under the rule of one name, since the card's reminders show Elusive.
-2. Are a keyword's arguments part of its name? If `Price 1 2` and `Price 2 1` stand for the same costs, a deck that has or gives both is refused for now, since identical effects would get different text.
-3. If `Tutor N` is "each token has Salvage N", does "each token has Scavenge" fit Tutor's definition? For now it doesn't, since a keyword is given under the name that's typed. So "with Tutor" passes over that card, and the deck isn't refused for that.
+1. What is `any target` called once its ability has another target, so that "that target" could mean either? Rule 7 outranks the ticket's wording there, so for now it's "the first target", "the second target" and so on.
+2. Who decides on a `may` action that `any target` takes? A player would decide for themselves, and you would for a thing. For now it's a mistake, as it is for an `anyone` parameter.
 
 ## Rules that must always hold
 1. Identical effects get identical rules text, whichever card they're on.
@@ -15,31 +14,38 @@
 7. "That artifact", "the targeted artifact" and the like have just one reading, the right one, also among artifact creatures.
 8. In one deck, an ability never goes by two names, and asking about a keyword never misses an ability that fits its definition.
 9. Every keyword that a card's rules or reminders name has its reminder on that card, unless it's dropped for room.
+10. `any target` never ends up where only a player or only a thing makes sense, even through a label or a keyword.
+11. A deck that was accepted before `any target` was added prints just as it did.
 
 ## Other rules
 - Two effects are identical when they have the same steps in the same order. Labels, the order of adjectives and of costs, and whether a keyword was typed or spelled out make no difference. Reordered steps or options are different, and so are "draw 2" and "draw 1" twice.
 - A card always calls itself "this card", and an event's trigger always starts with "Whenever".
-- "It" looks back only within one ability, and never means a player. Any other noun but "turn", "start" and "end" rules it out, even "damage", and so does a word after the first in a keyword's name, or in a reminder, a parameter for a thing. "Itself" always means the subject of its clause.
+- "It" looks back only within one ability, and never means a player or `any target`. Any other noun but "turn", "start" and "end" rules it out, even "damage", and so does a word after the first in a keyword's name, or in a reminder, a parameter for a thing. "Itself" always means the subject of its clause.
 - A deck's words, phrases and keywords can't contain "it" or "its". A card's name, type, cost and stats are free text.
 - Where "that creature" could mean two things, the text says "the targeted creature", "the triggering creature", "the second targeted creature", or for a loop's own, "the creature in question". In a reminder, a parameter may be one of the two.
 - Targets are counted from the top of the ability, through every option. A target inside a keyword is counted too, after the keyword's arguments. An opponent counts among the players, but not the reverse.
+- `any target` may be of any type, so it rules out "it", "that creature" and "that player" for the others. It isn't counted in "the second targeted creature" or "the second targeted player".
+- "The second target" counts targets of every kind, and those that a deck's own phrases bring in by the word "target", unless that follows "the", "that", "this", "your" or "their". Any other "target" in a deck's words, such as a Target token, makes a lone `any target` "the chosen target". A reminder's parameters aren't counted, and don't rule out "that target".
 - An artifact creature counts among the artifacts, even if the adjective's case differs, but is recalled as a creature. A plain artifact doesn't count among the creatures. An adjective by itself, as in "if target creature is artifact", rules out "that artifact" but not "it".
 - Under headings for both each artifact and each artifact creature, "the artifact in question" is numbered from the outermost heading, as in "the first artifact in question". So is "the player in question" under headings for both each player and each opponent.
-- The options above count against "it", "that creature" and "another", since a player reads them all. But an option of `choose one` is worded without them if it names nothing from before the choice, has no `other`, and there's at most one target in it and before the choice.
+- The options above count against "it", "that creature" and "another", since a player reads them all. But an option of `choose one` is worded without them if it names nothing from before the choice, has no `other`, and there's at most one target in it and before the choice. A phrase's own target counts toward that only if the option has `any target`.
 - Each target is chosen once and separately, so two targets may be the same creature.
 - "If …", "For each …" and the like cover the rest of their sentence, or else the list below them.
 - Up to three steps with one subject are joined. Two lines that start with `each opponent` are two rounds of the table, so they aren't joined.
 - "Can't", "don't", "are" and any verb that's declared with one form are never commands. "You" is said again between one of them and an ordinary verb, and "each creature" is never their object.
 - A `<count>` of 1 is "a" or "an" before its noun, and otherwise "one", as in "the top one card" and "one or more". A phrase's own "a" before a slot becomes "an" where the word needs it.
-- The player who takes a `may` action decides on it. If a thing takes it, you decide.
+- The player who takes a `may` action decides on it. If a thing takes it, you decide. `any target` can't take one.
 - Keywords are matched from first step to last. The longest wins, then the one with fewer parameters, then the first by name, even if the card was typed with another.
 - A keyword never stands for just a cost or for the action on a `may` line, and can't take `a creature` as an argument.
 - The name of a keyword that's given or asked about counts as a noun, and so do the words among its arguments. So it rules out "it", and a name such as Creature Bane rules out "that creature". What its definition mentions doesn't count, nor do its targets.
 - A given keyword's arguments are printed as they are after the keyword by itself, as in "gains Price 1 and 2". Where one keyword's name starts with another's, the longest that fits the words is meant.
 - `with K` comes before "other than this card". Gaining and losing a keyword come last among an ability's costs.
-- When a definition is matched, what it gives or asks about is compared by name. So "gains Scavenge" doesn't fit a definition that says "gains Salvage 1", even if Scavenge is `Salvage 1`.
+- When a definition is matched, what it gives or asks about is compared by name. So "gains Scavenge" doesn't fit a definition that says "gains Salvage 1", even if Scavenge is `Salvage 1`. If `Tutor N` is "each token has Salvage N", "with Tutor" passes over "each token has Scavenge", and the deck isn't refused for that.
+- If Mentor gives Elusive, a card that only asks about Mentor isn't listed in the glossary as giving Elusive. Elusive does count under the rule of one name, since the card's reminders show it.
+- A keyword's arguments are part of its name. If `Price 1 2` and `Price 2 1` stand for the same costs, a deck that has or gives both is refused.
 - A line that fits a declared phrase, or a keyword's parameters, with no `with K` is read that way. A declared phrase also wins over `gains K`, `loses K` and `has K`, even after a subject with `with K`. Such a line names no keyword.
-- The forms for giving and asking don't make any declaration misleading. A deck is still refused if two of its abilities come to read the same.
+- A line that can be read without the form `any target`, by a deck's own phrase or with a label called `any`, is read that way. A declared phrase also wins after `any target` as the subject.
+- The forms for giving and asking, and `any target`, don't make any declaration misleading. A deck is still refused if two of its abilities come to read the same.
 - Asking about Salvage and having `Salvage 2` get a reminder each, since their arguments differ. A keyword's reminder comes before those of the keywords in its arguments.
 - A deck that gives an ability two names, or asks in a way that would miss one, is refused at the later of the two cards. Keywords that no card's rules or reminders name don't count.
 - A card gets the largest type, from 9 points down to 6, that its rules fit in. If they don't fit at 6, no sheets are made and the card is named. Reminders take what's left, in order, and `sheets` says which cards lost any. A word is never split, so one that's too wide for the card is refused.
