@@ -153,6 +153,10 @@ fn Parser.repetition(edit self, entry: Entry) -> Effect {
 fn Parser.branch(edit self, entry: Entry, following: [Entry]) -> Effect {
   is_optional = entry.head() == "may"
   test = @heading(entry, if is_optional { :action } else { :condition })
+  if is_optional and test.subject.is_any_target() {
+    fail entry.mistake("it isn't clear who decides, since `any target` may be a player or a thing")
+  }
+
   if is_optional and test.subject.kind() == :anyone {
     fail entry.mistake("it isn't clear who decides, so make this parameter a player or a thing")
   }

@@ -32,6 +32,7 @@ pub data Reader {
   keywords: [Frozen<Keyword>] = [],  // those that the line may give or ask about
   entry: read Entry,
   at: Int = 0,
+  knows_any_target: Bool = true,
 }
 
 fn Reader.peek(self) -> Str {
@@ -85,6 +86,35 @@ fn Reader.qualifier(edit self) -> Frozen<Qualifier>? {
 // A reader that leaves `with K` alone, for a deck that has its own use for those words.
 pub fn Reader.literal(self) -> Reader { Reader { ..self, keywords: [] } }
 
+// A reader that leaves `any target` alone, for a deck whose phrases or labels have those words.
+fn Reader.without_any_target(self) -> Reader { Reader { ..self, knows_any_target: false } }
+
+fn Reader.is_at_any_target(self) -> Bool {
+  @knows_any_target and @entry.words[@at..] is ["any", "target", ..]
+}
+
+fn Reader.has_any_target_ahead(self) -> Bool {
+  for at in @at..@entry.words.size {
+    if Reader { ..self, at }.is_at_any_target() { return true }
+  }
+
+  false
+}
+
+// Reads the rest of the line another way, if it says "any target" but makes sense without that
+// form.
+fn Reader.own_reading<T>(
+  self,
+  edit scope: Scope,
+  read_rest: fn(edit Reader, edit Scope) -> T fails Mistake,
+) -> T? {
+  if not @has_any_target_ahead() { return none }
+  var reader = @without_any_target(), scope_after = copy scope
+  reading = read_rest(edit reader, edit scope_after) catch _ { return none }
+  scope = scope_after
+  reading
+}
+
 fn Reader.peek_noun(self) -> Text? {
   if @peek() is "player" | "opponent" { return "{@peek()}" }
   (try @vocabulary.find_word("type", @peek())).plain
@@ -118,7 +148,11 @@ fn Reader.description(edit self, starts_with_another: Bool) -> Description {
 }
 
 fn Reader.entity(edit self, edit scope: Scope, role: Role, is_other: Bool = false) -> Term {
-  term = scope.add_entity(role, @description(is_other))
+  @labeled(edit scope, scope.add_entity(role, @description(is_other)))
+}
+
+// Reads the term's label, if it has one.
+fn Reader.labeled(edit self, edit scope: Scope, take term: Term) -> Term {
   if @eat("as") {
     if @peek().is_empty() { fail @expected("a label") }
     scope.add_label(@entry, @peek(), term)
@@ -157,7 +191,7 @@ fn describe(slot: Slot) -> Text {
   match slot {
     :player => "a player, such as `you`, `target opponent` or a label"
     :thing => "a thing, such as `self`, `target creature` or a label"
-    :anyone => "a player or a thing, such as `you`, `target creature` or a label"
+    :anyone => "a player or a thing, such as `you`, `target creature`, `any target` or a label"
     :number | :count => "a whole number"
     :bonus => "a bonus, such as `+2/-1`"
     :word(list) => "a word that's listed by `words {list}`"
@@ -166,9 +200,18 @@ fn describe(slot: Slot) -> Text {
 
 // In a trigger, `a creature` is the one that set it off, and can be labeled.
 pub fn Reader.term(edit self, edit scope: Scope, slot: Slot, is_trigger: Bool = false) -> Term {
+  if slot == :anyone and @is_at_any_target() {
+    @at += 2
+    return @labeled(edit scope, scope.add_entity(:target, effects.any_target))
+  }
+
   if @one_word_term(scope, slot) is some(term) {
     @at += 1
     return term
+  }
+
+  if @is_at_any_target() or (scope.labels.get(@peek()) is some(term) and term.is_any_target()) {
+    fail @entry.mistake("expected {describe(slot)}, but `any target` may be a player or a thing")
   }
 
   is_other = @peek() == "another"
@@ -197,6 +240,9 @@ fn Reader.terms_to_end(edit self, edit scope: Scope, slots: [Slot]) -> List<Term
 
 // Reads the rest of the line as a keyword's arguments. "With" may be one of them.
 pub fn Reader.arguments(edit self, edit scope: Scope, slots: [Slot]) -> List<Term> {
+  own = @own_reading(edit scope, (edit reader, edit after) => reader.arguments(edit after, slots))
+  if own is some(arguments) { return arguments }
+
   var literal = @literal(), scope_after = copy scope
   arguments = literal.terms_to_end(edit scope_after, slots) catch _ {
     return @terms_to_end(edit scope, slots)
@@ -306,12 +352,25 @@ pub fn Reader.has_qualifier_ahead(self) -> Bool {
   false
 }
 
-// Reads the rest of the line. A deck's own phrases may say "with Elusive" or "gains Elusive", so
-// words are taken for a keyword's name only where no declared phrase accounts for them.
+// Reads the rest of the line. A deck's own phrases may say "with Elusive", "gains Elusive" or "any
+// target", so words are taken for those forms only where no declared phrase accounts for them.
 pub fn Reader.clause(edit self, edit scope: Scope, kind: PhraseKind) -> Clause {
+  own = @own_reading(edit scope, (edit reader, edit after) => reader.clause(edit after, kind))
+  if own is some(clause) { return clause }
   if @has_qualifier_ahead() and @literal_clause(edit scope, kind) is some(clause) { return clause }
 
   subject = @term(edit scope, :anyone, kind == :event)
+  @predicate(edit scope, kind, subject)
+}
+
+// Reads from the verb on.
+fn Reader.predicate(self, edit scope: Scope, kind: PhraseKind, subject: Term) -> Clause {
+  own = @own_reading(
+    edit scope,
+    (edit reader, edit after) => reader.predicate(edit after, kind, subject),
+  )
+  if own is some(clause) { return clause }
+
   var misses: Misses = []
   if @has_qualifier_ahead()
       and @literal().declared_clause(edit scope, kind, subject, edit misses) is some(clause) {

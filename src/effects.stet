@@ -25,6 +25,15 @@ pub fn Description.words(self) -> Text {
 
 pub fn Description.is_player(self) -> Bool { @noun is "player" | "opponent" }
 
+// What `any target` describes. A deck can't have a type called "target".
+pub const any_target = Description { is_other: false, adjectives: [], noun: "target" }
+
+pub fn Description.is_any_target(self) -> Bool { @noun == "target" }
+
+fn Description.kind(self) -> Slot {
+  if @is_any_target() { :anyone } else if @is_player() { :player } else { :thing }
+}
+
 // How an ability comes to be about something.
 pub type Role = target | trigger | each
 
@@ -47,11 +56,7 @@ pub fn Term.kind(self) -> Slot {
   match self {
     :you => :player
     :this_card => :thing
-    :entity(Entity { description, .. }) | :any(description) => if description.is_player() {
-      :player
-    } else {
-      :thing
-    }
+    :entity(Entity { description, .. }) | :any(description) => description.kind()
     :number(_) => :number
     :bonus(_) => :bonus
     :word(list, _) => :word(list)
@@ -71,6 +76,10 @@ pub fn Term.fits(self, slot: Slot) -> Bool {
 pub fn Term.asked_keyword(self) -> Text? {
   :entity(Entity { description, .. }) | :any(description) = self else return none
   description.qualifier?.keyword
+}
+
+pub fn Term.is_any_target(self) -> Bool {
+  self is :entity(entity) and entity.description.is_any_target()
 }
 
 pub fn Term.has_role(self, role: Role) -> Bool { self is :entity(entity) and entity.role == role }

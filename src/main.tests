@@ -527,3 +527,97 @@ test "a keyword that's misused is a mistake for every command" with scenarios {
     expect run_command(command) == CommandResult { exit_code: 1, stderr: "deck:{message}\n" }
   })
 }
+
+fn expect_output(command: Str, folded: Str, expected: Str) {
+  with_deck(folded, () => {
+    expect run_command("{command} deck") == CommandResult { stdout: expected }
+  })
+}
+
+test "a card deals damage to any target" with scenarios {
+  expect_output(
+    "text",
+    """
+      card Bolt [ on play [ self deals 3 damage to any target ] ]
+      card Imp [ when self enters [ self deals 1 damage to any target; you draw 1 card ] ]
+      """,
+    """
+      Bolt
+        This card deals 3 damage to any target.
+
+      Imp
+        Whenever this card enters, it deals 1 damage to any target. You draw a card.
+
+      """,
+  )
+}
+
+const aimed = """
+  keyword Zap N:number V:anyone [ self deals N damage to V; you gain N life ]
+  keyword Ping [ activate [ cost you tap self; self deals 1 damage to any target ] ]
+  keyword Singe [ self deals 3 damage to target creature ]
+  card Leech [ on play [ self deals 2 damage to any target; you gain 2 life ] ]
+  card Tick [ on play [ Zap 1 any target ] ]
+  card Mage [ activate [ cost you tap self; self deals 1 damage to any target ] ]
+  card Archer [ activate [ cost you tap self; self deals 1 damage to target creature ] ]
+  card Bolt [ on play [ self deals 3 damage to any target ] ]
+  """
+
+test "any target is a keyword's argument, or a part of its definition" with scenarios {
+  expect_output("text", aimed, """
+    Leech
+      Zap 2 any target.
+      (Zap 2 V: This card deals 2 damage to V. You gain 2 life.)
+
+    Tick
+      Zap 1 any target.
+      (Zap 1 V: This card deals 1 damage to V. You gain 1 life.)
+
+    Mage
+      Ping.
+      (Ping: Tap this card: It deals 1 damage to any target.)
+
+    Archer
+      Tap this card: It deals 1 damage to target creature.
+
+    Bolt
+      This card deals 3 damage to any target.
+
+    """)
+}
+
+test "the glossary keeps any target apart from target creature" with scenarios {
+  expect_output("glossary", aimed, """
+    Ping: Tap this card: It deals 1 damage to any target.
+      On: Mage
+
+    Singe: This card deals 3 damage to target creature.
+      Not on any card.
+
+    Zap N V: This card deals N damage to V. You gain N life.
+      On: Leech; Tick
+
+    """)
+}
+
+test "any target is a mistake where just a thing or a player is wanted" with scenarios {
+  steps = each(
+    "self deals 1 damage to any target; you destroy any target",
+    "self deals 1 damage to any target as victim; victim discards 1 card",
+  )
+  with_deck("card Doom [ on play [ {steps} ] ]", () => {
+    ran = run_command("text deck")
+    expect ran.exit_code == 1 and ran.stdout == "" and ran.stderr.starts_with("deck:4: ")
+  })
+}
+
+test "a deck with its own phrase for any target prints as it did" with scenarios {
+  expect_output(
+    "text",
+    """
+      action <thing> deal|deals <number> damage to any target;
+      card Bolt [ on play [ self deals 3 damage to any target; you draw 1 card ] ]
+      """,
+    "Bolt\n  This card deals 3 damage to any target. Draw a card.\n",
+  )
+}

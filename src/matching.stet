@@ -66,6 +66,7 @@ pub spec fn suits(argument: Term, slot: Slot) -> Bool {
     :you => slot is :player | :anyone
     :this_card => slot is :thing | :anyone
     :entity(entity) if entity.description.noun is "player" | "opponent" => slot is :player | :anyone
+    :entity(entity) if entity.description.noun == "target" => slot is :anyone
     :entity(_) => slot is :thing | :anyone
     :any(_) => false
     :number(_) => slot is :number | :count

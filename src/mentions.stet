@@ -142,9 +142,11 @@ spec fn may_be_thing(term: Term) -> Bool {
 }
 
 // The term is one particular thing that was named, and no other thing or noun has come up.
+// `any target` may be a player, so it's never "it".
 spec fn Context.is_only_thing(self, term: Term) -> Bool {
   term is :this_card | :entity(_)
     and may_be_thing(term)
+    and not (term is :entity(entity) and entity.description.noun == "target")
     and @mentions.has(:spoken(term))
     and every mention in @mentions {
       mention is :adjective(_)
@@ -182,6 +184,7 @@ pub fn Context.name(edit self, term: Term) -> Text {
     :this_card => "this card"
     :parameter(name, _) => name
     :entity(entity) if @has_spoken_of(term) => @recall(entity)
+    :entity(_) if term.is_any_target() => "any target"
     :entity(Entity { role: :target, description, .. }) => @introduce(:target, description)
     :entity(Entity { role: :each, description, .. }) => @introduce(:each, description)
     :entity(Entity { role: :trigger, description, .. }) | :any(description) =>

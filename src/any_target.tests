@@ -1,0 +1,185 @@
+import ./deck
+import ./helpers { complaint, unfold_outline }
+
+fn text(ability: Str, declarations: Str = "") -> Text {
+  parsed = deck.parse(unfold_outline("{declarations}; card A [ {ability} ]"))
+  parsed.cards[0].rules[0].lines.map(line => line.indented()).join("\n")
+}
+
+fn played(steps: Str, declarations: Str = "") -> Text { text("on play [ {steps} ]", declarations) }
+
+// The steps start on line 3.
+fn mistake_in(steps: Str, declarations: Str = "") -> Text {
+  complaint("card A [ on play [ {steps} ] ] {declarations}")
+}
+
+const resting = "action <anyone> rest|rests"
+
+test "any target can fill an anyone slot in every kind of phrase" {
+  expect played("any target as v rests; v rests", resting) == "Any target rests, then rests."
+  expect played("if any target as v is tapped [ self deals 1 damage to v ]")
+    == "If any target is tapped, this card deals 1 damage to that target."
+  expect text("always [ any target can't be targeted ]") == "Any target can't be targeted."
+  expect text("when self deals damage to any target [ you draw a card ]")
+    == "Whenever this card deals damage to any target, you draw a card."
+}
+
+test "it's never it or itself, and rules out it for anything else" {
+  expect played("any target as v rests; you win the game; v rests", resting)
+    .ends_with("That target rests.")
+  expect played("any target as v guards v", "action <anyone> guard|guards <anyone>")
+    == "Any target guards that target."
+  expect played("any target guards self; you tap self", "action <anyone> guard|guards <anyone>")
+    == "Any target guards this card. You tap this card."
+}
+
+test "it takes no adjectives, other or keyword" {
+  target = each(
+    "any enemy target",
+    "any other target",
+    "another any target",
+    "enemy any target",
+    "any target enemy",
+    "any target other",
+    "any target creature",
+    "any target with Sly",
+    "any target without Sly as v",
+    "each any target",
+    "target any target",
+    "target target",
+    "each target",
+    "a target",
+  )
+  expect mistake_in(
+    "self deals 1 damage to {target}",
+    "keyword Sly [ always [ self can't block ] ]",
+  ).starts_with("3: expected ")
+}
+
+test "it's chosen once, like any other target" {
+  expect mistake_in("repeat 2 [ self deals 1 damage to any target ]")
+    .starts_with("3: a target is chosen only once")
+  expect mistake_in("Jab each creature", "keyword Jab X:thing [ X deals 1 damage to any target ]")
+    .starts_with("3: Jab has a target")
+  expect complaint("card A [ activate [ cost self deals 1 damage to any target; you tap self ] ]")
+    .starts_with("3: a cost can't")
+}
+
+test "it can't take an optional action, since who decides would depend on what it is" {
+  expect mistake_in("may any target rests", resting).starts_with("3: it isn't clear who decides")
+  expect played("may self deals 1 damage to any target")
+    == "You may have this card deal 1 damage to any target."
+}
+
+const sly = "keyword Sly [ always [ self can't attack ] ]"
+
+// Each has a place for an X, with the kind that the place wants.
+const places: List<(Text, Text)> = [
+  ("self deals 1 damage to X", "anyone"),
+  ("X rests", "anyone"),
+  ("if X is tapped [ you win the game ]", "anyone"),
+  ("may you put 1 poison counter on X", "anyone"),
+  ("you destroy X", "thing"),
+  ("X deals 1 damage to you", "thing"),
+  ("X gains Sly until end of turn", "thing"),
+  ("X loses Sly until end of turn", "thing"),
+  ("if X has Sly [ you win the game ]", "thing"),
+  ("if you control X [ you win the game ]", "thing"),
+  ("may you tap X", "thing"),
+  ("X draws a card", "player"),
+  ("if X controls self [ you win the game ]", "player"),
+  ("may X discards a card", "player"),
+  ("you gain X life", "number"),
+  ("repeat X [ you win the game ]", "number"),
+]
+
+test "it goes only where anyone can, directly, by a label or through keywords" {
+  (step, kind) = places[each(0..places.size)]
+  declarations = "{resting}; {sly} keyword Inner X:{kind} [ {step} ]"
+  target = each("any target", "v")
+  line = each(step.replace("X", target), "Inner {target}")
+  found = mistake_in("self deals 2 damage to any target as v; {line}", declarations)
+  expect if kind == "anyone" { found == "accepted" } else { found.starts_with("4: ") }
+
+  // A definition can't pass it on to anything narrower, whether it's an argument or its own.
+  outer = each(
+    "keyword Outer v:anyone [ v rests; {line} ]".replace(" v", " V"),
+    "keyword Outer [ any target as v rests; {line} ]",
+  )
+  in_definition = complaint("{declarations} {outer}")
+  last_line = unfold_outline("{declarations} keyword Outer [ x; x ]").trim().lines().size
+  expect if kind == "anyone" {
+    in_definition == "accepted"
+  } else {
+    in_definition.starts_with("{last_line}: ")
+  }
+}
+
+test "the mistake says why" {
+  expect mistake_in("you destroy any target")
+    == "3: expected a thing, such as `self`, `target creature` or a label, "
+      + "but `any target` may be a player or a thing. The phrase is `<player> destroy|destroys <thing>`"
+}
+
+test "to a keyword it's a description of its own" {
+  targets = ["any target", "target creature", "target player"]
+  (own, typed) = (targets[each(0..3)], targets[each(0..3)])
+  start = "self deals 1 damage to"
+  expect (played("{start} {typed}", "keyword Jab [ {start} {own} ]") == "Jab.") == (own == typed)
+}
+
+test "a keyword is spotted with it as an argument only if the parameter is anyone" {
+  kind = each("anyone", "thing", "player")
+  expect played("any target rests", "{resting}; keyword Lull X:{kind} [ X rests ]")
+    == if kind == "anyone" { "Lull any target." } else { "Any target rests." }
+}
+
+// How many times the card's first ability uses the form.
+fn forms_in(steps: Str, declarations: Str) -> Int {
+  parsed = deck.parse(unfold_outline("{declarations}; card A [ on play [ {steps} ] ]"))
+  parsed.cards[0].rules[0].ability.terms().count(term => term.is_any_target())
+}
+
+const own_phrase = "action <thing> deal|deals <number> damage to any target"
+
+test "a line that can be read without the form is read that way" {
+  (declarations, steps) = each(
+    (own_phrase, "self deals 1 damage to any target"),
+    ("{own_phrase}; {sly}", "target token with Sly deals 1 damage to any target"),
+    ("{own_phrase} as <type>", "self deals 1 damage to any target as spell"),
+    (
+      "action <thing> deal|deals <number> damage to any <thing>",
+      "self deals 1 damage to any target card",
+    ),
+    (
+      "keyword Zap V:anyone [ self deals 1 damage to V ] keyword Zap any target [ you win the game ]",
+      "Zap any target",
+    ),
+    (
+      "{sly} action <thing> hit <thing> and any target; action <thing> hit <thing> with Sly and <anyone>",
+      "self hit a token with Sly and any target",
+    ),
+    ("action <thing> target|targets <thing>", "you tap target card as any; any target self"),
+    (
+      "keyword Duel A:anyone B:thing [ B deals 1 damage to A ]",
+      "you tap target card as any; Duel any target token",
+    ),
+  )
+  expect forms_in(steps, declarations) == 0
+}
+
+test "a line that can't be may still use the form" {
+  expect forms_in("self deals 1 damage to any target as v", own_phrase) == 1
+  expect forms_in("you tap target card as any; any deals 1 damage to any target", "") == 1
+  expect forms_in(
+    "any target guards any target",
+    "action <anyone> guard|guards <anyone>; action <anyone> guard|guards any target",
+  ) == 1
+}
+
+test "a card with the form can't read the same as one with a deck's own words for it" {
+  expect mistake_in(
+    "self deals 1 damage to any target as v",
+    "{own_phrase}; card B [ on play [ self deals 1 damage to any target ] ]",
+  ).starts_with("5: \"This card deals 1 damage to any target.\" would mean one thing")
+}
