@@ -28,19 +28,11 @@ fn Parser.clause(edit self, entry: Entry, start: Int, kind: PhraseKind) -> Claus
   clause
 }
 
-// Reads `target creature as NAME`, and returns false if the line is anything else.
+// Reads `target creature as NAME` or `any target as NAME`, and returns false for any other line.
 fn Parser.declare_target(edit self, entry: Entry) -> Bool {
-  if entry.head() != "target" { return false }
-  var reader = Reader { vocabulary: @vocabulary, keywords: @keywords, entry }, scope = copy @scope
-  if reader.has_qualifier_ahead() and reader.literal_clause(edit scope, @step_kind) is not none {
-    return false
-  }
-
-  _ = reader.term(edit scope, :anyone)
-  if reader.at < entry.words.size { return false }
-
+  var reader = Reader { vocabulary: @vocabulary, keywords: @keywords, entry }
+  if not reader.lone_target(edit @scope, @step_kind) { return false }
   entry.expect_no_children()
-  @scope = scope
   true
 }
 
@@ -268,7 +260,14 @@ fn Parser.opening(edit self, entry: Entry, costs: [Entry]) -> Opening {
 // A target that nothing uses would silently vanish from the text.
 fn Parser.refuse_unused_targets(self, entry: Entry, used: [Term]) {
   if @scope.entities.first_where(entity => not used.has(:entity(entity))) is some(unused) {
-    fail entry.mistake("nothing below this line uses the target {unused.description.noun}")
+    description = unused.description
+    name = if description.is_any_target() {
+      "`any target`"
+    } else {
+      "the target {description.noun}"
+    }
+
+    fail entry.mistake("nothing below this line uses {name}")
   }
 }
 

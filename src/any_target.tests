@@ -183,3 +183,39 @@ test "a card with the form can't read the same as one with a deck's own words fo
     "{own_phrase}; card B [ on play [ self deals 1 damage to any target ] ]",
   ).starts_with("5: \"This card deals 1 damage to any target.\" would mean one thing")
 }
+
+test "it can be named on a line by itself, and reads the same as where it's first used" {
+  expect played("any target as v; you draw a card; self deals 1 damage to v")
+    == played("you draw a card; self deals 1 damage to any target")
+  expect played(
+    "self deals 1 damage to any target",
+    "keyword Jab [ any target as v; self deals 1 damage to v ]",
+  ) == "Jab."
+}
+
+test "a line by itself has the same mistakes as any other target's" {
+  expect mistake_in("any target as v; you draw a card")
+    == "2: nothing below this line uses `any target`"
+  expect mistake_in("any target as v [ v rests ]", resting).starts_with("4: this line is indented")
+  expect mistake_in("any target as v; any target as v").starts_with("4: `v` already means")
+  expect mistake_in("any target as v; you tap v").starts_with("4: expected a thing")
+  line = each("any target as", "any enemy target as v", "any target with Sly as v")
+  expect mistake_in("{line}; v rests", "{resting}; {sly}").starts_with("3: expected ")
+}
+
+test "such a line is a step if it fits a deck's own phrase, after a label called any" {
+  steps = "you tap target card as any; any target as spell"
+  expect played(steps, "action <thing> target|targets as <type>")
+    == "Tap target card. It targets as spell."
+  expect forms_in("{steps}; self deals 1 damage to spell", "") == 1
+}
+
+test "a line that names another target isn't changed by the form either" {
+  bane = "keyword Hit any target [ always [ self can't block ] ] action <thing> with Hit <anyone>"
+  expect played("target token with Hit any target as t; you tap t", bane)
+    == "Tap target token with Hit any target."
+  expect played(
+    "target token with Nap hits any target",
+    "keyword Nap [ you tap self ] action <thing> with Nap hits <anyone>",
+  ) == "Target token with Nap hits any target."
+}

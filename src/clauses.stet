@@ -336,7 +336,7 @@ fn Reader.verbs(self, kind: PhraseKind) -> List<Text> {
 }
 
 // Reads the rest of the line as a declared phrase, if it fits one without naming a keyword.
-pub fn Reader.literal_clause(self, edit scope: Scope, kind: PhraseKind) -> Clause? {
+fn Reader.literal_clause(self, edit scope: Scope, kind: PhraseKind) -> Clause? {
   var reader = @literal(), scope_after = copy scope, misses: Misses = []
   subject = reader.term(edit scope_after, :anyone, kind == :event) catch _ { return none }
   clause = try reader.declared_clause(edit scope_after, kind, subject, edit misses)
@@ -344,7 +344,7 @@ pub fn Reader.literal_clause(self, edit scope: Scope, kind: PhraseKind) -> Claus
   clause
 }
 
-pub fn Reader.has_qualifier_ahead(self) -> Bool {
+fn Reader.has_qualifier_ahead(self) -> Bool {
   for at in @at..@entry.words.size {
     if Reader { ..self, at }.is_at_qualifier() { return true }
   }
@@ -352,11 +352,34 @@ pub fn Reader.has_qualifier_ahead(self) -> Bool {
   false
 }
 
+// Reads a line that only names a target, and returns false if the line is anything else.
+pub fn Reader.lone_target(edit self, edit scope: Scope, kind: PhraseKind) -> Bool {
+  if @peek() != "target" and not @is_at_any_target() { return false }
+
+  own = @own_reading(edit scope, (edit reader, edit after) => reader.lone_target(edit after, kind))
+  if own is some(true) { return true }
+
+  // "With Elusive" may be a deck's own phrase, and so may "target" after a label called `any`.
+  var scope_after = copy scope
+  if @own_clause(edit scope_after, kind) is not none
+      or (@has_qualifier_ahead() and @literal_clause(edit scope_after, kind) is not none) {
+    return false
+  }
+
+  _ = @term(edit scope_after, :anyone)
+  if not @peek().is_empty() { return false }
+  scope = scope_after
+  true
+}
+
+fn Reader.own_clause(self, edit scope: Scope, kind: PhraseKind) -> Clause? {
+  @own_reading(edit scope, (edit reader, edit after) => reader.clause(edit after, kind))
+}
+
 // Reads the rest of the line. A deck's own phrases may say "with Elusive", "gains Elusive" or "any
 // target", so words are taken for those forms only where no declared phrase accounts for them.
 pub fn Reader.clause(edit self, edit scope: Scope, kind: PhraseKind) -> Clause {
-  own = @own_reading(edit scope, (edit reader, edit after) => reader.clause(edit after, kind))
-  if own is some(clause) { return clause }
+  if @own_clause(edit scope, kind) is some(clause) { return clause }
   if @has_qualifier_ahead() and @literal_clause(edit scope, kind) is some(clause) { return clause }
 
   subject = @term(edit scope, :anyone, kind == :event)

@@ -552,6 +552,33 @@ test "a card deals damage to any target" with scenarios {
   )
 }
 
+test "the text comes back to that target" with scenarios {
+  expect_output(
+    "text",
+    """
+      card Sting [
+        on play [ you put 1 poison counter on any target as victim; self deals 1 damage to victim ]
+      ]
+      card Volley [ on play [ any target as victim; repeat 3 [ self deals 1 damage to victim ] ] ]
+      card Finish [
+        on play [ self deals 2 damage to any target as victim;
+        if you have at most 5 life [ self deals 2 damage to victim ] ]
+      ]
+      """,
+    """
+      Sting
+        Put a poison counter on any target. This card deals 1 damage to that target.
+
+      Volley
+        Choose any target. Three times in a row, this card deals 1 damage to that target.
+
+      Finish
+        This card deals 2 damage to any target. If you have at most 5 life, this card deals 2 damage to that target.
+
+      """,
+  )
+}
+
 const aimed = """
   keyword Zap N:number V:anyone [ self deals N damage to V; you gain N life ]
   keyword Ping [ activate [ cost you tap self; self deals 1 damage to any target ] ]
