@@ -219,3 +219,43 @@ test "a line that names another target isn't changed by the form either" {
     "keyword Nap [ you tap self ] action <thing> with Nap hits <anyone>",
   ) == "Target token with Nap hits any target."
 }
+
+const hit = "self deals 1 damage to"
+
+test "among several targets it's numbered, and every kind counts" {
+  other = each("any target", "target creature", "target opponent")
+  expect played("{hit} any target as v; {hit} {other}; {hit} v").ends_with("to the first target.")
+  expect played("{hit} {other}; {hit} any target as v; {hit} v").ends_with("to the second target.")
+  expect played(
+    "Jab any target as v; Jab any target as w; {hit} w",
+    "keyword Jab V:anyone [ {hit} V; {hit} {other} ]",
+  ).ends_with("to the third target.")
+  expect played(
+    "choose 1 [ option [ {hit} {other} ] option [ {hit} any target as v; {hit} {other}; {hit} v ] ]"
+  ).ends_with("to the second target.")
+}
+
+test "what isn't a target is no rival for that target" {
+  expect text(
+    "when a creature as c dies [ c deals 1 damage to any target as v; {hit} v; you banish c ]"
+  ).ends_with("to that target. You banish the triggering creature.")
+  expect played("{hit} any target as v; you tap each creature; {hit} v")
+    .ends_with("to that target.")
+}
+
+test "it may be a creature or a player, so that creature and that player could mean it" {
+  expect played("you tap target creature as c; {hit} any target; you banish c")
+    .ends_with("You banish the targeted creature.")
+  expect played("{hit} any target; target player as p draws a card; {hit} p")
+    .ends_with("to the targeted player.")
+  expect played("any target as v; for each creature as c [ you tap c; {hit} v; you banish c ]")
+    == "Choose any target. For each creature, you tap that creature, "
+      + "then this card deals 1 damage to that target, then you banish the creature in question."
+}
+
+test "a thing that's called Target is a rival, but isn't counted" {
+  steps = "you create a Target token; {hit} any target as v"
+  expect played("{steps}; {hit} v", "words token Target").ends_with("to the chosen target.")
+  expect played("{steps}; {hit} any target; {hit} v", "words token Target")
+    .ends_with("to the first target.")
+}

@@ -44,15 +44,20 @@ fn counts_among(own: Description, other: Description) -> Bool {
   own.noun == other.noun or (other.noun == "player" and own.is_player()) or is_also(own, other)
 }
 
-// Whether "that NOUN" could be taken to mean this.
+fn Mention.is_target(self) -> Bool { @term() is some(term) and term.has_role(:target) }
+
+// Whether "that NOUN" could be taken to mean this. Any target may be of every type, and every
+// target may be "that target".
 fn Mention.answers_to(self, description: Description) -> Bool {
+  if description.is_any_target() and @is_target() { return true }
   noun = match (self, @term()) {
     (:noun(word), _) => word
     (:adjective(word), _) => return is_type_of(word, description)
     (_, some(:entity(Entity { description: own, .. }) | :any(own))) => {
-      if is_also(own, description) { return true }
+      if own.is_any_target() or is_also(own, description) { return true }
       own.noun
     }
+    (_, some(:parameter(_, _))) if description.is_any_target() => return false
     (_, some(:parameter(_, slot))) =>
       return slot == :anyone or slot == (if description.is_player() { :player } else { :thing })
     else => return false
@@ -183,8 +188,12 @@ pub fn Context.name(edit self, term: Term) -> Text {
     :you => "you"
     :this_card => "this card"
     :parameter(name, _) => name
+    :entity(_) if term.is_any_target() => if @has_spoken_of(term) {
+      @recall_any_target(term)
+    } else {
+      "any target"
+    }
     :entity(entity) if @has_spoken_of(term) => @recall(entity)
-    :entity(_) if term.is_any_target() => "any target"
     :entity(Entity { role: :target, description, .. }) => @introduce(:target, description)
     :entity(Entity { role: :each, description, .. }) => @introduce(:each, description)
     :entity(Entity { role: :trigger, description, .. }) | :any(description) =>
@@ -253,6 +262,27 @@ fn Context.recall(edit self, entity: Entity) -> Text {
   if peers.size == 1 { return "the {role} {noun}" }
   position = peers.find(own) else panic("a recalled entity has been mentioned")
   "the {english.ordinal(position + 1)} {role} {noun}"
+}
+
+// Names an `any target` again. It has no type to tell it by, so targets of every kind are counted.
+fn Context.recall_any_target(edit self, term: Term) -> Text {
+  // From here on, "that creature" could be taken for this one, and not for a loop's.
+  var looped = Set<Text>()
+  for mention in @mentions {
+    if mention is :spoken(:entity(over)) and over.role == :each {
+      looped.add(over.description.noun)
+    }
+  }
+
+  for noun in looped { @add(:noun(noun)) }
+
+  alike = @mentions.filter(mention => mention.answers_to(effects.any_target))
+  if alike.size == 1 { return "that target" }
+
+  peers = alike.filter(mention => mention.is_target())
+  if peers.size == 1 { return "the chosen target" }
+  position = peers.find(:spoken(term)) else panic("a recalled target has been mentioned")
+  "the {english.ordinal(position + 1)} target"
 }
 
 // A loop over artifacts may be inside one over artifact creatures, or around it, and so may one

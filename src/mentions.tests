@@ -74,6 +74,8 @@ table Cue         | nouns: Str {
   target_golem    | "artifact creature"
   new_golem       | "artifact creature"
   each_golem      | "artifact creature"
+  first_any       | "creature player opponent"
+  second_any      | "creature player opponent"
 }
 
 fn golem(id: Int, role: effects.Role) -> Term {
@@ -106,6 +108,7 @@ fn Cue.term(self) -> Term? {
     :target_golem => golem(Int(self), :target)
     :new_golem => golem(Int(self), :trigger)
     :each_golem => golem(Int(self), :each)
+    :first_any | :second_any => entity(Int(self), :target, "target")
     :capitalized | :possessive => none
   }
 }
@@ -123,7 +126,14 @@ fn Cue.was_called(self, role: effects.Role, noun: Str) -> Bool {
 // What a reader could take the words for, after all that was said. None if they don't look back.
 fn readings(words: Str, said: [Cue]) -> List<Cue>? {
   known = Set.of(said).keys()
+  targets = known.filter(cue => cue.term() is some(:entity(own)) and own.role == :target)
   match words.words().list() {
+    ["that", "target"] => targets
+    ["the", ordinal, "target"] => {
+      position =
+        ["first", "second", "third", "fourth"].find(ordinal) else panic("no cue is the {ordinal}")
+      if targets.get(position) is some(cue) { [cue] } else { [] }
+    }
     ["that", noun] => {
       fitting = said.filter(cue => cue.nouns.contains(noun))
 
@@ -170,13 +180,32 @@ fn check_names(context: Context, choices: [Cue], said: [Cue], length: Int) -> In
 
 test "a name that looks back can only be read as the one that it's for" {
   set_time_limit(120s)
-  expect check_names(Context(), Cue.all.filter(cue => not cue.nouns.contains("artifact")), [], 5)
-    > 50_000
+  choices = Cue.all.filter(
+    cue => not cue.nouns.contains("artifact") and cue is not :first_any | :second_any
+  )
+  expect check_names(Context(), choices, [], 5) > 50_000
 }
 
 test "so can one among artifacts, creatures and artifact creatures" {
   set_time_limit(120s)
   choices =
     Cue.all.filter(cue => cue.nouns.contains("artifact") or cue is :first_creature | :visitor)
+  expect check_names(Context(), choices, [], 5) > 10_000
+}
+
+test "so can one among targets that may be anything" {
+  set_time_limit(120s)
+  choices: List<Cue> = [
+    :first_any,
+    :second_any,
+    :first_creature,
+    :second_creature,
+    :visitor,
+    :each_creature,
+    :target_player,
+    :first_opponent,
+    :each_opponent,
+    :someone,
+  ]
   expect check_names(Context(), choices, [], 5) > 10_000
 }
