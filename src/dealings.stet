@@ -1,16 +1,7 @@
 // Finds which keywords a card has, gives and asks about.
 import ./deck { Card }
-import ./effects { Ability, Clause, Effect }
+import ./effects { Ability, Clause, clauses_in }
 import ./keywords { Keyword, Naming }
-
-fn clauses_in(block: [Effect]) -> List<Clause> {
-  block.flat_map(effect => match effect {
-    :clause(clause) => [clause]
-    :branch(test, yes, no) => [test] + clauses_in(yes) + clauses_in(no)
-    :repeat(_, body) => clauses_in(body)
-    :choice(_, options) => options.flat_map(option => clauses_in(option))
-  })
-}
 
 // What the ability gives and asks about, whether or not a keyword is printed in place of that.
 fn named_in(ability: Ability) -> List<Naming> {

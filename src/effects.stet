@@ -120,6 +120,15 @@ pub fn activation(costs: [Clause]) -> Opening {
 
 pub data Ability { opening: Opening, effects: List<Effect> }
 
+pub fn clauses_in(block: [Effect]) -> List<Clause> {
+  block.flat_map(effect => match effect {
+    :clause(clause) => [clause]
+    :branch(test, yes, no) => [test] + clauses_in(yes) + clauses_in(no)
+    :repeat(_, body) => clauses_in(body)
+    :choice(_, options) => options.flat_map(option => clauses_in(option))
+  })
+}
+
 // Every term in the effects, once for each time that it's used, in reading order.
 pub fn terms_in(effects: [Effect]) -> List<Term> {
   claim every term: Term {

@@ -8,6 +8,7 @@ pub type Mention =
   | implied(Term)    // by a keyword, so that only a player who knows the keyword has it in mind
   | noun(Text)       // any other word that may name something, such as the card in "draw a card"
   | adjective(Text)  // no rival for "it", but "is artifact" is one for "that artifact"
+  | own_target       // one that a deck's phrase brings in by its own words, beside their nouns
 
 // Words that "it" can't be taken to mean. Any other word might name a thing, since a deck can
 // bring in its own.
@@ -19,12 +20,12 @@ const harmless_words: Set<Text> = Set.of(
 fn Mention.term(self) -> Term? {
   match self {
     :spoken(term) | :implied(term) => term
-    :noun(_) | :adjective(_) => none
+    :noun(_) | :adjective(_) | :own_target => none
   }
 }
 
 fn Mention.is_rival_of(self, term: Term) -> Bool {
-  other = @term() else return self is :noun(_)
+  other = @term() else return self is not :adjective(_)
   other != term and other.kind() is :thing | :anyone
 }
 
@@ -44,7 +45,9 @@ fn counts_among(own: Description, other: Description) -> Bool {
   own.noun == other.noun or (other.noun == "player" and own.is_player()) or is_also(own, other)
 }
 
-fn Mention.is_target(self) -> Bool { @term() is some(term) and term.has_role(:target) }
+fn Mention.is_target(self) -> Bool {
+  self is :own_target or (@term() is some(term) and term.has_role(:target))
+}
 
 // Whether "that NOUN" could be taken to mean this. Any target may be of every type, and every
 // target may be "that target".
@@ -128,6 +131,10 @@ pub fn Context.hear(edit self, text: Str) {
     if not harmless_words.has(bare) { @add(:noun(bare)) }
   }
 }
+
+pub fn Context.hear_target(edit self) { @add(:own_target) }
+
+pub fn Context.has_own_target(self) -> Bool { @mentions.has(:own_target) }
 
 pub fn Context.hear_adjective(edit self, word: Str) { @add(:adjective(word)) }
 

@@ -80,6 +80,23 @@ pub fn Phrase.allows_article(self, at: Int) -> Bool {
   false
 }
 
+// Whether this part brings in a target, as in "any target", and doesn't look back at one.
+pub fn Phrase.is_new_target(self, at: Int) -> Bool {
+  @parts[at] is :fixed(word) and word.plain == "target" and match @parts[..at].last() {
+    some(:fixed(before)) => before.plain is not "the" | "that" | "this" | "your" | "their"
+    some(:their) => false
+    some(:slot(_)) | none => true
+  }
+}
+
+pub fn Phrase.has_new_target(self) -> Bool {
+  for at in 0..@parts.size {
+    if @is_new_target(at) { return true }
+  }
+
+  false
+}
+
 pub type Vocabulary {
   lists: Map<Text, List<Forms>> = Map(),
   pub readonly phrases: List<Frozen<Phrase>> = [],

@@ -148,6 +148,7 @@ fn Writer.predicate(edit self, clause: Clause) {
       :their => clause.subject.possessive()
       :fixed(word) => {
         @context.hear(word.plain)
+        if clause.phrase.is_new_target(at) { @context.hear_target() }
         if english.is_article(word.plain) { is_singular = true }
         if clause.phrase.is_open_article(at) {
           owes_article = true
@@ -409,6 +410,17 @@ fn Writer.repetition(edit self, over: Term, body: [Effect], depth: Int) {
   _ = @context.loops.pop()
 }
 
+// Whether the option can be worded without the ones above it, after what came before the choice.
+fn can_stand_alone(option: [Effect], before: Context) -> Bool {
+  terms = effects.terms_in(option)
+
+  // Only `any target` is numbered among the targets in a deck's own words.
+  may_be_numbered = terms.any(term => term.is_any_target())
+    and (before.has_own_target()
+      or effects.clauses_in(option).any(clause => clause.phrase.has_new_target()))
+  before.is_self_contained(terms) and not may_be_numbered
+}
+
 // A player may take just one option, but reads them all in order to choose.
 fn Writer.choice(edit self, count: Int, options: [List<Effect>], depth: Int) {
   for option in options { @announce_shared(option, []) }
@@ -417,7 +429,7 @@ fn Writer.choice(edit self, count: Int, options: [List<Effect>], depth: Int) {
   before = @context
   var after = copy before
   for option in options {
-    stands_alone = count == 1 and before.is_self_contained(effects.terms_in(option))
+    stands_alone = count == 1 and can_stand_alone(option, before)
     start = if stands_alone { before } else { after }
     @context = start
     @prose.start_line(depth + 1, :option)
