@@ -16,15 +16,18 @@ const definitions: List<Text> = [
   "keyword Haunt [ when a creature as c dies [ you tap c ] ]",
   "keyword Hire N:number [ activate [ cost you tap self; cost you pay N gold; you tap target creature ] ]",
   "keyword Meek [ always [ self can't block ] ]",
+  "keyword Zap A:anyone [ self deals 1 damage to A; you tap self ]",
+  "keyword Nip [ self deals 1 damage to any target; you tap target creature ]",
 ]
 
-type Family = nested | varied | with_keywords
+type Family = nested | varied | with_keywords | with_any_target
 
 fn Family.samples(self) -> List<Sample> {
   match self {
     :nested => samples.nested()
     :varied => samples.varied()
     :with_keywords => samples.with_keywords()
+    :with_any_target => samples.with_any_target()
   }
 }
 
@@ -60,7 +63,10 @@ test "labels, the order of declarations and the rest of the card don't change th
 // The claims only say that a keyword is never wrong, which a program that spotted none would meet.
 test "whatever a keyword is defined as, a card that spells it out gets the keyword" {
   set_time_limit(120s)
-  for sample in samples.nested(3) + samples.varied(2) + samples.with_keywords(2) {
+  for sample in samples.nested(3)
+      + samples.varied(2)
+      + samples.with_keywords(2)
+      + samples.with_any_target(2) {
     texts = texts_of([sample.disguised()], ["keyword Trick [ {sample.typed()} ]"])
     expect (sample, texts[0]) == (sample, "Trick.")
   }
@@ -89,12 +95,15 @@ test "so does one that spells it out among other steps, with arguments" {
 // How many things the last of these words brings in, counting those in a keyword's definition.
 table newcomers(previous: Str, word: Str) -> Int {
   "that" or "the" or "targeted" or "triggering" | "creature" => 0
-  _   | "creature" or "gold" or "damage" => 1
-  "a" | "card"                           => 1
-  _   | "rest" or "nap" or "gift" or "sweep" or "snare" => 1
-  _   | "sly" or "lucky"                 => 1
-  _   | "jab"                            => 2
-  _   | _                                => 0
+  _     | "creature" or "gold" or "damage" => 1
+  "a"   | "card"                           => 1
+  _     | "rest" or "nap" or "gift" or "sweep" or "snare" => 1
+  _     | "sly" or "lucky"                 => 1
+  "any" | "target"                         => 1
+  _     | "zap"                            => 1
+  _     | "nip"                            => 3
+  _     | "jab"                            => 2
+  _     | _                                => 0
 }
 
 // How many things other than this card a reader has met.
@@ -104,7 +113,9 @@ fn others_in(words: [Text]) -> Int {
   count
 }
 
-fn names_this_card(words: [Text]) -> Bool { words.any(word => word is "this" | "nap" | "snare") }
+fn names_this_card(words: [Text]) -> Bool {
+  words.any(word => word is "this" | "nap" | "snare" | "zap" | "nip")
+}
 
 // For each place where the text has these words, the words that a player has read by then.
 fn read_before(text: Str, wanted: Str) -> List<List<Text>> {
@@ -115,7 +126,7 @@ fn read_before(text: Str, wanted: Str) -> List<List<Text>> {
     var before = copy words[..at]
 
     // A keyword's argument is read before its definition is.
-    if before.last() is some(last) and last is "rest" | "jab" { _ = before.pop() }
+    if before.last() is some(last) and last is "rest" | "jab" | "zap" { _ = before.pop() }
     found.push(before)
   }
 
@@ -176,6 +187,30 @@ test "outside a loop, exactly one creature comes before any that creature" {
   }
 
   expect checked > 100
+}
+
+// How many targets these words bring in.
+fn targets_in(words: [Text]) -> Int {
+  var count = 0
+  for at, word in words {
+    looks_back = at > 0 and words[at - 1] is "that" | "first" | "second" | "third" | "fourth"
+    if word == "target" and not looks_back { count += 1 }
+  }
+
+  count
+}
+
+test "exactly one target comes before any that target, and it's an any target" {
+  set_time_limit(120s)
+  var checked = 0
+  for text in texts_of(Family.with_any_target.typed(), []) {
+    for before in read_before(text, "that target") {
+      expect (text, candidates(before, targets_in), before.has("any")) == (text, 1, true)
+      checked += 1
+    }
+  }
+
+  expect checked > 1000
 }
 
 test "targets are counted from the top of the ability, whichever options they're in" {

@@ -10,6 +10,8 @@ const declarations: List<Text> = [
   "target enemy tapped creature as F",
   "target player as P",
   "target creature with Sly as W",
+  "any target as V",
+  "any target as Z",
 ]
 
 // What abilities are built from.
@@ -68,11 +70,12 @@ fn Kit.blocks(self, size: Int, is_in_loop: Bool) -> List<Text> {
 // No two samples do the same thing.
 pub data Sample { opening: Text, costs: List<Text> = [], steps: Text }
 
-// Swapping X and Y gives the same ability, so only those with X first are kept.
+// Swapping X and Y, or V and Z, gives the same ability, so only those with X and V first are kept.
 fn Kit.samples(self, max_size: Int, opening: Str, costs: [Text] = []) -> List<Sample> {
   List
     .filled_by(max_size, at => @blocks(at + 1, false))
     .flat_map(blocks => blocks.filter(steps => steps.find_or_end('X') <= steps.find_or_end('Y')))
+    .filter(steps => steps.find_or_end('V') <= steps.find_or_end('Z'))
     .map(steps => Sample { opening, costs, steps })
 }
 
@@ -96,6 +99,7 @@ pub fn Sample.disguised(self) -> Text {
     .replace("X", "zed")
     .replace("Y", "abe")
     .replace("T", "guest")
+    .replace("V", "any")
     .replace("draw a card", "draws 1 cards")
     .replace("enemy tapped", "tapped enemy")
     .replace("another enemy", "an enemy other")
@@ -195,6 +199,48 @@ pub fn with_keywords(max_size: Int = 3) -> List<Sample> {
       "self loses Sly until end of turn",
       "you tap a creature",
     ])
+    + traits.samples(max_size + 1, "always")
+}
+
+// `any target`, beside a second one and every other kind of target.
+pub fn with_any_target(max_size: Int = 3) -> List<Sample> {
+  actions = Kit {
+    steps: [
+      "self deals 1 damage to V",
+      "X deals 1 damage to V",
+      "self deals 1 damage to Z",
+      "you tap X",
+      "you tap O",
+      "you tap self",
+      "P draws a card",
+    ],
+    loop_steps: ["you tap E", "E deals 1 damage to V"],
+    loops: ["creature"],
+    condition: "V is tapped",
+  }
+
+  traits = Kit {
+    steps: [
+      "self can't block",
+      "V can't be targeted",
+      "Z can't be targeted",
+      "X can't be targeted",
+    ],
+    loop_steps: ["E can't block"],
+    loops: ["other creature"],
+    condition: "V is tapped",
+    is_ongoing: true,
+  }
+
+  triggered = Kit { ..actions, steps: actions.steps + ["T deals 1 damage to V"] }
+  actions.samples(max_size, "on play")
+    + actions.samples(max_size, "when self attacks")
+    + actions.samples(max_size, "activate", ["you tap self"])
+    + actions.samples(max_size, "when self deals damage to any target")
+    + actions.samples(max_size, "at the end of your turn")
+    + actions.samples(max_size, "when self dies")
+    + triggered.samples(max_size, "when a creature as T dies")
+    + triggered.samples(max_size, "when another creature as T enters")
     + traits.samples(max_size + 1, "always")
 }
 
