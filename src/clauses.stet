@@ -3,6 +3,7 @@ import ./effects { Clause, Description, Entity, Qualifier, Role, Term }
 import ./english
 import ./keyword_phrases { Form }
 import ./keywords { Keyword }
+import ./matching
 import ./outline { Entry, Mistake }
 import ./vocabulary { Phrase, PhraseKind, Slot, Vocabulary }
 
@@ -200,6 +201,8 @@ fn describe(slot: Slot) -> Text {
 
 // In a trigger, `a creature` is the one that set it off, and can be labeled.
 pub fn Reader.term(edit self, edit scope: Scope, slot: Slot, is_trigger: Bool = false) -> Term {
+  claim if succeeds { matching.has_room(result, slot) }
+
   if slot == :anyone and @is_at_any_target() {
     @at += 2
     return @labeled(edit scope, scope.add_entity(:target, effects.any_target))
@@ -233,6 +236,8 @@ pub fn Reader.term(edit self, edit scope: Scope, slot: Slot, is_trigger: Bool = 
 }
 
 fn Reader.terms_to_end(edit self, edit scope: Scope, slots: [Slot]) -> List<Term> {
+  claim if succeeds { matching.all_have_room(result, slots) }
+
   terms = slots.map(slot => @term(edit scope, slot))
   @expect_end()
   terms
@@ -240,6 +245,8 @@ fn Reader.terms_to_end(edit self, edit scope: Scope, slots: [Slot]) -> List<Term
 
 // Reads the rest of the line as a keyword's arguments. "With" may be one of them.
 pub fn Reader.arguments(edit self, edit scope: Scope, slots: [Slot]) -> List<Term> {
+  claim if succeeds { matching.all_have_room(result, slots) }
+
   own = @own_reading(edit scope, (edit reader, edit after) => reader.arguments(edit after, slots))
   if own is some(arguments) { return arguments }
 
@@ -254,12 +261,19 @@ pub fn Reader.arguments(edit self, edit scope: Scope, slots: [Slot]) -> List<Ter
 
 // Reads what follows the verb, to the end of the line.
 fn Reader.objects(edit self, edit scope: Scope, phrase: Phrase, subject: Term) -> List<Term> {
+  claim if succeeds { matching.has_room(subject, phrase.subject) }
+  claim if succeeds {
+    matching.all_have_room(result, matching.slots_in(phrase.parts))
+  }
+
   if not subject.fits(phrase.subject) {
     fail @entry.mistake("the subject has to be {describe(phrase.subject)}")
   }
 
   var objects = List<Term>()
   for at, part in phrase.parts {
+    invariant matching.all_have_room(objects, matching.slots_in(phrase.parts[..at]))
+
     match part {
       :fixed(_) if phrase.is_open_article(at) => if not @eat("a") and not @eat("an") {
         fail @expected("`a` or `an`")

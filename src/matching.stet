@@ -1,8 +1,9 @@
-// What it means for a keyword's whole definition to match, for the claims in spotting.stet.
+// What it means for a keyword's whole definition to match, for the claims in spotting.stet,
+// and where `any target` may go, for those in clauses.stet.
 // This calls none of the code that it judges, so keep it apart from keywords.stet and effects.stet.
 import ./effects { Ability, Clause, Effect, Opening, Term }
 import ./keywords { Use }
-import ./vocabulary { Slot }
+import ./vocabulary { Part, Slot }
 
 // What a term of the definition means in this use.
 pub spec fn meant_term(use: Use, term: Term) -> Term {
@@ -57,6 +58,25 @@ pub spec fn means_opening(use: Use, defined: Opening, actual: Opening) -> Bool {
 pub spec fn means_ability(use: Use, ability: Ability) -> Bool {
   means_opening(use, use.keyword.opening else Opening.on_play, ability.opening)
     and means_block(use, use.keyword.effects, ability.effects)
+}
+
+// Whether the term may turn out to be a player or a thing: `any target`, or a parameter for it.
+pub spec fn may_be_either(term: Term) -> Bool {
+  term is :parameter(_, :anyone)
+    or (term is :entity(entity) and entity.description.noun == "target")
+}
+
+// Whatever may be either is in a slot for anyone.
+pub spec fn has_room(term: Term, slot: Slot) -> Bool {
+  if may_be_either(term) { slot == :anyone }
+}
+
+pub spec fn slots_in(parts: [Part]) -> [Slot] {
+  parts.filter_map(part => if part is :slot(slot) { slot } else { none })
+}
+
+pub spec fn all_have_room(terms: [Term], slots: [Slot]) -> Bool {
+  terms.size == slots.size and every at in 0..terms.size { has_room(terms[at], slots[at]) }
 }
 
 // Whether a keyword can be printed with this argument in the slot. "A creature" never can, since
