@@ -57,6 +57,29 @@ expect_count reference 'without Gift0' 9000
 "$PROGRAM" sheets gifts sheets.html 2> notes
 expect_count notes 'had no room' 90
 
+# Each card has three targets, and comes back to the one that's a keyword's argument.
+awk 'BEGIN {
+  for (k = 0; k < 100; k++) {
+    print "keyword Arc" k " V:anyone\n  self deals " k " damage to V\n  self deals 1 damage to any target"
+  }
+  for (c = 0; c < 9000; c++) {
+    print "card Imp " c "\n  on play\n    you tap target creature\n    any target as victim"
+    print "    Arc" c % 100 " victim\n    repeat " c + 2 "\n      self deals 1 damage to victim"
+  }
+}' > aimed
+
+"$PROGRAM" text aimed > text
+expect_count text 'Arc[0-9]* any target\..* to the second target\.$' 9000
+
+"$PROGRAM" glossary aimed > glossary
+expect_count glossary '^  On: ' 100
+
+"$PROGRAM" reference aimed > reference
+expect_count reference 'to the second target' 18000
+
+"$PROGRAM" sheets aimed sheets.html
+expect_count sheets.html '<svg' 1000
+
 printf 'card Coin\n  copies 999\n' > coins
 "$PROGRAM" sheets coins coins.html
 expect_count coins.html '>Coin</text>' 999
