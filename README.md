@@ -53,10 +53,14 @@ Indent a line below the one that it belongs to. A line that starts with `#` is a
 | `for each enemy creature as foe` | do what's below once for each |
 | `repeat 3` | do what's below three times |
 | `choose one` | below it go `option` lines, each with effects below it |
-| `target creature as victim` | names a target for later lines. A loop's targets are named above the loop |
+| `target creature as victim` | names a target for later lines, as does `any target as victim`. A loop's targets are named above the loop |
 | `Drain 2` | the same as typing out the keyword's definition |
 
 A player or a thing is `you`, `self` (this card), or `target`, `each` or `a` followed by any adjectives and a type, `player` or `opponent`. `other` leaves out this card. To come back to a target, an `each`, or the `a` in a trigger, label it with `as`, as in `when a creature as visitor enters`.
+
+**`any target`** is one target, which may be a player or a thing, as in `self deals 3 damage to any target`. It goes in an `<anyone>` slot, as a keyword's `anyone` argument or on a line by itself, on a card or in a definition. It may have a label, but no adjectives, `other` or `with K`. Where just a player or just a thing is wanted, it's a mistake, and so is its label. It can't be the subject of a `may` line, since who decides would depend on what it is. To a keyword, it's neither `target creature` nor `target player`.
+
+The text comes back to it as "that target". If that could mean another, it says "the first target" or "the second target", counting targets of every kind. A line that fits a phrase of your own keeps that meaning, so delete any phrase that you used to fake `any target`.
 
 A word may be both an adjective and a type. After `words adjective artifact`, you can write both `target artifact` and `target artifact creature`, which are different to a keyword. A description runs to the last type that it can reach, and the words before that are adjectives. Those that are also types are printed last, as in "enemy artifact creature". An artifact creature counts among the artifacts, so a card may say "the second targeted artifact".
 
@@ -91,7 +95,8 @@ There's no list of banned names, so names that look like the program's own words
 
 Proved, for calls that return:
 - **A keyword is picked only if its whole definition matches:** the same steps in the same order, and for a whole ability, the same trigger or costs. Its arguments are of the right kinds. Each target that it hides is just as the definition describes, and isn't an argument, another hidden target or used outside it. No effect is lost or reordered. src/matching.stet says all this apart from the code. That the writer asks about the right effects and prints the answer, and that a keyword is spotted wherever it applies, are only tested.
-- **A thing is named "it" exactly when the writer has noted it, and no other thing or noun.** Naming a thing always notes it. Noting the nouns of a phrase, the name of a keyword that's given or asked about, and what a keyword brings up is only tested, as is when an option may leave the options above it out of account. So is the use of "itself".
+- **`any target` is read only into a slot or an argument for `anyone`,** and so are its label and an `anyone` parameter. A keyword is spotted with it as an argument only for an `anyone` parameter. That it stays in such slots when a typed keyword is spelled out, and that it's accepted wherever it may go, are only tested. So is that a deck's own phrases and labels keep their meaning.
+- **A thing is named "it" exactly when the writer has noted it, and no other thing or noun.** `any target` is never "it", and counts as another thing. Naming a thing always notes it. Noting the nouns of a phrase, the name of a keyword that's given or asked about, and what a keyword brings up is only tested, as is when an option may leave the options above it out of account. So is the use of "itself".
 - **Each keyword that the writer has noted in a card's rules or reminders gets a reminder on that card,** for the same arguments, before any are dropped for room. That the writer notes every keyword that it prints is only tested, as are which arguments count as the same, the reminders' words and order, and that none is repeated.
 - **Every card is laid out with every word of its rules, in order,** or else no sheets are made. That cards with room for their rules are accepted is only tested.
 - **Every row of text is drawn inside its card's margins, and every card inside its sheet,** by the program's own measure of the text. That each row does get drawn, at its indent and clear of the others, and that a sheet fits the paper, is only tested, by reading the page back. No test opens it in a browser.
@@ -101,4 +106,4 @@ Checked on every deck: **no two cards that do different things read the same,** 
 
 Also checked on every deck: **no ability goes by two names, and asking about a keyword misses none that fits its definition.** It's proved that the check finds a conflict exactly when there's one among the keywords that were found on the cards, and that such a deck is refused. Finding those keywords, working out the ability that each stands for, and noticing every ability that fits a definition are only tested.
 
-Only tested: **identical effects get identical text.** That's tried on three sets of over 10,000 small abilities, each typed in two ways: every nesting of up to four parts from a few steps, smaller ones with each kind of trigger, costs, traits, adjectives and `other`, and ones that give keywords or ask about them. The same abilities show that different ones do get different text, and are used to count what each "it" could mean. That "that creature", "the second targeted player" and the like have one reading is tried after every run of up to five mentions of 14 kinds, and again with nine kinds of artifact, creature and artifact creature. Reading deck files, the grammar and the plain-text listings are tested by examples.
+Only tested: **identical effects get identical text.** That's tried on four sets of over 10,000 small abilities, each typed in two ways: every nesting of up to four parts from a few steps, smaller ones with each kind of trigger, costs, traits, adjectives and `other`, ones that give keywords or ask about them, and ones with `any target`. The same abilities show that different ones do get different text, and are used to count what each "it" could mean. That "that creature", "the second targeted player" and the like have one reading is tried after every run of up to five mentions of 14 kinds, again with nine kinds of artifact, creature and artifact creature, and again with ten that include two of `any target`. Reading deck files, the grammar and the plain-text listings are tested by examples.

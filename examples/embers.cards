@@ -120,3 +120,11 @@ card Grave Watcher
     you gain 1 life
   always
     each other friendly creature without Elusive has Salvage 1
+
+card Cinder Volley
+  type Spell
+  cost 2
+  on play
+    self deals 2 damage to any target as victim
+    if you have at most 5 life
+      self deals 2 damage to victim

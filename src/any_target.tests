@@ -1,5 +1,6 @@
 import ./deck
 import ./helpers { complaint, unfold_outline }
+import ./vocabulary
 
 fn text(ability: Str, declarations: Str = "") -> Text {
   parsed = deck.parse(unfold_outline("{declarations}; card A [ {ability} ]"))
@@ -286,4 +287,8 @@ test "a deck's own target changes nothing for the other kinds" {
   steps = "self deals 1 damage to any target; you tap target creature as c; you banish c"
   expect played("choose 1 [ option [ you tap target creature ] option [ {steps} ] ]", own_phrase)
     .ends_with("Tap target creature, then banish that creature.")
+}
+
+test "the standard words show the form" {
+  expect vocabulary.standard_source().contains("`any target as victim`")
 }

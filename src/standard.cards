@@ -63,3 +63,8 @@ condition <anyone> are|is <adjective>
 #   action <thing> lose|loses K until end of turn
 #   condition <thing> have|has K
 #   `with K` or `without K` after a thing's type, as in `target creature with K as prey`
+
+# `any target` is one target, which may be a player or a thing. It takes no adjectives, and goes:
+#   in an <anyone> slot, as in `self deals 3 damage to any target as victim`
+#   as a keyword's `anyone` argument
+#   on a line by itself, as in `any target as victim`
