@@ -93,17 +93,22 @@ There's no list of banned names, so names that look like the program's own words
 
 ## What's proved, and what's tested
 
-Proved, for calls that return:
-- **A keyword is picked only if its whole definition matches:** the same steps in the same order, and for a whole ability, the same trigger or costs. Its arguments are of the right kinds. Each target that it hides is just as the definition describes, and isn't an argument, another hidden target or used outside it. No effect is lost or reordered. src/matching.stet says all this apart from the code. That the writer asks about the right effects and prints the answer, and that a keyword is spotted wherever it applies, are only tested.
-- **`any target` is read only into a slot or an argument for `anyone`,** and so are its label and an `anyone` parameter. A keyword is spotted with it as an argument only for an `anyone` parameter. That it stays in such slots when a typed keyword is spelled out, and that it's accepted wherever it may go, are only tested. So is that a deck's own phrases and labels keep their meaning.
-- **A thing is named "it" exactly when the writer has noted it, and no other thing or noun.** `any target` is never "it", and counts as another thing. Naming a thing always notes it. Noting the nouns of a phrase, the name of a keyword that's given or asked about, and what a keyword brings up is only tested, as is when an option may leave the options above it out of account. So is the use of "itself".
-- **Each keyword that the writer has noted in a card's rules or reminders gets a reminder on that card,** for the same arguments, before any are dropped for room. That the writer notes every keyword that it prints is only tested, as are which arguments count as the same, the reminders' words and order, and that none is repeated.
-- **Every card is laid out with every word of its rules, in order,** or else no sheets are made. That cards with room for their rules are accepted is only tested.
-- **Every row of text is drawn inside its card's margins, and every card inside its sheet,** by the program's own measure of the text. That each row does get drawn, at its indent and clear of the others, and that a sheet fits the paper, is only tested, by reading the page back. No test opens it in a browser.
-- **Sheets are saved over an ordinary file only if it was just seen to be empty, or to begin as a page of sheets does,** and the program changes files in no other way. Standard output and error go wherever the shell sent them, and a file that another program writes while the sheets are being drawn isn't noticed. That the start it looks for is the one that pages have, which names are standard output and error, that earlier sheets do get replaced, and that links are followed, are only tested.
+Each proof covers one stage of the work, and holds whenever that stage finishes. Reading the deck file, passing one stage's answer to the next, and printing the result are only tested, except where this list says otherwise.
 
-Checked on every deck: **no two cards that do different things read the same,** and nor do any two abilities. The finished texts are compared, and it's proved that a deck which fails this is refused. Cards in different decks aren't compared. Refusing a misleading phrase or keyword even when no other card clashes with it is only tested, and doesn't find every one.
+Proved:
+- **A keyword is picked only if its whole definition matches:** the same steps in the same order, and for a whole ability, the same trigger or costs. No effect is lost or reordered, and the arguments are of the right kinds. A target that the keyword hides is just as the definition describes, and isn't an argument, another hidden target or used elsewhere in the ability. That a keyword is spotted wherever it applies is only tested.
+- **`any target` never goes where only a player or only a thing makes sense.** It's proved that a slot or an argument takes it only if that's for `anyone`, both when a line is read and when a keyword is spotted. When a line is read, the same goes for its label and for an `anyone` parameter. That it stays in such slots when a typed keyword is spelled out, and that it's accepted wherever it may go, are only tested.
+- **"It" has only one thing that it could mean.** The program keeps a list of what an ability has mentioned. It's proved that a thing is called "it" exactly when it's the only thing or noun on that list, and that naming a thing adds it. `any target` counts as a thing there, but is never "it". That other nouns and keywords get onto the list, when an option of `choose one` may ignore the options above it, and the use of "itself" are only tested.
+- **Each keyword in a card's rules or reminders gets a reminder on that card,** before any are dropped for room. That's proved for the keywords that the program lists as it writes the card. That it lists them all, that each reminder has the right words and arguments, and that one is dropped only for lack of room are only tested.
+- **Rules text is never cut.** Every card is laid out with every word of its rules, in order, or else no sheets are made. That a card with room for its rules is accepted is only tested.
+- **Text stays inside its card's margins, and each card inside its sheet,** by the program's own measure of the text. That every row gets drawn, clear of the others, and that a sheet fits the paper, are only tested, by reading the page back. No test opens it in a browser.
+- **`sheets` replaces a file only if it was seen to be empty or to begin as a page of sheets does,** and the program changes files in no other way. Anything that you've added to such a page is lost with it, and so is what another program writes there meanwhile. Standard output and error go wherever the shell sent them. Recognizing those two and earlier pages, and following links, are only tested.
 
-Also checked on every deck: **no ability goes by two names, and asking about a keyword misses none that fits its definition.** It's proved that the check finds a conflict exactly when there's one among the keywords that were found on the cards, and that such a deck is refused. Finding those keywords, working out the ability that each stands for, and noticing every ability that fits a definition are only tested.
+Checked on every deck, which is refused if it fails:
+- **No two cards that do different things have the same rules text,** word for word, and nor do any two abilities. It's proved that such a deck is refused. Cards in different decks aren't compared. Refusing a phrase or a keyword that's merely misleading is only tested, and doesn't catch every one.
+- **No ability goes by two names, and asking about a keyword misses no ability that fits its definition.** It's proved that a deck is refused if the keywords found on its cards conflict in either way. Finding those keywords, working out what each stands for, and noticing that an ability fits a definition are only tested. A keyword inside a definition is compared by name, so if `Tutor N` is "each token has Salvage N", "with Tutor" misses "each token has Scavenge", and the deck isn't refused.
 
-Only tested: **identical effects get identical text.** That's tried on four sets of over 10,000 small abilities, each typed in two ways: every nesting of up to four parts from a few steps, smaller ones with each kind of trigger, costs, traits, adjectives and `other`, ones that give keywords or ask about them, and ones with `any target`. The same abilities show that different ones do get different text, and are used to count what each "it" could mean. That "that creature", "the second targeted player" and the like have one reading is tried after every run of up to five mentions of 14 kinds, again with nine kinds of artifact, creature and artifact creature, and again with ten that include two of `any target`. Reading deck files, the grammar and the plain-text listings are tested by examples.
+Only tested:
+- **Identical effects get identical text.** That's tried on four sets of over 10,000 small abilities, each typed in two ways. They cover nested effects, triggers, costs, traits, adjectives, giving and asking about keywords, and `any target`.
+- **"That creature", "the second target" and the like have one reading.** That's tried after every run of up to five mentions, from a mix of players, creatures, artifacts and `any target`. It can fail if a phrase of your own has the word "target" in it, as in "freeze target creature" or "two targets": the text may then point to the wrong target, with no warning. Use a slot such as `<thing>` there instead. REVIEWS.md has examples.
+- **A deck's own phrases and labels keep their meaning,** even if they look like `any target` or like giving a keyword.
