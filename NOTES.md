@@ -1,8 +1,7 @@
 # Notes
 
 ## Open questions
-1. What is `any target` called once its ability has another target, so that "that target" could mean either? Rule 7 outranks the ticket's wording there, so for now it's "the first target", "the second target" and so on.
-2. Who decides on a `may` action that `any target` takes? A player would decide for themselves, and you would for a thing. For now it's a mistake, as it is for an `anyone` parameter.
+None.
 
 ## Rules that must always hold
 1. Identical effects get identical rules text, whichever card they're on.
@@ -15,7 +14,6 @@
 8. In one deck, an ability never goes by two names, and asking about a keyword never misses an ability that fits its definition.
 9. Every keyword that a card's rules or reminders name has its reminder on that card, unless it's dropped for room.
 10. `any target` never ends up where only a player or only a thing makes sense, even through a label or a keyword.
-11. A deck that was accepted before `any target` was added prints just as it did.
 
 ## Other rules
 - Two effects are identical when they have the same steps in the same order. Labels, the order of adjectives and of costs, and whether a keyword was typed or spelled out make no difference. Reordered steps or options are different, and so are "draw 2" and "draw 1" twice.
@@ -25,6 +23,7 @@
 - Where "that creature" could mean two things, the text says "the targeted creature", "the triggering creature", "the second targeted creature", or for a loop's own, "the creature in question". In a reminder, a parameter may be one of the two.
 - Targets are counted from the top of the ability, through every option. A target inside a keyword is counted too, after the keyword's arguments. An opponent counts among the players, but not the reverse.
 - `any target` may be of any type, so it rules out "it", "that creature" and "that player" for the others. It isn't counted in "the second targeted creature" or "the second targeted player".
+- Once its ability has another target, so that "that target" could mean either, `any target` is called "the first target", "the second target" and so on.
 - "The second target" counts targets of every kind, and those that a deck's own phrases bring in by the word "target", unless that follows "the", "that", "this", "your" or "their". Any other "target" in a deck's words, such as a Target token, makes a lone `any target` "the chosen target". A reminder's parameters aren't counted, and don't rule out "that target".
 - An artifact creature counts among the artifacts, even if the adjective's case differs, but is recalled as a creature. A plain artifact doesn't count among the creatures. An adjective by itself, as in "if target creature is artifact", rules out "that artifact" but not "it".
 - Under headings for both each artifact and each artifact creature, "the artifact in question" is numbered from the outermost heading, as in "the first artifact in question". So is "the player in question" under headings for both each player and each opponent.
@@ -34,7 +33,7 @@
 - Up to three steps with one subject are joined. Two lines that start with `each opponent` are two rounds of the table, so they aren't joined.
 - "Can't", "don't", "are" and any verb that's declared with one form are never commands. "You" is said again between one of them and an ordinary verb, and "each creature" is never their object.
 - A `<count>` of 1 is "a" or "an" before its noun, and otherwise "one", as in "the top one card" and "one or more". A phrase's own "a" before a slot becomes "an" where the word needs it.
-- The player who takes a `may` action decides on it. If a thing takes it, you decide. `any target` can't take one.
+- The player who takes a `may` action decides on it. If a thing takes it, you decide. It's a mistake for `any target` or an `anyone` parameter to take one, since who decides would depend on what it is.
 - Keywords are matched from first step to last. The longest wins, then the one with fewer parameters, then the first by name, even if the card was typed with another.
 - A keyword never stands for just a cost or for the action on a `may` line, and can't take `a creature` as an argument.
 - The name of a keyword that's given or asked about counts as a noun, and so do the words among its arguments. So it rules out "it", and a name such as Creature Bane rules out "that creature". What its definition mentions doesn't count, nor do its targets.
