@@ -648,3 +648,45 @@ test "a deck with its own phrase for any target prints as it did" with scenarios
     "Bolt\n  This card deals 3 damage to any target. Draw a card.\n",
   )
 }
+
+test "a player who does something to themselves isn't taken for an earlier one" with scenarios {
+  expect_output(
+    "text",
+    """
+      keyword Blight P:player [ P loses 2 life; P puts a poison counter on P ]
+      card Plague [
+        on play [ target player draws a card; each player as p puts a poison counter on p ]
+      ]
+      card Scapegoat [
+        on play [ target player as p draws a card; each player puts a poison counter on p ]
+      ]
+      card Cure [ when a player as p draws a card [ p removes a poison counter from p ] ]
+      card Bargain [
+        on play [ may target opponent as foe puts a poison counter on foe [ foe draws 2 cards ] ]
+      ]
+      card Curse [ on play [ Blight target player ] ]
+      card Penance [ on play [ you put a poison counter on you ] ]
+      """,
+    """
+      Plague
+        Target player draws a card. Each player puts a poison counter on themselves.
+
+      Scapegoat
+        Target player draws a card. Each player puts a poison counter on the targeted player.
+
+      Cure
+        Whenever a player draws a card, that player removes a poison counter from themselves.
+
+      Bargain
+        Target opponent may put a poison counter on themselves. If that opponent does, that opponent draws two cards.
+
+      Curse
+        Blight target player.
+        (Blight P: P loses 2 life, then puts a poison counter on themselves.)
+
+      Penance
+        Put a poison counter on yourself.
+
+      """,
+  )
+}
