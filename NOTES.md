@@ -10,7 +10,7 @@ None.
 4. Reminders may be dropped to fit a card, but rules text is never cut.
 5. Shorter wording never changes the meaning: cards that do different things never read the same.
 6. Making sheets never changes a file that holds anything but earlier sheets.
-7. "That artifact", "the targeted artifact" and the like have just one reading, the right one, also among artifact creatures.
+7. When a card comes back to a player or a thing, as with "that player" or "the targeted artifact", its words have one reading, the right one, or the deck is refused.
 8. In one deck, an ability never goes by two names, and asking about a keyword never misses an ability that fits its definition.
 9. Every keyword that a card's rules or reminders name has its reminder on that card, unless it's dropped for room.
 10. `any target` never ends up where only a player or only a thing makes sense, even through a label or a keyword.
@@ -19,6 +19,7 @@ None.
 - Two effects are identical when they have the same steps in the same order. Labels, the order of adjectives and of costs, and whether a keyword was typed or spelled out make no difference. Reordered steps or options are different, and so are "draw 2" and "draw 1" twice.
 - A card always calls itself "this card", and an event's trigger always starts with "Whenever".
 - "It" looks back only within one ability, and never means a player or `any target`. Any other noun but "turn", "start" and "end" rules it out, even "damage", and so does a word after the first in a keyword's name, or in a reminder, a parameter for a thing. "Itself" always means the subject of its clause.
+- Where a player other than you is a phrase's subject and also its object, the object is "themselves", even for a `player` parameter. `any target` and an `anyone` parameter may be things, so they're named again.
 - A deck's words, phrases and keywords can't contain "it" or "its". A card's name, type, cost and stats are free text.
 - Where "that creature" could mean two things, the text says "the targeted creature", "the triggering creature", "the second targeted creature", or for a loop's own, "the creature in question". In a reminder, a parameter may be one of the two.
 - Targets are counted from the top of the ability, through every option. A target inside a keyword is counted too, after the keyword's arguments. An opponent counts among the players, but not the reverse.

@@ -129,6 +129,7 @@ fn Writer.term(edit self, term: Term, is_singular: Bool) -> Text {
 
 fn Writer.object(edit self, term: Term, subject: Term, is_singular: Bool) -> Text {
   if is_same(term, subject) and term is :you { return "yourself" }
+  if is_same(term, subject) and term.kind() == :player { return "themselves" }
   if is_same(term, subject) and term.kind() == :thing { return "itself" }
   @term(term, is_singular)
 }
