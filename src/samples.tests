@@ -244,6 +244,15 @@ pub fn with_any_target(max_size: Int = 3) -> List<Sample> {
     + traits.samples(max_size + 1, "always")
 }
 
+// Every kind of target, beside a deck's own phrase. Only targets are creatures or players here.
+pub fn with_own_phrase(step: Str) -> List<Sample> {
+  Kit {
+    steps: [step, "you tap X", "self deals 1 damage to V", "P draws a card", "you tap self"],
+    loop_steps: ["you tap E"],
+    loops: ["artifact"],
+  }.samples(3, "on play")
+}
+
 // Reads the abilities as a deck, with a card for each.
 pub fn deck_of(abilities: [Text], keywords: [Text]) -> Deck {
   var source = "{givable} {keywords.join(" ")}"
