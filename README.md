@@ -87,6 +87,8 @@ The first two take the keyword's arguments. The others ask by its name alone, wh
     action <player> roll|rolls <count> die|dice
     event <thing> sink|sinks
 
+**A target can't be named again after a phrase with a target of its own.** That's a phrase or a moment that says "target" or "targets", other than just after "the", "that", "this", "your" or "their". Such words could choose any number of targets, so the deck is refused if an ability would go on to say "that creature", "the second target" or the like of a target. That goes for its text with keywords or spelled out, and for a keyword's definition. An option that's worded without those above it ignores their phrases. Use a slot instead: `freeze|freezes <thing>`, and not `freeze|freezes target creature`.
+
 A phrase or a keyword that players could take for something else is refused, such as `keyword Draw a card`, or an action that reads as a trait. For a lasting bonus that's given once, declare `action <thing> get|gets <bonus> permanently`.
 
 There's no list of banned names, so names that look like the program's own words are yours to avoid. `keyword Choose X:thing` prints "Choose target creature", just as naming a target does, and a parameter called `You` gives a reminder such as "You draws a card".
@@ -110,5 +112,5 @@ Checked on every deck, which is refused if it fails:
 
 Only tested:
 - **Identical effects get identical text.** That's tried on four sets of over 10,000 small abilities, each typed in two ways. They cover nested effects, triggers, costs, traits, adjectives, giving and asking about keywords, and `any target`.
-- **"That creature", "the second target" and the like have one reading.** That's tried after every run of up to five mentions, from a mix of players, creatures, artifacts and `any target`. It can fail if a phrase of your own has the word "target" in it, as in "freeze target creature" or "two targets": the text may then point to the wrong target, with no warning. Use a slot such as `<thing>` there instead. REVIEWS.md has examples.
+- **"That creature", "the second target" and the like have one reading.** That's tried after every run of up to five mentions, from a mix of players, creatures, artifacts and `any target`. "Themselves", and refusing a deck for a phrase's own target, are tried on small abilities.
 - **A deck's own phrases and labels keep their meaning,** even if they look like `any target` or like giving a keyword.

@@ -25,12 +25,19 @@ pub data Card {
 
 pub data Deck { keywords: List<Frozen<Keyword>>, cards: List<Card> }
 
+fn unclear_target(name: Str, phrase: Str) -> Text {
+  "{name} names a target again after {phrase}, which could choose any number of targets. "
+    + "Use a phrase with a slot such as `<thing>` instead"
+}
+
 fn read_card(entry: Entry, known: Vocabulary, defined: [Frozen<Keyword>]) -> Card {
   if entry.rest().is_empty() { fail entry.mistake("a card needs a name") }
   var card = Card { name: entry.rest().join(" ") }, given = Set<Text>()
   for line in entry.children {
     if line.head() is not "type" | "cost" | "stats" | "copies" {
-      card.rules.push(wording.rules_text(abilities.read_ability(line, known, defined), defined))
+      rule = wording.rules_text(abilities.read_ability(line, known, defined), defined)
+      if rule.unclear_after is some(phrase) { fail line.mistake(unclear_target(card.name, phrase)) }
+      card.rules.push(rule)
       continue
     }
 
@@ -76,7 +83,8 @@ fn keyword_problem(keyword: Keyword, known: Vocabulary, defined: [Frozen<Keyword
     return "a keyword for a whole ability can't take a player or a thing"
   }
 
-  none
+  definition = wording.definition(keywords.blank_use(Frozen.of(keyword)))
+  definition.unclear_after.map(phrase => unclear_target(keyword.name, phrase))
 }
 
 fn read_keywords(entries: [Entry], known: Vocabulary) -> List<Frozen<Keyword>> {

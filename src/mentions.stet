@@ -2,13 +2,13 @@
 import unicode
 import ./effects { Description, Entity, Term }
 import ./english
+import ./vocabulary { OwnTarget }
 
 pub type Mention =
   | spoken(Term)
   | implied(Term)    // by a keyword, so that only a player who knows the keyword has it in mind
   | noun(Text)       // any other word that may name something, such as the card in "draw a card"
   | adjective(Text)  // no rival for "it", but "is artifact" is one for "that artifact"
-  | own_target       // one that a deck's phrase brings in by its own words, beside their nouns
 
 // Words that "it" can't be taken to mean. Any other word might name a thing, since a deck can
 // bring in its own.
@@ -20,7 +20,7 @@ const harmless_words: Set<Text> = Set.of(
 fn Mention.term(self) -> Term? {
   match self {
     :spoken(term) | :implied(term) => term
-    :noun(_) | :adjective(_) | :own_target => none
+    :noun(_) | :adjective(_) => none
   }
 }
 
@@ -45,9 +45,7 @@ fn counts_among(own: Description, other: Description) -> Bool {
   own.noun == other.noun or (other.noun == "player" and own.is_player()) or is_also(own, other)
 }
 
-fn Mention.is_target(self) -> Bool {
-  self is :own_target or (@term() is some(term) and term.has_role(:target))
-}
+fn Mention.is_target(self) -> Bool { @term() is some(term) and term.has_role(:target) }
 
 // Whether "that NOUN" could be taken to mean this. Any target may be of every type, and every
 // target may be "that target".
@@ -77,6 +75,7 @@ fn Mention.answers_to(self, description: Description) -> Bool {
 pub type Context {
   mentions: List<Mention>,     // in order of first mention
   pub loops: List<Term> = [],  // what each heading that covers this point is over, outermost first
+  pub own_targets: List<OwnTarget> = [],
 }
 
 pub fn Context.new() -> Context { Context { mentions: [] } }
@@ -111,10 +110,12 @@ fn Context.add(edit self, mention: Mention) {
 // Takes in what another context came to say after its start.
 pub fn Context.absorb(edit self, start: Context, end: Context) {
   for mention in end.mentions[start.mentions.size..] { @add(mention) }
+  @own_targets.extend(end.own_targets[start.own_targets.size..])
 }
 
 // Takes in what a keyword's definition says, which can rule out "it" but never be what "it" means.
 pub fn Context.imply(edit self, definition: Context) {
+  @own_targets.extend(definition.own_targets)
   for mention in definition.mentions {
     match mention.term() {
       some(term) if term is not :any(_) and @has_spoken_of(term) => {}
@@ -131,10 +132,6 @@ pub fn Context.hear(edit self, text: Str) {
     if not harmless_words.has(bare) { @add(:noun(bare)) }
   }
 }
-
-pub fn Context.hear_target(edit self) { @add(:own_target) }
-
-pub fn Context.has_own_target(self) -> Bool { @mentions.has(:own_target) }
 
 pub fn Context.hear_adjective(edit self, word: Str) { @add(:adjective(word)) }
 

@@ -8,6 +8,7 @@ import ./keywords { Keyword, Naming, Use }
 import ./mentions { Context }
 import ./prose { Line, Prose }
 import ./spotting { Step }
+import ./vocabulary
 
 // More steps than this in one sentence are hard to follow.
 const steps_per_sentence = 3
@@ -19,6 +20,7 @@ type Writer {
   prose: Prose = Prose(),
   context: Context = Context(),
   named: List<Naming> = [],
+  unclear_after: Text? = none,
 }
 
 fn Writer.new(ability: Ability, defined: [Frozen<Keyword>]) -> Writer {
@@ -26,16 +28,30 @@ fn Writer.new(ability: Ability, defined: [Frozen<Keyword>]) -> Writer {
 }
 
 // An ability, its text, and the keywords that the text names, in reading order.
-pub data Wording { ability: Ability, lines: List<Line>, named: List<Naming> }
+pub data Wording {
+  ability: Ability,
+  lines: List<Line>,
+  named: List<Naming>,
+  // A phrase with a target of its own, if this text or the one without keywords goes on to name a
+  // target again. Players couldn't tell which that is, so the deck has to be refused.
+  unclear_after: Text?,
+}
 
 pub fn rules_text(ability: Ability, defined: [Frozen<Keyword>]) -> Wording {
   var writer = Writer(ability, defined)
   writer.ability(ability)
-  Wording { ability, lines: writer.prose.lines(), named: writer.named }
+  var unclear_after = writer.unclear_after
+  if unclear_after is none and not writer.context.own_targets.is_empty() {
+    var in_full = Writer(ability, [])
+    in_full.ability(ability)
+    unclear_after = in_full.unclear_after
+  }
+
+  Wording { ability, lines: writer.prose.lines(), named: writer.named, unclear_after }
 }
 
 // What a keyword means. It names no other keyword, except those that it gives or asks about.
-pub data Definition { heading: Text, body: List<Line>, named: List<Naming> }
+pub data Definition { heading: Text, body: List<Line>, named: List<Naming>, unclear_after: Text? }
 
 // As in "Drain 2: Each opponent …".
 pub fn Definition.lines(self) -> List<Line> {
@@ -50,7 +66,12 @@ pub fn definition(use: Use) -> Definition {
   writer.keyword_words(use)
   heading = replace(edit writer.prose, Prose()).lines()[0].text
   writer.ability(ability)
-  Definition { heading, body: writer.prose.lines(), named: writer.named }
+  Definition {
+    heading,
+    body: writer.prose.lines(),
+    named: writer.named,
+    unclear_after: writer.unclear_after,
+  }
 }
 
 fn Writer.ability(edit self, ability: Ability) {
@@ -98,9 +119,13 @@ fn is_command(clause: Clause) -> Bool {
   clause.phrase.kind == :action and not clause.phrase.verb.is_helper_verb()
 }
 
-// Every thing and player is put into words here, so that no `with K` goes unnoticed.
+// Every thing and player is put into words here, so that no `with K` goes unnoticed, and nor does a
+// target that's named again.
 fn Writer.words_for(edit self, term: Term) -> Text {
   if term.asked_keyword() is some(name) { @named.push(Naming { relation: :asks, name }) }
+  if @unclear_after is none and term.has_role(:target) and @context.has_spoken_of(term) {
+    @unclear_after = @context.own_targets.first()?.source
+  }
 
   @context.name(term)
 }
@@ -134,8 +159,14 @@ fn Writer.object(edit self, term: Term, subject: Term, is_singular: Bool) -> Tex
   @term(term, is_singular)
 }
 
+// Takes note of the phrase's own target, if it's at this place.
+fn Writer.hear_own_target(edit self, clause: Clause, at: Int) {
+  if clause.phrase.own_target is some(own) and own.at == at { @context.own_targets.push(own) }
+}
+
 // Writes what follows the verb. A noun agrees with the number before it, or else is plural.
 fn Writer.predicate(edit self, clause: Clause) {
+  @hear_own_target(clause, 0)
   if clause.phrase.keyword is some((relation, name)) {
     @named.push(Naming { relation, name, arguments: clause.objects })
     @prose.say(name)
@@ -149,7 +180,7 @@ fn Writer.predicate(edit self, clause: Clause) {
       :their => clause.subject.possessive()
       :fixed(word) => {
         @context.hear(word.plain)
-        if clause.phrase.is_new_target(at) { @context.hear_target() }
+        @hear_own_target(clause, at + 1)
         if english.is_article(word.plain) { is_singular = true }
         if clause.phrase.is_open_article(at) {
           owes_article = true
@@ -202,6 +233,7 @@ fn Writer.opening(edit self, opening: Opening) {
     }
     :at(moment) => {
       @context.hear(moment)
+      if vocabulary.own_target_of_moment(moment) is some(own) { @context.own_targets.push(own) }
       @prose.say("at {moment}")
       @prose.comma()
     }
@@ -415,11 +447,11 @@ fn Writer.repetition(edit self, over: Term, body: [Effect], depth: Int) {
 fn can_stand_alone(option: [Effect], before: Context) -> Bool {
   terms = effects.terms_in(option)
 
-  // Only `any target` is numbered among the targets in a deck's own words.
-  may_be_numbered = terms.any(term => term.is_any_target())
-    and (before.has_own_target()
-      or effects.clauses_in(option).any(clause => clause.phrase.has_new_target()))
-  before.is_self_contained(terms) and not may_be_numbered
+  // Beside `any target`, a phrase's bare "target" counts as a second one in sight.
+  in_option = effects.clauses_in(option).filter_map(clause => clause.phrase.own_target)
+  has_second_target = terms.any(term => term.is_any_target())
+    and (before.own_targets + in_option).any(own => own.is_bare)
+  before.is_self_contained(terms) and not has_second_target
 }
 
 // A player may take just one option, but reads them all in order to choose.
