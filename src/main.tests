@@ -786,3 +786,52 @@ test "a phrase may have its own target where no target is named again after it" 
       """,
   )
 }
+
+test "that player isn't said after an owner or a controller" with scenarios {
+  expect_output(
+    "text",
+    """
+      action <player> give|gives <thing> to the last controller;
+      card Recoil [
+        on play [
+          target player as friend draws a card;
+          you return target creature to the owner's hand;
+          friend gains 3 life
+        ]
+      ]
+      card Undertow [
+        when an opponent as foe draws a card [
+          you return target enemy creature to the owner's hand;
+          foe discards 2 cards
+        ]
+      ]
+      card Low Tide [
+        on play [
+          for each player as p [ you give each token to the last controller; p gains 3 life ]
+        ]
+      ]
+      card Gift [
+        on play [
+          target player as friend draws a card;
+          you gain 1 life;
+          friend gains 3 life;
+          you return target creature to the owner's hand
+        ]
+      ]
+      """,
+    """
+      Recoil
+        Target player draws a card. You return target creature to the owner's hand. The targeted player gains 3 life.
+
+      Undertow
+        Whenever an opponent draws a card, you return target enemy creature to the owner's hand. The triggering opponent discards two cards.
+
+      Low Tide
+        For each player, you give each token to the last controller, then the player in question gains 3 life.
+
+      Gift
+        Target player draws a card. You gain 1 life. That player gains 3 life. You return target creature to the owner's hand.
+
+      """,
+  )
+}
