@@ -174,3 +174,27 @@ test "a phrase counts from its own target on, but not for an option that's worde
   (ability, expected) = orders[each(0..orders.size)]
   expect is_refused("{freezing} card A [ {ability} ]") == expected
 }
+
+// Each puts a word W between a player's two mentions, in another part of a deck.
+const interruptions: List<(Text, Text)> = [
+  ("action <player> thank the W's friend", "you thank the W's friend"),
+  ("words rank W; action <player> salute the <rank>", "you salute the W"),
+  ("words type W", "you tap target W"),
+  ("keyword Greet the W [ you tap self ]", "Greet the W"),
+  ("action <player> thank the W; keyword Bow [ you thank the W ]", "Bow"),
+  ("keyword W Bane [ always [ self can't block ] ]", "self gains W Bane until end of turn"),
+]
+
+test "owner and controller rule out that player wherever the word player does" {
+  (declarations, step) = interruptions[each(0..interruptions.size)]
+  (ability, noun, clear_name) = each(
+    ("on play [ target player as p draws a card; # ]", "player", "the targeted player"),
+    ("when an opponent as p draws a card [ # ]", "opponent", "the triggering opponent"),
+    ("on play [ for each player as p [ # ] ]", "player", "the player in question"),
+  )
+  word = each("Player", "Owner", "Controller", "Keeper")
+  card = ability.replace("#", "{step}; self deals 1 damage to p")
+  folded = "{declarations}; card A [ {card} ]".replace("W", word)
+  text = deck.parse(unfold_outline(folded)).cards[0].rules[0].lines[0].text
+  expect text.ends_with(if word == "Keeper" { "to that {noun}." } else { "to {clear_name}." })
+}

@@ -76,6 +76,8 @@ table Cue         | nouns: Str {
   each_golem      | "artifact creature"
   first_any       | "creature player opponent"
   second_any      | "creature player opponent"
+  owner           | "player opponent"
+  controller      | "player opponent"
 }
 
 fn golem(id: Int, role: effects.Role) -> Term {
@@ -109,8 +111,16 @@ fn Cue.term(self) -> Term? {
     :new_golem => golem(Int(self), :trigger)
     :each_golem => golem(Int(self), :each)
     :first_any | :second_any => entity(Int(self), :target, "target")
-    :capitalized | :possessive => none
+    :capitalized | :possessive | :owner | :controller => none
   }
+}
+
+table own_words(cue: Cue) -> Str {
+  :capitalized => "a Creature token"
+  :possessive  => "a creature's name"
+  :owner       => "the owner's hand"
+  :controller  => "the last Controller"
+  else         => ""
 }
 
 // Whether the text brought it in with this role and noun. An opponent is a player too, and an
@@ -169,7 +179,7 @@ fn check_names(context: Context, choices: [Cue], said: [Cue], length: Int) -> In
         checked += 1
       }
     } else {
-      next.hear(if cue == :capitalized { "a Creature token" } else { "a creature's name" })
+      next.hear(own_words(cue))
     }
 
     checked += check_names(next, choices, said + [cue], length)
@@ -181,7 +191,8 @@ fn check_names(context: Context, choices: [Cue], said: [Cue], length: Int) -> In
 test "a name that looks back can only be read as the one that it's for" {
   set_time_limit(120s)
   choices = Cue.all.filter(
-    cue => not cue.nouns.contains("artifact") and cue is not :first_any | :second_any
+    cue => not cue.nouns.contains("artifact")
+      and cue is not :first_any | :second_any | :owner | :controller
   )
   expect check_names(Context(), choices, [], 5) > 50_000
 }
@@ -207,5 +218,11 @@ test "so can one among targets that may be anything" {
     :each_opponent,
     :someone,
   ]
+  expect check_names(Context(), choices, [], 5) > 10_000
+}
+
+test "so can one among players, owners and controllers" {
+  set_time_limit(120s)
+  choices = Cue.all.filter(cue => cue.nouns == "player opponent" or cue is :first_any)
   expect check_names(Context(), choices, [], 5) > 10_000
 }
