@@ -179,7 +179,7 @@ test "a phrase counts from its own target on, but not for an option that's worde
 const interruptions: List<(Text, Text)> = [
   ("action <player> thank the W's friend", "you thank the W's friend"),
   ("words rank W; action <player> salute the <rank>", "you salute the W"),
-  ("words type W", "you tap target W"),
+  ("words type W", "you tap a W"),
   ("keyword Greet the W [ you tap self ]", "Greet the W"),
   ("action <player> thank the W; keyword Bow [ you thank the W ]", "Bow"),
   ("keyword W Bane [ always [ self can't block ] ]", "self gains W Bane until end of turn"),
@@ -197,4 +197,52 @@ test "owner and controller rule out that player wherever the word player does" {
   folded = "{declarations}; card A [ {card} ]".replace("W", word)
   text = deck.parse(unfold_outline(folded)).cards[0].rules[0].lines[0].text
   expect text.ends_with(if word == "Keeper" { "to that {noun}." } else { "to {clear_name}." })
+}
+
+const summoning = """
+  words adjective token; action <player> summon|summons a <token>;
+  action <player> call|calls two tokens; action <player> find|finds a <type>;
+  action <player> meet|meets a spell; keyword Recruit [ you create a Soldier token ]
+  keyword Bury [ you sacrifice a spell ] keyword Raise T:token [ you summon a T ]
+  """
+
+// Each has a step, and the types that what it brings up may be of.
+const arrivals: List<(Text, Text)> = [
+  ("you create a Soldier token", "creature artifact token card"),
+  ("you create 2 Treasure tokens", "creature artifact token card"),
+  ("you summon a Soldier", "creature artifact token card"),
+  ("you call two tokens", "creature artifact token card"),
+  ("you sacrifice a token", "creature artifact token card"),
+  ("you tap each token", "creature artifact token card"),
+  ("you sacrifice a token spell", "creature artifact token card"),
+  ("Recruit", "creature artifact token card"),
+  ("Raise Spirit", "creature artifact token card"),
+  ("you sacrifice a creature", "creature card"),
+  ("you tap each artifact", "artifact card"),
+  ("you find an artifact", "artifact card"),
+  ("you meet a spell", "card"),
+  ("Bury", "card"),
+  ("you draw a card", "card"),
+  ("you sacrifice a card", "card"),
+  ("you tap self", ""),
+  ("you put a poison counter on each opponent", ""),
+  ("if self is token [ you win the game ]", "token"),
+]
+
+test "that creature and the like are said just when nothing else may be of the type" {
+  (step, types) = arrivals[each(0..arrivals.size)]
+  noun = each("creature", "artifact", "token", "card")
+  steps = "you tap target {noun} as x; you gain 1 life; {step}; you destroy x"
+  text = deck.parse(
+    unfold_outline("{summoning} card A [ on play [ {steps} ] ]")
+  ).cards[0].rules[0].lines[0].text
+  expect text.ends_with(
+    if types.contains(noun) { " the targeted {noun}." } else { " that {noun}." }
+  )
+}
+
+test "a token that a parameter names counts too" {
+  keyword = "keyword Rally T:token [ you tap target creature as c; you summon a T; you untap c ]"
+  expect listings.glossary(deck.parse(unfold_outline("{summoning} {keyword}")))
+    .contains("then summon a T, then untap the targeted creature.")
 }

@@ -17,6 +17,9 @@ const harmless_words: Set<Text> = Set.of(
     .map(word => "{word}")
 )
 
+// No other word is known to mean a player.
+const player_words: List<Text> = ["player", "opponent", "owner", "controller"]
+
 fn Mention.term(self) -> Term? {
   match self {
     :spoken(term) | :implied(term) => term
@@ -65,7 +68,7 @@ fn Mention.answers_to(self, description: Description) -> Bool {
   }
 
   if description.is_player() {
-    english.says(noun, "player") or english.says(noun, "opponent")
+    player_words.any(word => english.says(noun, word))
   } else {
     english.says(noun, description.noun)
   }

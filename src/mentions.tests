@@ -78,6 +78,19 @@ table Cue         | nouns: Str {
   second_any      | "creature player opponent"
   owner           | "player opponent"
   controller      | "player opponent"
+  target_token    | "token"
+  each_token      | "token"
+  created_token   | "token"
+  target_card     | "card"
+  new_card        | "card"
+  each_card       | "card"
+}
+
+// A token may be of any type, and any thing may be a card.
+fn Cue.may_be(self, noun: Str) -> Bool {
+  @nouns.contains(noun)
+    or (@nouns == "token" and noun is not "player" | "opponent")
+    or (noun == "card" and @nouns != "player opponent")
 }
 
 fn golem(id: Int, role: effects.Role) -> Term {
@@ -111,16 +124,22 @@ fn Cue.term(self) -> Term? {
     :new_golem => golem(Int(self), :trigger)
     :each_golem => golem(Int(self), :each)
     :first_any | :second_any => entity(Int(self), :target, "target")
-    :capitalized | :possessive | :owner | :controller => none
+    :target_token => entity(Int(self), :target, "token")
+    :each_token => entity(Int(self), :each, "token")
+    :target_card => entity(Int(self), :target, "card")
+    :new_card => entity(Int(self), :trigger, "card")
+    :each_card => entity(Int(self), :each, "card")
+    :capitalized | :possessive | :owner | :controller | :created_token => none
   }
 }
 
 table own_words(cue: Cue) -> Str {
-  :capitalized => "a Creature token"
-  :possessive  => "a creature's name"
-  :owner       => "the owner's hand"
-  :controller  => "the last Controller"
-  else         => ""
+  :capitalized   => "a Creature token"
+  :possessive    => "a creature's name"
+  :created_token => "a Soldier token"
+  :owner         => "the owner's hand"
+  :controller    => "the last Controller"
+  else           => ""
 }
 
 // Whether the text brought it in with this role and noun. An opponent is a player too, and an
@@ -145,7 +164,7 @@ fn readings(words: Str, said: [Cue]) -> List<Cue>? {
       if targets.get(position) is some(cue) { [cue] } else { [] }
     }
     ["that", noun] => {
-      fitting = said.filter(cue => cue.nouns.contains(noun))
+      fitting = said.filter(cue => cue.may_be(noun))
 
       // A loop's own is the one at hand, until another comes up.
       if fitting.last() is some(last) and last.was_called(:each, noun) { return [last] }
@@ -190,10 +209,7 @@ fn check_names(context: Context, choices: [Cue], said: [Cue], length: Int) -> In
 
 test "a name that looks back can only be read as the one that it's for" {
   set_time_limit(120s)
-  choices = Cue.all.filter(
-    cue => not cue.nouns.contains("artifact")
-      and cue is not :first_any | :second_any | :owner | :controller
-  )
+  choices = Cue.all.filter(cue => Int(cue) < Int(Cue.first_artifact))
   expect check_names(Context(), choices, [], 5) > 50_000
 }
 
@@ -224,5 +240,12 @@ test "so can one among targets that may be anything" {
 test "so can one among players, owners and controllers" {
   set_time_limit(120s)
   choices = Cue.all.filter(cue => cue.nouns == "player opponent" or cue is :first_any)
+  expect check_names(Context(), choices, [], 5) > 10_000
+}
+
+test "so can one among tokens, cards and other things" {
+  set_time_limit(120s)
+  others: List<Cue> = [:first_creature, :each_creature, :target_golem, :first_any]
+  choices = Cue.all.filter(cue => cue.nouns is "token" | "card") + others
   expect check_names(Context(), choices, [], 5) > 10_000
 }
