@@ -835,3 +835,48 @@ test "that player isn't said after an owner or a controller" with scenarios {
       """,
   )
 }
+
+test "that creature isn't said after a token, nor that card after another thing" with scenarios {
+  expect_output(
+    "text",
+    """
+      card Muster [
+        on play [
+          you tap target creature as veteran;
+          you create a Soldier token;
+          veteran gets +1/+1 until end of turn
+        ]
+      ]
+      card Echo [
+        when you play a card as played [
+          you return target creature to the owner's hand;
+          you banish played
+        ]
+      ]
+      card Sift [ on play [ you tap target creature as prey; you draw 1 card; you destroy prey ] ]
+      card Toll [
+        when you play a card as played [ self gets +1/+1 until end of turn; you banish played ]
+      ]
+      card Cull [
+        on play [ you tap target creature as prey; you destroy target token; you banish prey ]
+      ]
+      """,
+    """
+      Muster
+        Tap target creature, then create a Soldier token. The targeted creature gets +1/+1 until end of turn.
+
+      Echo
+        Whenever you play a card, return target creature to the owner's hand, then banish the triggering card.
+
+      Sift
+        Tap target creature, then draw a card, then destroy that creature.
+
+      Toll
+        Whenever you play a card, this card gets +1/+1 until end of turn. Banish that card.
+
+      Cull
+        Tap target creature, then destroy target token, then banish the targeted creature.
+
+      """,
+  )
+}
