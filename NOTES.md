@@ -27,6 +27,8 @@ None.
 - Once its ability has another target, so that "that target" could mean either, `any target` is called "the first target", "the second target" and so on.
 - "The second target" counts targets of every kind. A "target" in a deck's words that isn't a phrase's own target, such as a Target token, makes a lone `any target` "the chosen target". A reminder's parameters aren't counted, and don't rule out "that target".
 - A phrase's own target may be its verb, in any case, or next to punctuation, and a moment may have one too. It counts from that word on, so a slot before it may name a target again, and one after it may not. "It" names a target again, but "itself", "themselves" and a subject that's left out don't. A keyword's name has no target of its own.
+- What counts as a token, and so rules out "that creature": a thing with the type or the adjective `token`, the word "token" or "tokens" in a deck's words, and whatever fills a `<token>` slot, as in "summon a Soldier". A type's name in a deck's words, as in "the target of a spell", is a thing that rules out "that card". Other nouns, such as "life" and "counter", aren't.
+- A loop's own is "that creature" only until something else that may be a creature is named, even if that was named before the loop too.
 - An artifact creature counts among the artifacts, even if the adjective's case differs, but is recalled as a creature. A plain artifact doesn't count among the creatures. An adjective by itself, as in "if target creature is artifact", rules out "that artifact" but not "it".
 - Under headings for both each artifact and each artifact creature, "the artifact in question" is numbered from the outermost heading, as in "the first artifact in question". So is "the player in question" under headings for both each player and each opponent.
 - The options above count against "it", "that creature" and "another", since a player reads them all. But an option of `choose one` is worded without them if it names nothing from before the choice, has no `other`, and there's at most one target in it and before the choice. A phrase's own target counts toward that only if it's the bare word "target" after the verb, and the option has `any target`.

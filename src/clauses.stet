@@ -1,4 +1,5 @@
 // Reads the words of one line as a clause, such as `self deals 2 damage to target creature as x`.
+import unicode
 import ./effects { Clause, Description, Entity, Qualifier, Role, Term }
 import ./english
 import ./keyword_phrases { Form }
@@ -145,7 +146,9 @@ fn Reader.description(edit self, starts_with_another: Bool) -> Description {
   }
 
   if description.is_player() { return description }
-  Description { ..description, qualifier: @qualifier() }
+  is_card = unicode.name_key(description.noun) == "card"
+  covers = if is_card { Frozen.of(@vocabulary.spellings("type")) } else { none }
+  Description { ..description, qualifier: @qualifier(), covers }
 }
 
 fn Reader.entity(edit self, edit scope: Scope, role: Role, is_other: Bool = false) -> Term {

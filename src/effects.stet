@@ -14,6 +14,7 @@ pub data Description {
   noun: Text,
   also_types: List<Text> = [],           // the adjectives that are types too, as "artifact" may be
   qualifier: Frozen<Qualifier>? = none,  // behind a pointer, since terms are often copied
+  covers: Frozen<List<Text>>? = none,    // for a card, the deck's types, since any thing may be one
 }
 
 // Adjectives that are types too stay next to the noun, as in "enemy artifact creature".
@@ -30,7 +31,7 @@ pub const any_target = Description { is_other: false, adjectives: [], noun: "tar
 
 pub fn Description.is_any_target(self) -> Bool { @noun == "target" }
 
-fn Description.kind(self) -> Slot {
+pub fn Description.kind(self) -> Slot {
   if @is_any_target() { :anyone } else if @is_player() { :player } else { :thing }
 }
 

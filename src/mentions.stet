@@ -48,6 +48,21 @@ fn counts_among(own: Description, other: Description) -> Bool {
   own.noun == other.noun or (other.noun == "player" and own.is_player()) or is_also(own, other)
 }
 
+// Whether the first thing may be of the second's type, though it isn't counted among those. A token
+// may be of any type, and any thing may be a card.
+fn may_also_be(own: Description, other: Description) -> Bool {
+  is_token = is_type_of("token", own) or own.adjectives.any(word => word.lower_ascii() == "token")
+  own.kind() == :thing and other.kind() == :thing and (is_token or is_type_of("card", other))
+}
+
+// The same for a word, which may name a token or a thing of one of the deck's types.
+fn may_also_name(word: Str, other: Description) -> Bool {
+  other.kind() == :thing
+    and (english.says(word, "token")
+      or english.says(word, "tokens")
+      or (other.covers is some(types) and types.any(noun => english.says(word, noun))))
+}
+
 fn Mention.is_target(self) -> Bool { @term() is some(term) and term.has_role(:target) }
 
 // Whether "that NOUN" could be taken to mean this. Any target may be of every type, and every
@@ -55,10 +70,14 @@ fn Mention.is_target(self) -> Bool { @term() is some(term) and term.has_role(:ta
 fn Mention.answers_to(self, description: Description) -> Bool {
   if description.is_any_target() and @is_target() { return true }
   noun = match (self, @term()) {
+    (:noun(word), _) if may_also_name(word, description) => return true
     (:noun(word), _) => word
     (:adjective(word), _) => return is_type_of(word, description)
     (_, some(:entity(Entity { description: own, .. }) | :any(own))) => {
-      if own.is_any_target() or is_also(own, description) { return true }
+      if own.is_any_target() or is_also(own, description) or may_also_be(own, description) {
+        return true
+      }
+
       own.noun
     }
     (_, some(:parameter(_, _))) if description.is_any_target() => return false
@@ -243,6 +262,14 @@ fn Context.has_had_loop_over(self, word: Str, besides: Entity) -> Bool {
   )
 }
 
+// What each loop so far has been over.
+fn Context.looped(self) -> List<Description> {
+  @mentions.filter_map(mention => {
+    :spoken(:entity(Entity { role: :each, description, .. })) = mention else return none
+    description
+  })
+}
+
 // Names an entity again, in the fewest words that tell it from the others.
 fn Context.recall(edit self, entity: Entity) -> Text {
   noun = entity.description.noun
@@ -250,6 +277,13 @@ fn Context.recall(edit self, entity: Entity) -> Text {
   // "That creature" makes an artifact creature nearer than a loop's artifact.
   for word in entity.description.adjectives {
     if @has_had_loop_over(word, entity) { @hear_adjective(word) }
+  }
+
+  // So does "that token" for a loop's creature, and "that creature" for a loop's card.
+  for over in @looped() {
+    if may_also_be(entity.description, over) and not is_type_of(noun, over) {
+      @hear_adjective(over.noun)
+    }
   }
 
   alike = @mentions.filter(mention => mention.answers_to(entity.description))
@@ -274,14 +308,7 @@ fn Context.recall(edit self, entity: Entity) -> Text {
 // Names an `any target` again. It has no type to tell it by, so targets of every kind are counted.
 fn Context.recall_any_target(edit self, term: Term) -> Text {
   // From here on, "that creature" could be taken for this one, and not for a loop's.
-  var looped = Set<Text>()
-  for mention in @mentions {
-    if mention is :spoken(:entity(over)) and over.role == :each {
-      looped.add(over.description.noun)
-    }
-  }
-
-  for noun in looped { @add(:noun(noun)) }
+  for over in @looped() { @add(:noun(over.noun)) }
 
   alike = @mentions.filter(mention => mention.answers_to(effects.any_target))
   if alike.size == 1 { return "that target" }

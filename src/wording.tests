@@ -544,7 +544,7 @@ test "a loop's artifact is told from an artifact creature that has just come up 
 
 const forge = """
   words adjective artifact Artifact non-artifact;
-  action <player> build|builds a <adjective> <token>;
+  words model Soldier; action <player> build|builds a <adjective> <model>;
   keyword Scrap [ you destroy target artifact creature ]
   keyword Melt [ you sacrifice an artifact creature ]
   keyword Assemble A:adjective [ you build a A Soldier ]
