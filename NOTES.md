@@ -1,7 +1,7 @@
 # Notes
 
 ## Open questions
-None.
+1. Should a keyword be found across two of a card's `always`? If Statue is "can't attack" and "can't block", a card with an `always` for each line doesn't have it, though rule 11 could be read to ask for that. The ticket only says how to split one `always`, and that all other text stays, so for now two are never joined.
 
 ## Rules that must always hold
 1. Identical effects get identical rules text, whichever card they're on.
@@ -14,6 +14,7 @@ None.
 8. In one deck, an ability never goes by two names, and asking about a keyword never misses an ability that fits its definition.
 9. Every keyword that a card's rules or reminders name has its reminder on that card, unless it's dropped for room.
 10. `any target` never ends up where only a player or only a thing makes sense, even through a label or a keyword.
+11. Where an `always` can be split, a card has the same keywords whether its traits are below one `always` or several.
 
 ## Other rules
 - Two effects are identical when they have the same steps in the same order. Labels, the order of adjectives and of costs, and whether a keyword was typed or spelled out make no difference. Reordered steps or options are different, and so are "draw 2" and "draw 1" twice.
@@ -39,6 +40,7 @@ None.
 - A `<count>` of 1 is "a" or "an" before its noun, and otherwise "one", as in "the top one card" and "one or more". A phrase's own "a" before a slot becomes "an" where the word needs it.
 - The player who takes a `may` action decides on it. If a thing takes it, you decide. It's a mistake for `any target` or an `anyone` parameter to take one, since who decides would depend on what it is.
 - Keywords are matched from first step to last. The longest wins, then the one with fewer parameters, then the first by name, even if the card was typed with another.
+- A whole `if` with its `else`, or a whole `for each`, may be part of a run below `always`. A phrase's own target doesn't stop an `always` from being split.
 - A keyword never stands for just a cost or for the action on a `may` line, and can't take `a creature` as an argument.
 - The name of a keyword that's given or asked about counts as a noun, and so do the words among its arguments. So it rules out "it", and a name such as Creature Bane rules out "that creature". What its definition mentions doesn't count, nor do its targets.
 - A given keyword's arguments are printed as they are after the keyword by itself, as in "gains Price 1 and 2". Where one keyword's name starts with another's, the longest that fits the words is meant.

@@ -68,6 +68,8 @@ A word may be both an adjective and a type. After `words adjective artifact`, yo
 
 **Keywords** stand for a run of effects or for one whole ability, and may use the keywords above them. A parameter is a capitalized name and a kind: `number`, `thing`, `player`, `anyone`, `bonus` (as in +1/+1), or a word list such as `resource`.
 
+**Traits can share an `always` and keep their keywords.** A run of lines directly below a card's `always` that matches a keyword's whole `always` is that keyword. Runs are picked from first to last, and the longest wins. For every command and rule, the card is then the same as if the run, the lines before it and the lines after it each had their own `always`. Lines inside `if` or `for each` are never split off, nor are those of a keyword's definition or of an `always` that has a target. Two of a card's `always` are never joined, so keep a keyword's lines below one.
+
 **A card can give a keyword, take it away or ask about it,** if the keyword stands for a whole ability. So can the definition of a keyword below that one, which may pass its parameters on.
 
 | To | Write | As in |
@@ -101,6 +103,7 @@ Each proof covers one stage of the work, and holds whenever that stage finishes.
 
 Proved:
 - **A keyword is picked only if its whole definition matches:** the same steps in the same order, and for a whole ability, the same trigger or costs. No effect is lost or reordered, and the arguments are of the right kinds. A target that the keyword hides is just as the definition describes, and isn't an argument, another hidden target or used elsewhere in the ability. That a keyword is spotted wherever it applies is only tested.
+- **Splitting an `always` loses no trait,** and doesn't reorder any or move one out of its `if` or `for each`. That it's split in the right places, so that a card has the same keywords as with several, is only tested, on every list of up to four traits from a set of six.
 - **`any target` never goes where only a player or only a thing makes sense.** It's proved that a slot or an argument takes it only if that's for `anyone`, both when a line is read and when a keyword is spotted. When a line is read, the same goes for its label and for an `anyone` parameter. That it stays in such slots when a typed keyword is spelled out, and that it's accepted wherever it may go, are only tested.
 - **"It" has only one thing that it could mean.** The program keeps a list of what an ability has mentioned. It's proved that a thing is called "it" exactly when it's the only thing or noun on that list, and that naming a thing adds it. `any target` counts as a thing there, but is never "it". That other nouns and keywords get onto the list, when an option of `choose one` may ignore the options above it, and the use of "itself" are only tested.
 - **Each keyword in a card's rules or reminders gets a reminder on that card,** before any are dropped for room. That's proved for the keywords that the program lists as it writes the card. That it lists them all, that each reminder has the right words and arguments, and that one is dropped only for lack of room are only tested.

@@ -4,6 +4,7 @@ import ./effects { Ability, Clause, Effect, Entity, Opening, Term }
 import ./english
 import ./keywords { Keyword, Use }
 import ./outline { Entry }
+import ./spotting
 import ./vocabulary { PhraseKind, Vocabulary }
 
 // The state of reading one ability.
@@ -288,9 +289,15 @@ fn Parser.ability(edit self, entry: Entry) -> Ability {
   ability
 }
 
-pub fn read_ability(entry: Entry, known: Vocabulary, defined: [Frozen<Keyword>]) -> Ability {
+// Reads one of a card's abilities, which is several if it's an `always` with keywords among its
+// lines.
+pub fn read_abilities(
+  entry: Entry,
+  known: Vocabulary,
+  defined: [Frozen<Keyword>],
+) -> List<Ability> {
   var parser = Parser { vocabulary: known, keywords: defined }
-  keywords.renumbered(parser.ability(entry))
+  spotting.split(parser.ability(entry), defined).map(part => keywords.renumbered(part))
 }
 
 fn Parser.starts_ability(self, entry: Entry) -> Bool {

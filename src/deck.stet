@@ -35,9 +35,15 @@ fn read_card(entry: Entry, known: Vocabulary, defined: [Frozen<Keyword>]) -> Car
   var card = Card { name: entry.rest().join(" ") }, given = Set<Text>()
   for line in entry.children {
     if line.head() is not "type" | "cost" | "stats" | "copies" {
-      rule = wording.rules_text(abilities.read_ability(line, known, defined), defined)
-      if rule.unclear_after is some(phrase) { fail line.mistake(unclear_target(card.name, phrase)) }
-      card.rules.push(rule)
+      for ability in abilities.read_abilities(line, known, defined) {
+        rule = wording.rules_text(ability, defined)
+        if rule.unclear_after is some(phrase) {
+          fail line.mistake(unclear_target(card.name, phrase))
+        }
+
+        card.rules.push(rule)
+      }
+
       continue
     }
 

@@ -33,11 +33,16 @@ fn Family.samples(self) -> List<Sample> {
 
 fn Family.typed(self) -> List<Text> { @samples().map(sample => sample.typed()) }
 
-// The text of each card's last ability.
-fn texts_of(cards: [Text], keywords: [Text]) -> List<Text> {
+// The texts of each card's last ability, of which an `always` that's split has several.
+fn parts_of(cards: [Text], keywords: [Text]) -> List<List<Text>> {
   samples.cards_of(cards, keywords).map(card => {
-    card.rules[card.rules.size - 1].lines.map(line => line.indented()).join("\n")
+    start = card.rules.find_where(rule => rule.ability.opening is :always) else card.rules.size - 1
+    card.rules[start..].map(rule => rule.lines.map(line => line.indented()).join("\n"))
   })
+}
+
+fn texts_of(cards: [Text], keywords: [Text]) -> List<Text> {
+  parts_of(cards, keywords).map(parts => parts.join("\n"))
 }
 
 test "different abilities never read the same" {
@@ -156,7 +161,8 @@ test "exactly one thing comes before any it, and none but this card before a bar
   set_time_limit(120s)
   family = each(Family.all)
   var its = 0, others = 0
-  for text in texts_of(family.typed(), definitions.first_items(each(0, definitions.size))) {
+  keywords = definitions.first_items(each(0, definitions.size))
+  for text in parts_of(family.typed(), keywords).flat_map(parts => parts) {
     for before in read_before(text, "it") {
       expect (text, candidates(before, things_in)) == (text, 1)
       its += 1

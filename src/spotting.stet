@@ -169,3 +169,54 @@ pub fn keyword_for(ability: Ability, defined: [Frozen<Keyword>]) -> Use? {
   terms = ability.terms()
   defined.filter_map(keyword => match_ability(keyword, ability, terms)).min_by(preference)
 }
+
+// How many traits, from the first, are the longest run that's a keyword's whole `always`.
+fn longest_run(traits: [Effect], defined: [Frozen<Keyword>]) -> Int? {
+  sizes = defined.filter_map(keyword => {
+    size = keyword.effects.size
+    if keyword.opening is not some(:always) or size > traits.size { return none }
+    run = Ability { opening: :always, effects: copy traits[..size] }
+    match_ability(keyword, run, run.terms()).map(_ => size)
+  })
+
+  sizes.max()
+}
+
+// Gives each run of traits that's a keyword an `always` of its own, and so too the traits between
+// those. An `always` with a target stays whole, since its traits may share that.
+pub fn split(take ability: Ability, defined: [Frozen<Keyword>]) -> List<Ability> {
+  // No trait is lost or reordered, and none changes when it applies.
+  claim result.flat_map(part => part.effects) == ability.effects
+  claim every part in result { part.opening == ability.opening }
+
+  if ability.opening is not :always or ability.terms().any(term => term.has_role(:target)) {
+    return [ability]
+  }
+
+  traits = ability.effects
+  var parts = List<Ability>(), start = 0, at = 0
+  while at < traits.size {
+    invariant 0 <= start <= at <= traits.size
+    invariant parts.flat_map(part => part.effects) == traits[..start]
+    invariant every part in parts { part.opening is :always }
+
+    size = longest_run(traits[at..], defined) else {
+      at += 1
+      continue
+    }
+
+    if start < at {
+      parts.push(Ability { opening: :always, effects: traits[start..at] })
+    }
+
+    parts.push(Ability { opening: :always, effects: traits[at..at + size] })
+    at += size
+    start = at
+  }
+
+  if start < at {
+    parts.push(Ability { opening: :always, effects: traits[start..] })
+  }
+
+  parts
+}
