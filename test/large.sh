@@ -80,6 +80,32 @@ expect_count reference 'to the second target' 18000
 "$PROGRAM" sheets aimed sheets.html
 expect_count sheets.html '<svg' 1000
 
+# Each card has a keyword among its traits, and comes back to a card before a phrase's own target.
+awk 'BEGIN {
+  print "action <player> freeze|freezes target creature"
+  for (k = 0; k < 100; k++) {
+    print "keyword Wall" k "\n  always\n    self gets +0/+" k "\n    self gets +" k "/+0"
+  }
+  for (c = 0; c < 9000; c++) {
+    print "card Imp " c "\n  always\n    each token gets +1/+" c
+    print "    self gets +0/+" c % 100 "\n    self gets +" c % 100 "/+0\n    each spell gets +1/+1"
+    print "  on play\n    you tap target card as prey\n    you create a Soldier token"
+    print "    you banish prey\n    you freeze target creature"
+  }
+}' > mixed
+
+"$PROGRAM" text mixed > text
+expect_count text '^  Wall[0-9]*\.$' 9000
+
+"$PROGRAM" glossary mixed > glossary
+expect_count glossary '^  On: ' 100
+
+"$PROGRAM" reference mixed > reference
+expect_count reference 'banish the targeted card' 18000
+
+"$PROGRAM" sheets mixed sheets.html
+expect_count sheets.html '<svg' 1000
+
 printf 'card Coin\n  copies 999\n' > coins
 "$PROGRAM" sheets coins coins.html
 expect_count coins.html '>Coin</text>' 999
