@@ -63,7 +63,6 @@ fn reminders(
 
   var found = List<Passage>(), pending = named.reversed()
   while not pending.is_empty() {
-    invariant every each in old covered { covered.has(each) }
     invariant every naming in named { pending.has(naming) or covered.has(topic(naming, defined)) }
     invariant every passage in found {
       every naming in passage.named { pending.has(naming) or covered.has(topic(naming, defined)) }

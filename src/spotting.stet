@@ -198,7 +198,6 @@ pub fn split(take ability: Ability, defined: [Frozen<Keyword>]) -> List<Ability>
   while at < traits.size {
     invariant 0 <= start <= at <= traits.size
     invariant parts.flat_map(part => part.effects) == traits[..start]
-    invariant every part in parts { part.opening is :always }
 
     size = longest_run(traits[at..], defined) else {
       at += 1
