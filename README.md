@@ -62,7 +62,7 @@ A player or a thing is `you`, `self` (this card), or `target`, `each` or `a` fol
 
 The text comes back to it as "that target". If that could mean another, it says "the first target" or "the second target", counting targets of every kind. A line that fits a phrase of your own keeps that meaning, so delete any phrase that you used to fake `any target`.
 
-**The text says "that player" or "that creature" only where nothing else could be meant.** Otherwise it says "the targeted player", "the triggering creature" or the like. The words "player", "opponent", "owner" and "controller" rule out "that player" and "that opponent", as in "the owner's hand". No other word is known to mean a player, so take care with one such as "defender" in a phrase of your own. A token, even one just created, rules out "that creature", "that artifact" and so on for other things, and any other thing but this card rules out "that card". Neither works in reverse, and targets are counted by their printed type.
+**The text says "that player" or "that creature" only where nothing else could be meant,** or for a loop's own if that came up last. Otherwise it says "the targeted player", "the triggering creature" or the like. The words "player", "opponent", "owner" and "controller" rule out "that player" and "that opponent", as in "the owner's hand". No other word is known to mean a player, so take care with one such as "defender" in a phrase of your own. A token, even one just created, rules out "that creature", "that artifact" and so on for other things, and any other thing but this card rules out "that card". Neither works in reverse, and targets are counted by their printed type.
 
 A word may be both an adjective and a type. After `words adjective artifact`, you can write both `target artifact` and `target artifact creature`, which are different to a keyword. A description runs to the last type that it can reach, and the words before that are adjectives. Those that are also types are printed last, as in "enemy artifact creature". An artifact creature counts among the artifacts, so a card may say "the second targeted artifact".
 
@@ -117,5 +117,5 @@ Checked on every deck, which is refused if it fails:
 
 Only tested:
 - **Identical effects get identical text.** That's tried on four sets of over 10,000 small abilities, each typed in two ways. They cover nested effects, triggers, costs, traits, adjectives, giving and asking about keywords, and `any target`.
-- **"That creature", "the second target" and the like have one reading.** That's tried after every run of up to five mentions, from a mix of players, owners, creatures, artifacts, tokens, cards and `any target`. "Themselves", and refusing a deck for a phrase's own target, are tried on small abilities.
+- **"That creature", "the second target" and the like have one reading.** That's tried after every run of up to five mentions, from several mixes of players, owners, creatures, artifacts, tokens, cards and `any target`. "Themselves", and refusing a deck for a phrase's own target, are tried on small abilities. A keyword's name isn't checked for targets, so keep "target" out of those.
 - **A deck's own phrases and labels keep their meaning,** even if they look like `any target` or like giving a keyword.
