@@ -1,8 +1,5 @@
 # Notes
 
-## Open questions
-1. Should a keyword be found across two of a card's `always`? If Statue is "can't attack" and "can't block", a card with an `always` for each line doesn't have it, though rule 11 could be read to ask for that. The ticket only says how to split one `always`, and that all other text stays, so for now two are never joined.
-
 ## Rules that must always hold
 1. Identical effects get identical rules text, whichever card they're on.
 2. A keyword is used only when its whole definition matches.
@@ -14,7 +11,7 @@
 8. In one deck, an ability never goes by two names, and asking about a keyword never misses an ability that fits its definition.
 9. Every keyword that a card's rules or reminders name has its reminder on that card, unless it's dropped for room.
 10. `any target` never ends up where only a player or only a thing makes sense, even through a label or a keyword.
-11. Where an `always` can be split, a card has the same keywords whether its traits are below one `always` or several.
+11. Where an `always` can be split, a card has the same keywords as if it had been typed already split. Two of a card's `always` are never joined.
 
 ## Other rules
 - Two effects are identical when they have the same steps in the same order. Labels, the order of adjectives and of costs, and whether a keyword was typed or spelled out make no difference. Reordered steps or options are different, and so are "draw 2" and "draw 1" twice.
