@@ -1,16 +1,8 @@
-import ./deck
-import ./helpers { complaint, unfold_outline }
+import ./helpers { complaint, played, rule_for, text, unfold_outline }
 import ./vocabulary
 
-fn text(ability: Str, declarations: Str = "") -> Text {
-  parsed = deck.parse(unfold_outline("{declarations}; card A [ {ability} ]"))
-  parsed.cards[0].rules[0].lines.map(line => line.indented()).join("\n")
-}
-
-fn played(steps: Str, declarations: Str = "") -> Text { text("on play [ {steps} ]", declarations) }
-
 // The steps start on line 3.
-fn mistake_in(steps: Str, declarations: Str = "") -> Text {
+fn mistake_in_steps(steps: Str, declarations: Str = "") -> Text {
   complaint("card A [ on play [ {steps} ] ] {declarations}")
 }
 
@@ -51,23 +43,26 @@ test "it takes no adjectives, other or keyword" {
     "each target",
     "a target",
   )
-  expect mistake_in(
+  expect mistake_in_steps(
     "self deals 1 damage to {target}",
     "keyword Sly [ always [ self can't block ] ]",
   ).starts_with("3: expected ")
 }
 
 test "it's chosen once, like any other target" {
-  expect mistake_in("repeat 2 [ self deals 1 damage to any target ]")
+  expect mistake_in_steps("repeat 2 [ self deals 1 damage to any target ]")
     .starts_with("3: a target is chosen only once")
-  expect mistake_in("Jab each creature", "keyword Jab X:thing [ X deals 1 damage to any target ]")
-    .starts_with("3: Jab has a target")
+  expect mistake_in_steps(
+    "Jab each creature",
+    "keyword Jab X:thing [ X deals 1 damage to any target ]",
+  ).starts_with("3: Jab has a target")
   expect complaint("card A [ activate [ cost self deals 1 damage to any target; you tap self ] ]")
     .starts_with("3: a cost can't")
 }
 
 test "it can't take an optional action, since who decides would depend on what it is" {
-  expect mistake_in("may any target rests", resting).starts_with("3: it isn't clear who decides")
+  expect mistake_in_steps("may any target rests", resting)
+    .starts_with("3: it isn't clear who decides")
   expect played("may self deals 1 damage to any target")
     == "You may have this card deal 1 damage to any target."
 }
@@ -99,7 +94,7 @@ test "it goes only where anyone can, directly, by a label or through keywords" {
   declarations = "{resting}; {sly} keyword Inner X:{kind} [ {step} ]"
   target = each("any target", "v")
   line = each(step.replace("X", target), "Inner {target}")
-  found = mistake_in("self deals 2 damage to any target as v; {line}", declarations)
+  found = mistake_in_steps("self deals 2 damage to any target as v; {line}", declarations)
   expect if kind == "anyone" { found == "accepted" } else { found.starts_with("4: ") }
 
   // A definition can't pass it on to anything narrower, whether it's an argument or its own.
@@ -117,7 +112,7 @@ test "it goes only where anyone can, directly, by a label or through keywords" {
 }
 
 test "the mistake says why" {
-  expect mistake_in("you destroy any target")
+  expect mistake_in_steps("you destroy any target")
     == "3: expected a thing, such as `self`, `target creature` or a label, "
       + "but `any target` may be a player or a thing. The phrase is `<player> destroy|destroys <thing>`"
 }
@@ -137,8 +132,7 @@ test "a keyword is spotted with it as an argument only if the parameter is anyon
 
 // How many times the card's first ability uses the form.
 fn forms_in(steps: Str, declarations: Str) -> Int {
-  parsed = deck.parse(unfold_outline("{declarations}; card A [ on play [ {steps} ] ]"))
-  parsed.cards[0].rules[0].ability.terms().count(term => term.is_any_target())
+  rule_for("on play [ {steps} ]", declarations).ability.terms().count(term => term.is_any_target())
 }
 
 const own_phrase = "action <thing> deal|deals <number> damage to any target"
@@ -179,7 +173,7 @@ test "a line that can't be may still use the form" {
 }
 
 test "a card with the form can't read the same as one with a deck's own words for it" {
-  expect mistake_in(
+  expect mistake_in_steps(
     "self deals 1 damage to any target as v",
     "{own_phrase}; card B [ on play [ self deals 1 damage to any target ] ]",
   ).starts_with("5: \"This card deals 1 damage to any target.\" would mean one thing")
@@ -195,13 +189,14 @@ test "it can be named on a line by itself, and reads the same as where it's firs
 }
 
 test "a line by itself has the same mistakes as any other target's" {
-  expect mistake_in("any target as v; you draw a card")
+  expect mistake_in_steps("any target as v; you draw a card")
     == "2: nothing below this line uses `any target`"
-  expect mistake_in("any target as v [ v rests ]", resting).starts_with("4: this line is indented")
-  expect mistake_in("any target as v; any target as v").starts_with("4: `v` already means")
-  expect mistake_in("any target as v; you tap v").starts_with("4: expected a thing")
+  expect mistake_in_steps("any target as v [ v rests ]", resting)
+    .starts_with("4: this line is indented")
+  expect mistake_in_steps("any target as v; any target as v").starts_with("4: `v` already means")
+  expect mistake_in_steps("any target as v; you tap v").starts_with("4: expected a thing")
   line = each("any target as", "any enemy target as v", "any target with Sly as v")
-  expect mistake_in("{line}; v rests", "{resting}; {sly}").starts_with("3: expected ")
+  expect mistake_in_steps("{line}; v rests", "{resting}; {sly}").starts_with("3: expected ")
 }
 
 test "such a line is a step if it fits a deck's own phrase, after a label called any" {
@@ -276,7 +271,7 @@ test "it can't be named again after a target in a deck's own words, unless they 
     "choose 1 [ {above} option [ {own}; {steps} ] ]",
     "{own}; choose 1 [ {above} option [ {steps} ] ]",
   )
-  expect mistake_in(refused, "{phrases} {resting}").starts_with("2: A names a target again")
+  expect mistake_in_steps(refused, "{phrases} {resting}").starts_with("2: A names a target again")
   expect played("you mock that target; {steps}", phrases).ends_with("to the chosen target.")
   expect played("choose 1 [ {above} option [ {steps} ] ]").ends_with("to that target.")
 

@@ -1,11 +1,8 @@
-import ./deck
-import ./helpers { unfold_outline }
+import ./helpers { deck_of, joined }
 
 fn box(folded: Str) -> Text {
-  parsed = deck.parse(unfold_outline(folded))
-  passages(parsed.cards[0].rules, parsed.keywords)
-    .flat_map(passage => passage.lines.map(line => line.indented()))
-    .join("\n")
+  parsed = deck_of(folded)
+  joined(passages(parsed.cards[0].rules, parsed.keywords).flat_map(passage => passage.lines))
 }
 
 test "a reminder follows a keyword's first use, with its numbers filled in" {
@@ -41,9 +38,7 @@ test "in a reminder, neither it nor other can be taken for the keyword's argumen
 }
 
 test "in a definition, a word that's left blank is a rival for it" {
-  parsed = deck.parse(
-    unfold_outline("keyword Mine R:resource [ you tap self; you gain 1 R; you untap self ]")
-  )
+  parsed = deck_of("keyword Mine R:resource [ you tap self; you gain 1 R; you untap self ]")
   expect wording.definition(keywords.blank_use(parsed.keywords[0])).lines()[0].text
     == "Mine R: Tap this card, then gain 1 R, then untap this card."
 }

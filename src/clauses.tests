@@ -6,7 +6,7 @@ fn read_line(line: Str, kind: PhraseKind = :action, declarations: Str = "") -> C
   reader.clause(edit scope, kind)
 }
 
-fn complaint(line: Str, declarations: Str = "") -> Text {
+fn mistake_in_line(line: Str, declarations: Str = "") -> Text {
   _ = read_line(line, :action, declarations) catch mistake { return mistake.message }
   "accepted"
 }
@@ -31,23 +31,23 @@ test "only a trigger remembers which creature `a creature` was" {
 }
 
 test "a mistake is explained by the phrase that came closest" {
-  expect complaint("you gain 2 health")
+  expect mistake_in_line("you gain 2 health")
     == "expected a word that's listed by `words resource`, but found `health`. "
       + "The phrase is `<player> gain|gains <number> <resource>`"
-  expect complaint("you gain control of target player")
+  expect mistake_in_line("you gain control of target player")
     .starts_with("expected a thing, but found a player")
-  expect complaint("self draws a card").starts_with("the subject has to be a player")
-  expect complaint("you dance").starts_with("expected a known action (banish, create, ")
-  expect complaint("you tap it").starts_with("expected a thing, such as")
-  expect complaint("you draw -1 cards").starts_with("expected a whole number")
-  expect complaint("you draw 2 cards twice").starts_with("expected the end of the line")
-  expect complaint("target player reveals your hand").starts_with("expected `their`")
-  expect complaint("you tap target creature as self").starts_with("`self` already means")
-  expect complaint("each other player wins the game").starts_with("`other` means")
+  expect mistake_in_line("self draws a card").starts_with("the subject has to be a player")
+  expect mistake_in_line("you dance").starts_with("expected a known action (banish, create, ")
+  expect mistake_in_line("you tap it").starts_with("expected a thing, such as")
+  expect mistake_in_line("you draw -1 cards").starts_with("expected a whole number")
+  expect mistake_in_line("you draw 2 cards twice").starts_with("expected the end of the line")
+  expect mistake_in_line("target player reveals your hand").starts_with("expected `their`")
+  expect mistake_in_line("you tap target creature as self").starts_with("`self` already means")
+  expect mistake_in_line("each other player wins the game").starts_with("`other` means")
 }
 
 test "a line that fits two phrases is refused" {
-  expect complaint("you draw a card", "action <player> draw a card")
+  expect mistake_in_line("you draw a card", "action <player> draw a card")
     .starts_with("this line fits both")
 }
 

@@ -1,4 +1,4 @@
-import ./helpers { unfold_outline }
+import ./helpers { deck_of }
 
 const defined = """
   keyword Elusive [ always [ self can't be blocked ] ]
@@ -9,7 +9,7 @@ const defined = """
   """
 
 fn dealings(abilities: Str) -> Text {
-  parsed = deck.parse(unfold_outline("{defined} card A [ {abilities} ]"))
+  parsed = deck_of("{defined} card A [ {abilities} ]")
   of_card(parsed.cards[0], parsed.keywords)
     .map(naming => {
       numbers = naming.arguments.filter_map(term => if term is :number(n) { " {n}" } else { none })

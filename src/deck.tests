@@ -1,14 +1,12 @@
 import ./effects { Ability }
-import ./helpers { complaint, unfold_outline }
+import ./helpers { complaint, deck_of }
 
 fn abilities_of(folded: Str) -> List<Ability> {
-  parse(unfold_outline("card A [ {folded} ]")).cards[0].rules.map(rule => rule.ability)
+  deck_of("card A [ {folded} ]").cards[0].rules.map(rule => rule.ability)
 }
 
 test "a card's fields are kept as typed" {
-  expect parse(
-    unfold_outline("card Ember Imp [ type Creature - Imp; cost 2; stats 2/1; copies 3 ]")
-  ).cards
+  expect deck_of("card Ember Imp [ type Creature - Imp; cost 2; stats 2/1; copies 3 ]").cards
     == [Card { name: "Ember Imp", type_line: "Creature - Imp", cost: "2", stats: "2/1", copies: 3 }]
 }
 
@@ -81,13 +79,13 @@ test "a choice needs options to choose among" {
 }
 
 test "typing a keyword is the same as typing its definition" {
-  cards = parse(unfold_outline("""
+  cards = deck_of("""
     card A [ Last Word 2 ]
     card B [ when self dies [ self deals 2 damage to target creature as c; you tap c ] ]
     keyword Last X:thing [ you tap X ]
     keyword Zap N:number [ self deals N damage to target creature as c; Last c ]
     keyword Last Word N:count [ when self dies [ Zap N ] ]
-    """)).cards
+    """).cards
   expect cards[0].rules == cards[1].rules
 }
 

@@ -1,5 +1,4 @@
-import ./deck
-import ./helpers { complaint, unfold_outline }
+import ./helpers { complaint, played, rule_for, text }
 
 // These take up lines 1 to 12.
 const defined = """
@@ -9,57 +8,51 @@ const defined = """
   keyword Last Word [ when self dies [ self deals 1 damage to target creature ] ]
   """
 
-fn text(ability: Str, declarations: Str = "") -> Text {
-  parsed = deck.parse(unfold_outline("{defined} {declarations}; card A [ {ability} ]"))
-  parsed.cards[0].rules[0].lines.map(line => line.indented()).join("\n")
-}
-
-fn played(steps: Str, declarations: Str = "") -> Text { text("on play [ {steps} ]", declarations) }
-
 // The ability starts on line 14.
-fn mistake_in(ability: Str) -> Text { complaint("{defined} card A [ {ability} ]") }
+fn mistake_in_ability(ability: Str) -> Text { complaint("{defined} card A [ {ability} ]") }
 
 test "a keyword is given with its arguments, and joined like any action or trait" {
-  expect played("each friendly creature gain Salvage two until end of turn")
+  expect played("each friendly creature gain Salvage two until end of turn", defined)
     == "Each friendly creature gains Salvage 2 until end of turn."
-  expect played("may self gains Last Word until end of turn")
+  expect played("may self gains Last Word until end of turn", defined)
     == "You may have this card gain Last Word until end of turn."
-  expect text("always [ for each other creature as c [ c gets +1/+1; c has Elusive ] ]")
+  expect text("always [ for each other creature as c [ c gets +1/+1; c has Elusive ] ]", defined)
     == "Each other creature gets +1/+1 and has Elusive."
   expect text(
     "always [ each creature has Hire 2 1 points ]",
-    "keyword Hire N:count M:number R:resource [ when self dies [ you draw N cards; you gain M R ] ]",
+    "{defined} keyword Hire N:count M:number R:resource [ when self dies [ you draw N cards; you gain M R ] ]",
   ) == "Each creature has Hire 2 and 1 point."
 }
 
 test "a keyword is taken away or checked for by its name alone" {
-  expect played("target creature loses Salvage until end of turn")
+  expect played("target creature loses Salvage until end of turn", defined)
     == "Target creature loses Salvage until end of turn."
-  expect text("always [ if self has Salvage [ self can't block ] ]")
+  expect text("always [ if self has Salvage [ self can't block ] ]", defined)
     == "As long as this card has Salvage, this card can't block."
-  expect mistake_in("on play [ self loses Salvage 2 until end of turn ]")
+  expect mistake_in_ability("on play [ self loses Salvage 2 until end of turn ]")
     == "15: expected `until`, but found `2`. "
       + "The phrase is `<thing> lose|loses Salvage until end of turn`"
 }
 
 test "a keyword's name rules out it, as any noun does" {
-  expect text("when self attacks [ self gains Elusive until end of turn; you untap self ]")
+  expect text("when self attacks [ self gains Elusive until end of turn; you untap self ]", defined)
     == "Whenever this card attacks, it gains Elusive until end of turn. Untap this card."
   expect played(
     "target creature as c gains Creature Bane until end of turn; you untap c",
-    "keyword Creature Bane [ when self blocks [ you gain 1 life ] ]",
+    "{defined} keyword Creature Bane [ when self blocks [ you gain 1 life ] ]",
   ).ends_with("Untap the targeted creature.")
 }
 
 test "what the keyword's definition mentions doesn't count, nor do its targets" {
   start = "target creature as c gains Last Word until end of turn"
-  expect played("{start}; you untap c").ends_with("Untap that creature.")
-  expect played("{start}; you tap target creature as d; you untap d")
+  expect played("{start}; you untap c", defined).ends_with("Untap that creature.")
+  expect played("{start}; you tap target creature as d; you untap d", defined)
     .ends_with("untap the second targeted creature.")
 }
 
 test "a definition may give the keywords above it, and is spotted only with the same keyword" {
   bequeath = """
+    {defined}
     keyword Mourn N:number [ when self dies [ you gain N life ] ]
     keyword Bequeath N:number [ target creature gains Salvage N until end of turn ]
     """
@@ -74,7 +67,8 @@ test "a definition may give the keywords above it, and is spotted only with the 
 test "the order of costs that name keywords doesn't matter" {
   costs = ["Elusive", "Salvage"].map(name => "cost self loses {name} until end of turn")
   expect text(
-    "activate [ {each(costs, costs.reversed()).join("; ")}; cost you tap self; you win the game ]"
+    "activate [ {each(costs, costs.reversed()).join("; ")}; cost you tap self; you win the game ]",
+    defined,
   )
     == "Tap this card, it loses Elusive until end of turn, "
       + "this card loses Salvage until end of turn: Win the game."
@@ -90,12 +84,12 @@ test "a keyword for effects can't be given or asked about" {
     "on play [ target creature without Drain as c; you tap c ]",
     "on play [ for each creature with Drain [ you win the game ] ]",
   )
-  expect mistake_in(ability)
+  expect mistake_in_ability(ability)
     .starts_with("15: Drain stands for effects, and not for a whole ability")
 }
 
 test "a card can't always have a keyword by a trait, unless that's inside if or for each" {
-  expect mistake_in("always [ self can't block; self has Salvage 2 ]")
+  expect mistake_in_ability("always [ self can't block; self has Salvage 2 ]")
     == "16: this card always has Salvage, so put Salvage on a line of its own"
   expect complaint("{defined} keyword Sly [ always [ self has Elusive ] ]")
     .starts_with("15: this card")
@@ -104,22 +98,22 @@ test "a card can't always have a keyword by a trait, unless that's inside if or 
     "if self is tapped [ self can't block ] else [ self has Elusive ]",
     "for each artifact [ self has Salvage 1 ]",
   )
-  expect mistake_in("always [ {ability} ]") == "accepted"
+  expect mistake_in_ability("always [ {ability} ]") == "accepted"
 }
 
 test "other mistakes say what was expected" {
-  expect mistake_in("on play [ self gains Salvage until end of turn ]")
+  expect mistake_in_ability("on play [ self gains Salvage until end of turn ]")
     == "15: expected a whole number, but found `until`. "
       + "The phrase is `<thing> gain|gains Salvage <number> until end of turn`"
-  expect mistake_in("on play [ self gains Flying until end of turn ]")
+  expect mistake_in_ability("on play [ self gains Flying until end of turn ]")
     == "15: expected the name of a known keyword, but found `Flying`"
-  expect mistake_in("always [ you have Elusive ]").starts_with("15: the subject has to be a thing")
+  expect mistake_in_ability("always [ you have Elusive ]")
+    .starts_with("15: the subject has to be a thing")
 }
 
 fn keyword_in(ability: Str, declarations: Str) -> (Relation, Text)? {
-  parsed = deck.parse(unfold_outline("{defined} {declarations}; card A [ {ability} ]"))
-  [:clause(clause) | :branch(clause, _, _)] =
-    parsed.cards[0].rules[0].ability.effects else panic("{ability} has one step")
+  steps = rule_for(ability, "{defined} {declarations}").ability.effects
+  [:clause(clause) | :branch(clause, _, _)] = steps else panic("{ability} has one step")
   clause.phrase.keyword
 }
 
@@ -181,27 +175,29 @@ test "with or without a keyword can follow a thing's type wherever a description
   qualifier = "{each("with", "without")} {each("Salvage", "Last Word")}"
   expect text(
     ability.replace("Q", qualifier),
-    "keyword Stun X:thing [ X gets -1/-1 until end of turn ]",
+    "{defined} keyword Stun X:thing [ X gets -1/-1 until end of turn ]",
   ) == expected.replace("Q", qualifier)
 }
 
 test "a thing is recalled without its keyword, and is still one of its type" {
-  expect played("you tap target creature with Elusive as c; you tap target creature; you banish c")
-    .ends_with("then banish the first targeted creature.")
+  expect played(
+    "you tap target creature with Elusive as c; you tap target creature; you banish c",
+    defined,
+  ).ends_with("then banish the first targeted creature.")
 }
 
 test "to a keyword, a description with a keyword is a different one" {
   qualifiers = ["", "with Elusive", "without Elusive", "with Salvage"]
   (own, typed) = (qualifiers[each(0..4)], qualifiers[each(0..4)])
   start = "you destroy {each("target", "each", "a")} creature"
-  expect (played("{start} {typed}", "keyword Shoot [ {start} {own} ]") == "Shoot.")
+  expect (played("{start} {typed}", "{defined} keyword Shoot [ {start} {own} ]") == "Shoot.")
     == (own == typed)
 }
 
 test "the order of costs that differ only in a keyword doesn't matter" {
   costs = ["", "with Elusive", "with Salvage"].map(rest => "cost you tap a creature {rest}")
-  expect text("activate [ {costs.join("; ")}; you win the game ]")
-    == text("activate [ {costs.reversed().join("; ")}; you win the game ]")
+  expect text("activate [ {costs.join("; ")}; you win the game ]", defined)
+    == text("activate [ {costs.reversed().join("; ")}; you win the game ]", defined)
 }
 
 test "a description takes one keyword, by name alone, and only for a thing" {
@@ -211,17 +207,16 @@ test "a description takes one keyword, by name alone, and only for a thing" {
     "you tap target creature as c with Elusive",
     "self deals 1 damage to target player with Elusive",
   )
-  expect mistake_in("on play [ {step} ]").starts_with("15: expected the end of the line")
-  expect mistake_in("on play [ you tap target creature with Flying ]")
+  expect mistake_in_ability("on play [ {step} ]").starts_with("15: expected the end of the line")
+  expect mistake_in_ability("on play [ you tap target creature with Flying ]")
     .contains("but found `with`, and `Flying` isn't a known keyword")
-  expect mistake_in("on play [ target with Elusive deals 1 damage to you ]")
+  expect mistake_in_ability("on play [ target with Elusive deals 1 damage to you ]")
     == "15: expected a known adjective or type, but found `with`"
 }
 
 // The keywords that the ability's descriptions ask about.
 fn asked_in(ability: Str, declarations: Str) -> List<Text> {
-  source = "{defined} words ability Elusive Drain; {declarations}; card A [ {ability} ]"
-  terms = deck.parse(unfold_outline(source)).cards[0].rules[0].ability.terms()
+  terms = rule_for(ability, "{defined} words ability Elusive Drain; {declarations}").ability.terms()
   terms.filter_map(term => term.asked_keyword())
 }
 

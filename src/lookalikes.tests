@@ -119,7 +119,7 @@ test "names that look like the program's own words are the author's to avoid" {
 test "whatever is printed for a step or two can't be a keyword's name" {
   set_time_limit(120s)
   abilities = (samples.nested(2) + samples.varied(2)).map(sample => sample.typed())
-  names = samples.cards_of(abilities, []).filter_map(card => {
+  names = samples.as_deck(abilities, []).cards.filter_map(card => {
     [line] = card.rules[0].lines else return none
     if line.text.has(':') { none } else { "{line.text.trim_suffix(".")}" }
   })

@@ -1,7 +1,6 @@
 // When a card comes back to a player or a thing, its words have one reading, the right one, or the
 // deck is refused. These tests try that on whole decks, and mentions.tests tries it name by name.
-import ./deck
-import ./helpers { complaint, unfold_outline }
+import ./helpers { complaint, deck_of, rule_for }
 import ./listings
 import ./samples
 
@@ -37,7 +36,7 @@ test "a phrase's object is themselves just when it's the player who is the subje
 
   (object, other) = each(("S", ""), ("R", "target player as R;"), ("R", "target opponent as R;"))
   typed = with_player(ability, source).replace("#", other).replace("O", object)
-  text = listings.texts(deck.parse(unfold_outline("{pointing} card A [ {typed} ]")))
+  text = listings.texts(deck_of("{pointing} card A [ {typed} ]"))
   expect (text, text.ends_with(" at themselves.\n")) == (text, object == "S")
 }
 
@@ -45,7 +44,7 @@ test "that goes for a parameter too, unless it may be a thing" {
   (kind, name) = each(("player", "themselves"), ("thing", "itself"), ("anyone", "S"))
   (object, expected) = each(("S", name), ("R", "R"))
   keyword = "keyword Taunt S:{kind} R:{kind} [ R rests; S points at {object} ]"
-  expect listings.glossary(deck.parse(unfold_outline("{pointing} {keyword}")))
+  expect listings.glossary(deck_of("{pointing} {keyword}"))
     .starts_with("Taunt S and R: R rests. S points at {expected}.\n")
 }
 
@@ -78,7 +77,7 @@ test "a deck is refused just when some text of it would come back to a target af
 
     // With another word for "target", the same deck shows what its texts would be.
     card = "{keywords} card A [ {sample.typed()} ]"
-    harmless = deck.parse(unfold_outline(with_adjective("frozen", card)))
+    harmless = deck_of(with_adjective("frozen", card))
     (printed, in_full) = listings.reference(harmless).cut_text("In full:")
     expected = looks_back_past_phrase(printed) or looks_back_past_phrase(in_full else "")
     expect (card, is_refused(with_adjective("target", card))) == (card, expected)
@@ -194,9 +193,8 @@ test "owner and controller rule out that player wherever the word player does" {
   )
   word = each("Player", "Owner", "Controller", "Keeper")
   card = ability.replace("#", "{step}; self deals 1 damage to p")
-  folded = "{declarations}; card A [ {card} ]".replace("W", word)
-  text = deck.parse(unfold_outline(folded)).cards[0].rules[0].lines[0].text
-  expect text.ends_with(if word == "Keeper" { "to that {noun}." } else { "to {clear_name}." })
+  written = rule_for(card.replace("W", word), declarations.replace("W", word)).lines[0].text
+  expect written.ends_with(if word == "Keeper" { "to that {noun}." } else { "to {clear_name}." })
 }
 
 const summoning = """
@@ -233,16 +231,14 @@ test "that creature and the like are said just when nothing else may be of the t
   (step, types) = arrivals[each(0..arrivals.size)]
   noun = each("creature", "artifact", "token", "card")
   steps = "you tap target {noun} as x; you gain 1 life; {step}; you destroy x"
-  text = deck.parse(
-    unfold_outline("{summoning} card A [ on play [ {steps} ] ]")
-  ).cards[0].rules[0].lines[0].text
-  expect text.ends_with(
+  written = rule_for("on play [ {steps} ]", summoning).lines[0].text
+  expect written.ends_with(
     if types.contains(noun) { " the targeted {noun}." } else { " that {noun}." }
   )
 }
 
 test "a token that a parameter names counts too" {
   keyword = "keyword Rally T:token [ you tap target creature as c; you summon a T; you untap c ]"
-  expect listings.glossary(deck.parse(unfold_outline("{summoning} {keyword}")))
+  expect listings.glossary(deck_of("{summoning} {keyword}"))
     .contains("then summon a T, then untap the targeted creature.")
 }

@@ -2,6 +2,7 @@
 import ./card_text
 import ./dealings
 import ./deck
+import ./helpers { joined }
 import ./listings
 import ./samples { Sample }
 import ./sheets
@@ -35,9 +36,9 @@ fn Family.typed(self) -> List<Text> { @samples().map(sample => sample.typed()) }
 
 // The texts of each card's last ability, of which an `always` that's split has several.
 fn parts_of(cards: [Text], keywords: [Text]) -> List<List<Text>> {
-  samples.cards_of(cards, keywords).map(card => {
+  samples.as_deck(cards, keywords).cards.map(card => {
     start = card.rules.find_where(rule => rule.ability.opening is :always) else card.rules.size - 1
-    card.rules[start..].map(rule => rule.lines.map(line => line.indented()).join("\n"))
+    card.rules[start..].map(rule => joined(rule.lines))
   })
 }
 
@@ -277,7 +278,7 @@ test "each keyword in the rules or in a reminder gets one reminder, as soon as i
   )
   cards = samples.with_keywords(2)
     .flat_map(sample => ["{sample.typed()} {other}", "{other}; {sample.typed()}"])
-  parsed = samples.deck_of(cards, passing_on)
+  parsed = samples.as_deck(cards, passing_on)
   for card in parsed.cards {
     var lines = Deque<Text>(), covered = Set<Text>()
     for passage in card_text.passages(card.rules, parsed.keywords) {

@@ -1,6 +1,6 @@
 // Lists every small ability that can be built from a few openings and steps.
-import ./deck { Card, Deck }
-import ./helpers { unfold_outline }
+import ./deck { Deck }
+import ./helpers { deck_with_cards }
 
 // A step that uses one of these labels gets the target. E is the creature of a `for each`.
 const declarations: List<Text> = [
@@ -253,13 +253,7 @@ pub fn with_own_phrase(step: Str) -> List<Sample> {
   }.samples(3, "on play")
 }
 
-// Reads the abilities as a deck, with a card for each.
-pub fn deck_of(abilities: [Text], keywords: [Text]) -> Deck {
-  var source = "{givable} {keywords.join(" ")}"
-  for index, ability in abilities { source += " card {index} [ {ability} ]" }
-  deck.parse(unfold_outline(source))
-}
-
-pub fn cards_of(abilities: [Text], keywords: [Text]) -> List<Card> {
-  deck_of(abilities, keywords).cards
+// Reads a card for each ability, below these keywords and those that the samples give.
+pub fn as_deck(abilities: [Text], keywords: [Text]) -> Deck {
+  deck_with_cards(abilities, "{givable} {keywords.join(" ")}")
 }

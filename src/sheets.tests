@@ -1,7 +1,7 @@
 // Reads the saved page back as a printer would, and measures where everything lands.
 import ./card_text { Passage }
 import ./deck
-import ./helpers { unfold_outline }
+import ./helpers { deck_of }
 import ./prose { Line }
 
 // Lengths are in hundredths of a millimeter.
@@ -95,9 +95,7 @@ fn printed(cards: [FittedCard]) -> List<Sheet> {
   })
 }
 
-fn printed_deck(folded: Str) -> List<Sheet> {
-  printed(fit_cards(deck.parse(unfold_outline(folded))))
-}
+fn printed_deck(folded: Str) -> List<Sheet> { printed(fit_cards(deck_of(folded))) }
 
 test "every copy is printed at 63 by 88 mm, on the paper and clear of the others" {
   copies = each(1, 8, 9, 10, 19)

@@ -1,9 +1,8 @@
-import ./deck
-import ./helpers { unfold_outline }
+import ./helpers { deck_of }
 
 // The keyword for each step of the ability, or "-" for a step that has none.
 fn spotted(definitions: Str, steps: Str, opening: Str = "on play") -> Text {
-  parsed = deck.parse(unfold_outline("{definitions} card A [ {opening} [ {steps} ] ]"))
+  parsed = deck_of("{definitions} card A [ {opening} [ {steps} ] ]")
   ability = parsed.cards[0].rules[0].ability
   if keyword_for(ability, parsed.keywords) is some(use) { return "all {use.keyword.name}" }
   shorten(ability.effects, parsed.keywords, ability.terms())

@@ -1,6 +1,5 @@
 // Where an `always` can be split, a card is the same whether its traits are below one or several.
-import ./deck { Deck }
-import ./helpers { complaint, unfold_outline }
+import ./helpers { complaint, deck_of, deck_with_cards }
 import ./listings
 
 const traits: List<Text> = [
@@ -24,10 +23,8 @@ const runs: List<(Text, List<Int>)> = [
 
 fn always(picks: [Int]) -> Text { "always [ {picks.map(pick => traits[pick]).join("; ")} ]" }
 
-fn deck_of(cards: [Text], keywords: [(Text, List<Int>)]) -> Deck {
-  var source = keywords.map(((name, picks)) => "keyword {name} [ {always(picks)} ]").join(" ")
-  for index, card in cards { source += " card {index} [ {card} ]" }
-  deck.parse(unfold_outline(source))
+fn definitions(keywords: [(Text, List<Int>)]) -> Text {
+  keywords.map(((name, picks)) => "keyword {name} [ {always(picks)} ]").join(" ")
 }
 
 // A slow model, from the ticket's words: the card with each run typed as its keyword, and the
@@ -52,8 +49,9 @@ test "every short always makes the same card as its runs and the lines between t
   set_time_limit(120s)
   keywords = each(runs, runs.reversed(), copy runs[1..], copy runs[2..])
   picks = all_picks(4)
-  together = deck_of(picks.map(own => always(own)), keywords)
-  apart = deck_of(picks.map(own => typed_apart(own, keywords).join("; ")), keywords)
+  together = deck_with_cards(picks.map(own => always(own)), definitions(keywords))
+  apart =
+    deck_with_cards(picks.map(own => typed_apart(own, keywords).join("; ")), definitions(keywords))
   for at, card in together.cards {
     expect (picks[at], card.rules.size) == (picks[at], typed_apart(picks[at], keywords).size)
     expect card == apart.cards[at]
@@ -63,7 +61,7 @@ test "every short always makes the same card as its runs and the lines between t
 const meek = "keyword Meek [ always [ self can't attack ] ]"
 
 fn rules(folded: Str) -> Text {
-  deck.parse(unfold_outline(folded)).cards[0].rules.map(rule => rule.lines[0].text).join(" / ")
+  deck_of(folded).cards[0].rules.map(rule => rule.lines[0].text).join(" / ")
 }
 
 test "a run takes its arguments, and the most specific keyword wins a tie" {
@@ -85,7 +83,7 @@ test "nor is a keyword's definition" {
   lines = "always [ self can't attack; self can't block ]"
   folded = "{meek} keyword Statue [ {lines} ] card A [ {each("Statue", lines)} ]"
   expect rules(folded) == "Statue."
-  expect listings.glossary(deck.parse(unfold_outline(folded)))
+  expect listings.glossary(deck_of(folded))
     .ends_with("Not on any card.\n\nStatue: This card can't attack and can't block.\n  On: A\n")
 }
 

@@ -1,12 +1,4 @@
-import ./deck
-import ./helpers { unfold_outline }
-
-fn text(ability: Str, declarations: Str = "") -> Text {
-  parsed = deck.parse(unfold_outline("{declarations}; card A [ {ability} ]"))
-  parsed.cards[0].rules[0].lines.map(line => line.indented()).join("\n")
-}
-
-fn played(steps: Str, declarations: Str = "") -> Text { text("on play [ {steps} ]", declarations) }
+import ./helpers { deck_of, played, text }
 
 test "verbs, nouns and articles agree" {
   expect played("you draws 1 cards") == "Draw a card."
@@ -265,8 +257,7 @@ test "rarer wordings keep their meaning" {
 test "that creature isn't said where a parameter or a deck's word could be the one" {
   trade =
     "keyword Trade P:player [ target player as q draws a card; P discards a card; q loses 1 life ]"
-  expect definition(keywords.blank_use(deck.parse(unfold_outline(trade)).keywords[0]))
-      .lines()[0].text
+  expect definition(keywords.blank_use(deck_of(trade).keywords[0])).lines()[0].text
     == "Trade P: Target player draws a card. P discards a card. The targeted player loses 1 life."
   expect played(
     "you tap target soldier as s; you create a Soldier token; you untap s",
