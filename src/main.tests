@@ -1,11 +1,28 @@
-// These tests run the real main on a simulated machine.
+// Tests the command line, exit codes and files, by running the real main on a simulated machine.
+// The tests of other modules borrow the pub helpers, for their end-to-end cases.
 import server/scenarios { CommandResult, read_file, read_file_bytes, run_command, write_file }
 import ./helpers { unfold_outline }
 
-fn with_deck(folded: Str, scene: fn()) {
+// Runs the scene on a machine that has the deck in a file called "deck".
+pub fn with_deck(folded: Str, scene: fn()) {
   scenarios.run(main, autostart: false, () => {
     write_file("deck", unfold_outline(folded))
     scene()
+  })
+}
+
+pub fn expect_output(command: Str, folded: Str, expected: Str) {
+  with_deck(folded, () => {
+    expect run_command("{command} deck") == CommandResult { stdout: expected }
+  })
+}
+
+// Every command has to refuse the deck with this line number and message, and save nothing.
+pub fn expect_refusal(folded: Str, message: Str) {
+  command = each("text deck", "glossary deck", "reference deck", "sheets deck out")
+  with_deck(folded, () => {
+    expect run_command(command) == CommandResult { exit_code: 1, stderr: "deck:{message}\n" }
+    expect read_file("out") is none
   })
 }
 
@@ -129,15 +146,10 @@ test "a card may have 999 copies" with scenarios {
 
 test "more copies are a mistake for every command" with scenarios {
   copies = each("1000", "99999999999999999999")
-  command = each("text deck", "glossary deck", "reference deck", "sheets deck out")
-  with_deck("card Coin [ copies {copies}; on play [ you gain 1 gold ] ]", () => {
-    expect run_command(command) == CommandResult {
-      exit_code: 1,
-      stderr: "deck:2: expected a number of copies, from 1 to 999\n",
-    }
-
-    expect read_file("out") is none
-  })
+  expect_refusal(
+    "card Coin [ copies {copies}; on play [ you gain 1 gold ] ]",
+    "2: expected a number of copies, from 1 to 999",
+  )
 }
 
 test "no command cuts a card with several abilities, or an ability with several lines"
@@ -299,16 +311,11 @@ const abilities = """
   keyword Salvage N:number [ when self dies [ you draw N cards ] ]
   """
 
-fn expect_printed(command: Str, folded: Str, expected: Str) {
-  with_deck("{abilities} {folded}", () => {
-    expect run_command("{command} deck") == CommandResult { stdout: expected }
-  })
-}
-
 test "cards give keywords" with scenarios {
-  expect_printed(
+  expect_output(
     "text",
     """
+      {abilities}
       card Cloak [
         on play [ target creature as friend gets +2/+2 until end of turn;
         friend gains Elusive until end of turn; you untap friend ]
@@ -352,9 +359,10 @@ test "cards give keywords" with scenarios {
 }
 
 test "cards ask about keywords" with scenarios {
-  expect_printed(
+  expect_output(
     "text",
     """
+      {abilities}
       card Quake [ on play [ self deals 2 damage to each creature without Elusive ] ]
       card Broker [
         when another friendly creature with Salvage as newcomer enters [ you untap newcomer ]
@@ -407,49 +415,57 @@ const passed_on = """
   """
 
 test "keywords give and ask about other keywords" with scenarios {
-  expect_printed("text", passed_on, """
-    Heirloom
-      Bequeath 3.
-      (Bequeath 3: Target creature gains Salvage 3 until end of turn.)
-      (A card with Salvage 3 has "Whenever this card dies, draw three cards.")
+  expect_output(
+    "text",
+    "{abilities} {passed_on}",
+    """
+      Heirloom
+        Bequeath 3.
+        (Bequeath 3: Target creature gains Salvage 3 until end of turn.)
+        (A card with Salvage 3 has "Whenever this card dies, draw three cards.")
 
-    Arrow
-      Shoot.
-      (Shoot: Destroy target creature with Elusive.)
-      (A card with Elusive has "This card can't be blocked.")
+      Arrow
+        Shoot.
+        (Shoot: Destroy target creature with Elusive.)
+        (A card with Elusive has "This card can't be blocked.")
 
-    Pit
-      Destroy target creature without Elusive.
-      (A card with Elusive has "This card can't be blocked.")
+      Pit
+        Destroy target creature without Elusive.
+        (A card with Elusive has "This card can't be blocked.")
 
-    Doom
-      Destroy target creature.
+      Doom
+        Destroy target creature.
 
-    Wisp
-      Elusive.
-      (Elusive: This card can't be blocked.)
-      Each other creature has Elusive.
+      Wisp
+        Elusive.
+        (Elusive: This card can't be blocked.)
+        Each other creature has Elusive.
 
-    """)
+      """,
+  )
 }
 
 test "the glossary says which cards give a keyword, and which ask about it" with scenarios {
-  expect_printed("glossary", passed_on, """
-    Bequeath N: Target creature gains Salvage N until end of turn.
-      On: Heirloom
+  expect_output(
+    "glossary",
+    "{abilities} {passed_on}",
+    """
+      Bequeath N: Target creature gains Salvage N until end of turn.
+        On: Heirloom
 
-    Elusive: This card can't be blocked.
-      On: Wisp
-      Given by: Wisp
-      Asked about by: Arrow; Pit
+      Elusive: This card can't be blocked.
+        On: Wisp
+        Given by: Wisp
+        Asked about by: Arrow; Pit
 
-    Salvage N: Whenever this card dies, draw N cards.
-      Given by: Heirloom
+      Salvage N: Whenever this card dies, draw N cards.
+        Given by: Heirloom
 
-    Shoot: Destroy target creature with Elusive.
-      On: Arrow
+      Shoot: Destroy target creature with Elusive.
+        On: Arrow
 
-    """)
+      """,
+  )
 }
 
 test "the reference keeps a keyword that's given or asked about by name" with scenarios {
@@ -464,9 +480,10 @@ test "the reference keeps a keyword that's given or asked about by name" with sc
 }
 
 test "a deck that fakes a keyword with its own words prints as it did" with scenarios {
-  expect_printed(
+  expect_output(
     "text",
     """
+      {abilities}
       words ability Elusive; action <thing> gain|gains <ability> until end of turn;
       card Cloak [ on play [ target creature gains Elusive until end of turn ] ]
       card Tribute [
@@ -522,16 +539,7 @@ const keyword_mistakes: List<(Text, Text)> = [
 
 test "a keyword that's misused is a mistake for every command" with scenarios {
   (rest, message) = keyword_mistakes[each(0..keyword_mistakes.size)]
-  command = each("text deck", "glossary deck", "reference deck", "sheets deck out")
-  with_deck("{abilities} {rest}", () => {
-    expect run_command(command) == CommandResult { exit_code: 1, stderr: "deck:{message}\n" }
-  })
-}
-
-fn expect_output(command: Str, folded: Str, expected: Str) {
-  with_deck(folded, () => {
-    expect run_command("{command} deck") == CommandResult { stdout: expected }
-  })
+  expect_refusal("{abilities} {rest}", message)
 }
 
 test "a card deals damage to any target" with scenarios {
@@ -740,16 +748,11 @@ const uncounted_targets: List<(Text, Int, Text, Text)> = [
 
 test "every command refuses to name a target again after a phrase's own target" with scenarios {
   (folded, line, name, phrase) = uncounted_targets[each(0..uncounted_targets.size)]
-  command = each("text deck", "glossary deck", "reference deck", "sheets deck out")
-  with_deck(folded, () => {
-    expect run_command(command) == CommandResult {
-      exit_code: 1,
-      stderr: "deck:{line}: {name} names a target again after the action `{phrase}`, which could "
-        + "choose any number of targets. Use a phrase with a slot such as `<thing>` instead\n",
-    }
-
-    expect read_file("out") is none
-  })
+  expect_refusal(
+    folded,
+    "{line}: {name} names a target again after the action `{phrase}`, which could "
+      + "choose any number of targets. Use a phrase with a slot such as `<thing>` instead",
+  )
 }
 
 test "a phrase may have its own target where no target is named again after it" with scenarios {
