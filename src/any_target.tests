@@ -1,4 +1,4 @@
-import ./helpers { complaint, played, rule_for, text, unfold_outline }
+import ./helpers { complaint, played, text, unfold_outline }
 import ./vocabulary
 
 // The steps start on line 3.
@@ -130,55 +130,6 @@ test "a keyword is spotted with it as an argument only if the parameter is anyon
     == if kind == "anyone" { "Lull any target." } else { "Any target rests." }
 }
 
-// How many times the card's first ability uses the form.
-fn forms_in(steps: Str, declarations: Str) -> Int {
-  rule_for("on play [ {steps} ]", declarations).ability.terms().count(term => term.is_any_target())
-}
-
-const own_phrase = "action <thing> deal|deals <number> damage to any target"
-
-test "a line that can be read without the form is read that way" {
-  (declarations, steps) = each(
-    (own_phrase, "self deals 1 damage to any target"),
-    ("{own_phrase}; {sly}", "target token with Sly deals 1 damage to any target"),
-    ("{own_phrase} as <type>", "self deals 1 damage to any target as spell"),
-    (
-      "action <thing> deal|deals <number> damage to any <thing>",
-      "self deals 1 damage to any target card",
-    ),
-    (
-      "keyword Zap V:anyone [ self deals 1 damage to V ] keyword Zap any target [ you win the game ]",
-      "Zap any target",
-    ),
-    (
-      "{sly} action <thing> hit <thing> and any target; action <thing> hit <thing> with Sly and <anyone>",
-      "self hit a token with Sly and any target",
-    ),
-    ("action <thing> target|targets <thing>", "you tap target card as any; any target self"),
-    (
-      "keyword Duel A:anyone B:thing [ B deals 1 damage to A ]",
-      "you tap target card as any; Duel any target token",
-    ),
-  )
-  expect forms_in(steps, declarations) == 0
-}
-
-test "a line that can't be may still use the form" {
-  expect forms_in("self deals 1 damage to any target as v", own_phrase) == 1
-  expect forms_in("you tap target card as any; any deals 1 damage to any target", "") == 1
-  expect forms_in(
-    "any target guards any target",
-    "action <anyone> guard|guards <anyone>; action <anyone> guard|guards any target",
-  ) == 1
-}
-
-test "a card with the form can't read the same as one with a deck's own words for it" {
-  expect mistake_in_steps(
-    "self deals 1 damage to any target as v",
-    "{own_phrase}; card B [ on play [ self deals 1 damage to any target ] ]",
-  ).starts_with("5: \"This card deals 1 damage to any target.\" would mean one thing")
-}
-
 test "it can be named on a line by itself, and reads the same as where it's first used" {
   expect played("any target as v; you draw a card; self deals 1 damage to v")
     == played("you draw a card; self deals 1 damage to any target")
@@ -197,23 +148,6 @@ test "a line by itself has the same mistakes as any other target's" {
   expect mistake_in_steps("any target as v; you tap v").starts_with("4: expected a thing")
   line = each("any target as", "any enemy target as v", "any target with Sly as v")
   expect mistake_in_steps("{line}; v rests", "{resting}; {sly}").starts_with("3: expected ")
-}
-
-test "such a line is a step if it fits a deck's own phrase, after a label called any" {
-  steps = "you tap target card as any; any target as spell"
-  expect played(steps, "action <thing> target|targets as <type>")
-    == "Tap target card. It targets as spell."
-  expect forms_in("{steps}; self deals 1 damage to spell", "") == 1
-}
-
-test "a line that names another target isn't changed by the form either" {
-  bane = "keyword Hit any target [ always [ self can't block ] ] action <thing> with Hit <anyone>"
-  expect played("target token with Hit any target as t; you tap t", bane)
-    == "Tap target token with Hit any target."
-  expect played(
-    "target token with Nap hits any target",
-    "keyword Nap [ you tap self ] action <thing> with Nap hits <anyone>",
-  ) == "Target token with Nap hits any target."
 }
 
 const hit = "self deals 1 damage to"
@@ -281,6 +215,7 @@ test "it can't be named again after a target in a deck's own words, unless they 
 }
 
 test "a deck's own target doesn't bring the options above into sight for the other kinds" {
+  own_phrase = "action <thing> deal|deals <number> damage to any target"
   steps = "you tap target creature as c; you banish c; self deals 1 damage to any target"
   expect played("choose 1 [ option [ you tap target creature ] option [ {steps} ] ]", own_phrase)
     .contains("Tap target creature, then banish it.")

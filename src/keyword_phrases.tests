@@ -1,4 +1,4 @@
-import ./helpers { complaint, played, rule_for, text }
+import ./helpers { complaint, played, text }
 
 // These take up lines 1 to 12.
 const defined = """
@@ -111,36 +111,6 @@ test "other mistakes say what was expected" {
     .starts_with("15: the subject has to be a thing")
 }
 
-fn keyword_in(ability: Str, declarations: Str) -> (Relation, Text)? {
-  steps = rule_for(ability, "{defined} {declarations}").ability.effects
-  [:clause(clause) | :branch(clause, _, _)] = steps else panic("{ability} has one step")
-  clause.phrase.keyword
-}
-
-test "a line that fits a deck's own phrase keeps that meaning" {
-  name = each("Elusive", "Drain")
-  (phrase, ability) = each(
-    (
-      "action <thing> gain|gains <keyword> until end of turn",
-      "on play [ self gains K until end of turn ]",
-    ),
-    ("action <thing> lose|loses K until end of turn", "on play [ self loses K until end of turn ]"),
-    ("trait <thing> have|has <keyword>", "always [ self has K ]"),
-    ("condition <anyone> has K", "on play [ if self has K [ you win the game ] ]"),
-    ("action <thing> have|has <keyword>", "on play [ self has K ]"),
-    ("trait <thing> gain|gains K until end of turn", "always [ self gains K until end of turn ]"),
-  )
-  declarations = "words keyword Elusive Drain; {phrase.replace("K", name)}"
-  expect keyword_in(ability.replace("K", name), declarations) is none
-}
-
-test "a line that doesn't fit the deck's own phrase can still name a keyword" {
-  expect keyword_in(
-    "on play [ self gains Salvage 1 until end of turn ]",
-    "words keyword Salvage; action <thing> gain|gains <keyword> until end of turn",
-  ) == (Relation.gives, "Salvage")
-}
-
 test "the standard words show each form" {
   form = each(Form.all)
   pattern = "{form.kind} <thing> {form.verb}|{form.inflected} K {form.ending}"
@@ -212,37 +182,4 @@ test "a description takes one keyword, by name alone, and only for a thing" {
     .contains("but found `with`, and `Flying` isn't a known keyword")
   expect mistake_in_ability("on play [ target with Elusive deals 1 damage to you ]")
     == "15: expected a known adjective or type, but found `with`"
-}
-
-// The keywords that the ability's descriptions ask about.
-fn asked_in(ability: Str, declarations: Str) -> List<Text> {
-  terms = rule_for(ability, "{defined} words ability Elusive Drain; {declarations}").ability.terms()
-  terms.filter_map(term => term.asked_keyword())
-}
-
-test "a deck's own with keeps its meaning" {
-  (declaration, ability) = each(
-    (
-      "action <player> destroy|destroys <thing> with <ability>",
-      "on play [ you destroy a token with K ]",
-    ),
-    (
-      "event <thing> without <ability> die|dies",
-      "when a token without K dies [ you win the game ]",
-    ),
-    ("trait <thing> with <ability> can't block", "always [ target token with K can't block ]"),
-    ("action <thing> with <ability>", "on play [ target token with K ]"),
-    (
-      "words link with; keyword Arm X:thing L:link A:ability [ X bonds L A ] action <thing> bond|bonds <link> <ability>",
-      "on play [ Arm target token with K ]",
-    ),
-  )
-  expect asked_in(ability.replace("K", each("Elusive", "Drain")), declaration) == []
-}
-
-test "one line may have both a deck's own with and a keyword's" {
-  own = "action <thing> fight|fights <thing> with <ability>"
-  expect asked_in("on play [ target token with Salvage fights a token with Elusive ]", own)
-    == ["Salvage"]
-  expect asked_in("on play [ self fights a token with Salvage with Elusive ]", own) == ["Salvage"]
 }

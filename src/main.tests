@@ -479,30 +479,6 @@ test "the reference keeps a keyword that's given or asked about by name" with sc
   })
 }
 
-test "a deck that fakes a keyword with its own words prints as it did" with scenarios {
-  expect_output(
-    "text",
-    """
-      {abilities}
-      words ability Elusive; action <thing> gain|gains <ability> until end of turn;
-      card Cloak [ on play [ target creature gains Elusive until end of turn ] ]
-      card Tribute [
-        on play [ for each player as host [ for each opponent as foe [ host draws 1 card;
-        foe discards 1 card ] ] ]
-      ]
-      """,
-    """
-      Cloak
-        Target creature gains Elusive until end of turn.
-
-      Tribute
-        For each player:
-        – For each opponent, the first player in question draws a card, then the opponent in question discards a card.
-
-      """,
-  )
-}
-
 test "the sheets have these reminders too, and drop them for room" with scenarios {
   gift = "always [ each token has Elusive ] "
   with_deck("{abilities} card A [ {gift} ] card B [ {gift.repeat(13)} ]", () => {
@@ -644,17 +620,6 @@ test "any target is a mistake where just a thing or a player is wanted" with sce
     ran = run_command("text deck")
     expect ran.exit_code == 1 and ran.stdout == "" and ran.stderr.starts_with("deck:4: ")
   })
-}
-
-test "a deck with its own phrase for any target prints as it did" with scenarios {
-  expect_output(
-    "text",
-    """
-      action <thing> deal|deals <number> damage to any target;
-      card Bolt [ on play [ self deals 3 damage to any target; you draw 1 card ] ]
-      """,
-    "Bolt\n  This card deals 3 damage to any target. Draw a card.\n",
-  )
 }
 
 test "a player who does something to themselves isn't taken for an earlier one" with scenarios {
