@@ -20,7 +20,7 @@ fn Parser.clause(edit self, entry: Entry, start: Int, kind: PhraseKind) -> Claus
     fail entry.mistake("a keyword such as {keyword.name} needs a line of its own")
   }
 
-  var reader = Reader { vocabulary: @vocabulary, keywords: @keywords, entry, at: start }
+  reader = Reader { vocabulary: @vocabulary, keywords: @keywords, entry, at: start }
   clause = reader.clause(edit @scope, kind)
   if kind is :action | :trait and clause.subject is :any(_) {
     fail entry.mistake("say which one does this, with `target`, `each` or a label")
@@ -31,7 +31,7 @@ fn Parser.clause(edit self, entry: Entry, start: Int, kind: PhraseKind) -> Claus
 
 // Reads `target creature as NAME` or `any target as NAME`, and returns false for any other line.
 fn Parser.declare_target(edit self, entry: Entry) -> Bool {
-  var reader = Reader { vocabulary: @vocabulary, keywords: @keywords, entry }
+  reader = Reader { vocabulary: @vocabulary, keywords: @keywords, entry }
   if not reader.lone_target(edit @scope, @step_kind) { return false }
   entry.expect_no_children()
   true
@@ -107,7 +107,7 @@ fn Parser.find_keyword(self, words: [Text]) -> Frozen<Keyword>? {
 fn Parser.arguments(edit self, entry: Entry, keyword: Keyword) -> List<Term> {
   entry.expect_no_children()
   at = keyword.name.words().count()
-  var reader = Reader { vocabulary: @vocabulary, keywords: @keywords, entry, at }
+  reader = Reader { vocabulary: @vocabulary, keywords: @keywords, entry, at }
   arguments = reader.arguments(edit @scope, keyword.parameters.map(parameter => parameter.kind()))
   if arguments.any(argument => argument is :any(_)) {
     fail entry.mistake("say which one {keyword.name} applies to, with `target`, `each` or a label")

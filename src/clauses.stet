@@ -1,4 +1,5 @@
 // Reads the words of one line as a clause, such as `self deals 2 damage to target creature as x`.
+// A line may have several readings, and `Reader.first_reading` has the order that they're tried in.
 import unicode
 import ./effects { Clause, Description, Entity, Qualifier, Role, Term }
 import ./english
@@ -29,12 +30,96 @@ pub fn Scope.add_label(edit self, entry: Entry, label: Str, term: Term) {
   @labels[label] = term
 }
 
+// Tries a reading. The targets and labels that it brings in are kept only if it gives an answer.
+fn Scope.attempt<T>(edit self, read_rest: fn(edit Scope) -> T? fails Mistake) -> T? {
+  var after = copy self
+  reading = try read_rest(edit after)
+  self = after
+  reading
+}
+
+// Words that the program gives a meaning, but that a deck's phrases or labels may also use.
+pub type BuiltIn =
+  | any_target
+  | qualifier  // `with K` or `without K`
+
 pub data Reader {
   vocabulary: read Vocabulary,
   keywords: [Frozen<Keyword>] = [],  // those that the line may give or ask about
   entry: read Entry,
   at: Int = 0,
-  knows_any_target: Bool = true,
+  ignored: List<BuiltIn> = [],  // these are read as plain words
+}
+
+fn Reader.ignoring(self, built_in: BuiltIn) -> Reader {
+  Reader { ..self, ignored: @ignored + [built_in] }
+}
+
+// This is asked of every word of every line, so it's inlined.
+inline fn Reader.sees(self, built_in: BuiltIn, at: Int) -> Bool {
+  words = @entry.words[at..]
+  is_spelled_out = match built_in {
+    :any_target => words is ["any", "target", ..]
+    :qualifier =>
+      words is ["with" | "without", ..] and keywords.at_start(words[1..], @keywords) is not none
+  }
+
+  is_spelled_out and not @ignored.has(built_in)
+}
+
+fn Reader.is_at(self, built_in: BuiltIn) -> Bool { @sees(built_in, @at) }
+
+inline fn Reader.has_ahead(self, built_in: BuiltIn) -> Bool {
+  for at in @at..@entry.words.size {
+    if @sees(built_in, at) { return true }
+  }
+
+  false
+}
+
+// Reads the rest of the line. A deck's own words win, so the first of these that fits is taken:
+//
+//   1. `as_declared`, ignoring both `any target` and `with K`
+//   2. `in_full`, ignoring `any target`
+//   3. `as_declared`, ignoring `with K`
+//   4. `in_full`
+//
+// A reading is skipped unless the line has what it ignores. `as_declared` takes only what the deck
+// has declared, and returns none if that doesn't fit. A mistake in 1 or 2 leads on to 3, and one in
+// 3 or 4 is reported.
+fn Reader.first_reading<T: Owned>(
+  self,
+  edit scope: Scope,
+  as_declared: fn(Reader, edit Scope) -> T? fails Mistake,
+  in_full: fn(Reader, edit Scope) -> T fails Mistake,
+) -> T {
+  if @has_ahead(:any_target) {
+    reader = @ignoring(:any_target)
+    own = scope.attempt(
+      (edit after) => some(reader.declared_or_full(edit after, as_declared, in_full))
+    ) catch _ {
+      none
+    }
+
+    if take own is some(reading) { return reading }
+  }
+
+  @declared_or_full(edit scope, as_declared, in_full)
+}
+
+// Readings 1 and 2, or 3 and 4.
+fn Reader.declared_or_full<T: Owned>(
+  self,
+  edit scope: Scope,
+  as_declared: fn(Reader, edit Scope) -> T? fails Mistake,
+  in_full: fn(Reader, edit Scope) -> T fails Mistake,
+) -> T {
+  if @has_ahead(:qualifier) {
+    own = scope.attempt((edit after) => as_declared(@ignoring(:qualifier), edit after))
+    if take own is some(reading) { return reading }
+  }
+
+  in_full(self, edit scope)
 }
 
 fn Reader.peek(self) -> Str {
@@ -49,7 +134,7 @@ fn Reader.eat(edit self, word: Str) -> Bool {
 
 fn Reader.expected(self, what: Str) -> Mistake {
   var found: Text = if @peek().is_empty() { "the line ends" } else { "found `{@peek()}`" }
-  if @entry.words[@at..] is ["with" | "without", next, ..] and not @is_at_qualifier() {
+  if @entry.words[@at..] is ["with" | "without", next, ..] and not @is_at(:qualifier) {
     found += ", and `{next}` isn't a known keyword"
   }
 
@@ -73,48 +158,11 @@ fn Reader.keyword(edit self) -> Frozen<Keyword>? {
   keyword
 }
 
-fn Reader.is_at_qualifier(self) -> Bool {
-  @peek() is "with" | "without"
-    and keywords.at_start(@entry.words[@at + 1..], @keywords) is not none
-}
-
 fn Reader.qualifier(edit self) -> Frozen<Qualifier>? {
-  if not @is_at_qualifier() { return none }
+  if not @is_at(:qualifier) { return none }
   is_with = @peek() == "with"
   @at += 1
   Frozen.of(Qualifier { is_with, keyword: (try @keyword()).name })
-}
-
-// A reader that leaves `with K` alone, for a deck that has its own use for those words.
-pub fn Reader.literal(self) -> Reader { Reader { ..self, keywords: [] } }
-
-// A reader that leaves `any target` alone, for a deck whose phrases or labels have those words.
-fn Reader.without_any_target(self) -> Reader { Reader { ..self, knows_any_target: false } }
-
-fn Reader.is_at_any_target(self) -> Bool {
-  @knows_any_target and @entry.words[@at..] is ["any", "target", ..]
-}
-
-fn Reader.has_any_target_ahead(self) -> Bool {
-  for at in @at..@entry.words.size {
-    if Reader { ..self, at }.is_at_any_target() { return true }
-  }
-
-  false
-}
-
-// Reads the rest of the line another way, if it says "any target" but makes sense without that
-// form.
-fn Reader.own_reading<T>(
-  self,
-  edit scope: Scope,
-  read_rest: fn(edit Reader, edit Scope) -> T fails Mistake,
-) -> T? {
-  if not @has_any_target_ahead() { return none }
-  var reader = @without_any_target(), scope_after = copy scope
-  reading = read_rest(edit reader, edit scope_after) catch _ { return none }
-  scope = scope_after
-  reading
 }
 
 fn Reader.peek_noun(self) -> Text? {
@@ -206,7 +254,7 @@ fn describe(slot: Slot) -> Text {
 pub fn Reader.term(edit self, edit scope: Scope, slot: Slot, is_trigger: Bool = false) -> Term {
   claim if succeeds { matching.has_room(result, slot) }
 
-  if slot == :anyone and @is_at_any_target() {
+  if slot == :anyone and @is_at(:any_target) {
     @at += 2
     return @labeled(edit scope, scope.add_entity(:target, effects.any_target))
   }
@@ -216,7 +264,7 @@ pub fn Reader.term(edit self, edit scope: Scope, slot: Slot, is_trigger: Bool = 
     return term
   }
 
-  if @is_at_any_target() or (scope.labels.get(@peek()) is some(term) and term.is_any_target()) {
+  if @is_at(:any_target) or (scope.labels.get(@peek()) is some(term) and term.is_any_target()) {
     fail @entry.mistake("expected {describe(slot)}, but `any target` may be a player or a thing")
   }
 
@@ -238,28 +286,24 @@ pub fn Reader.term(edit self, edit scope: Scope, slot: Slot, is_trigger: Bool = 
   term
 }
 
-fn Reader.terms_to_end(edit self, edit scope: Scope, slots: [Slot]) -> List<Term> {
+fn Reader.terms_to_end(self, edit scope: Scope, slots: [Slot]) -> List<Term> {
   claim if succeeds { matching.all_have_room(result, slots) }
 
-  terms = slots.map(slot => @term(edit scope, slot))
-  @expect_end()
+  var reader = copy self
+  terms = slots.map(slot => reader.term(edit scope, slot))
+  reader.expect_end()
   terms
 }
 
 // Reads the rest of the line as a keyword's arguments. "With" may be one of them.
-pub fn Reader.arguments(edit self, edit scope: Scope, slots: [Slot]) -> List<Term> {
+pub fn Reader.arguments(self, edit scope: Scope, slots: [Slot]) -> List<Term> {
   claim if succeeds { matching.all_have_room(result, slots) }
 
-  own = @own_reading(edit scope, (edit reader, edit after) => reader.arguments(edit after, slots))
-  if own is some(arguments) { return arguments }
-
-  var literal = @literal(), scope_after = copy scope
-  arguments = literal.terms_to_end(edit scope_after, slots) catch _ {
-    return @terms_to_end(edit scope, slots)
-  }
-
-  scope = scope_after
-  arguments
+  @first_reading(
+    edit scope,
+    as_declared: (reader, edit after) => reader.terms_to_end(edit after, slots) catch _ { none },
+    in_full: (reader, edit after) => reader.terms_to_end(edit after, slots),
+  )
 }
 
 // Reads what follows the verb, to the end of the line.
@@ -294,7 +338,7 @@ fn Reader.objects(edit self, edit scope: Scope, phrase: Phrase, subject: Term) -
 }
 
 // Reads what follows the verb in a form that names a keyword, or returns none if it names none.
-fn Reader.keyword_clause(edit self, edit scope: Scope, form: Form, subject: Term) -> Clause? {
+fn Reader.keyword_predicate(edit self, edit scope: Scope, form: Form, subject: Term) -> Clause? {
   keyword = try @keyword()
   phrase = form.phrase(keyword.value, @vocabulary)
   objects = {
@@ -315,13 +359,14 @@ fn explained(mistake: Mistake, phrase: Phrase) -> Text {
 type Misses = List<(Int, Text)>
 
 // Reads from the verb on as a declared phrase. Several may share a verb, but only one may fit.
-fn Reader.declared_clause(
+fn Reader.fit_phrases(
   self,
   edit scope: Scope,
   kind: PhraseKind,
   subject: Term,
   edit misses: Misses,
 ) -> Clause? {
+  // Every phrase is tried before one is kept, so each needs a scope of its own.
   var readings = List<(Clause, Scope)>()
   for phrase in @vocabulary.phrases {
     if phrase.kind != kind or not phrase.verb.has(@peek()) { continue }
@@ -345,6 +390,12 @@ fn Reader.declared_clause(
   clause
 }
 
+// The same, for a reading whose misses nobody will be told of.
+fn Reader.declared_predicate(self, edit scope: Scope, kind: PhraseKind, subject: Term) -> Clause? {
+  var misses: Misses = []
+  @fit_phrases(edit scope, kind, subject, edit misses)
+}
+
 fn Reader.verbs(self, kind: PhraseKind) -> List<Text> {
   declared = @vocabulary.phrases.filter(phrase => phrase.kind == kind)
   forms = Form.all.filter(form => form.kind == kind)
@@ -352,77 +403,14 @@ fn Reader.verbs(self, kind: PhraseKind) -> List<Text> {
   Set.of(verbs).keys().sorted()
 }
 
-// Reads the rest of the line as a declared phrase, if it fits one without naming a keyword.
-fn Reader.literal_clause(self, edit scope: Scope, kind: PhraseKind) -> Clause? {
-  var reader = @literal(), scope_after = copy scope, misses: Misses = []
-  subject = reader.term(edit scope_after, :anyone, kind == :event) catch _ { return none }
-  clause = try reader.declared_clause(edit scope_after, kind, subject, edit misses)
-  scope = scope_after
-  clause
-}
-
-fn Reader.has_qualifier_ahead(self) -> Bool {
-  for at in @at..@entry.words.size {
-    if Reader { ..self, at }.is_at_qualifier() { return true }
-  }
-
-  false
-}
-
-// Reads a line that only names a target, and returns false if the line is anything else.
-pub fn Reader.lone_target(edit self, edit scope: Scope, kind: PhraseKind) -> Bool {
-  if @peek() != "target" and not @is_at_any_target() { return false }
-
-  own = @own_reading(edit scope, (edit reader, edit after) => reader.lone_target(edit after, kind))
-  if own is some(true) { return true }
-
-  // "With Elusive" may be a deck's own phrase, and so may "target" after a label called `any`.
-  var scope_after = copy scope
-  if @own_clause(edit scope_after, kind) is not none
-      or (@has_qualifier_ahead() and @literal_clause(edit scope_after, kind) is not none) {
-    return false
-  }
-
-  _ = @term(edit scope_after, :anyone)
-  if not @peek().is_empty() { return false }
-  scope = scope_after
-  true
-}
-
-fn Reader.own_clause(self, edit scope: Scope, kind: PhraseKind) -> Clause? {
-  @own_reading(edit scope, (edit reader, edit after) => reader.clause(edit after, kind))
-}
-
-// Reads the rest of the line. A deck's own phrases may say "with Elusive", "gains Elusive" or "any
-// target", so words are taken for those forms only where no declared phrase accounts for them.
-pub fn Reader.clause(edit self, edit scope: Scope, kind: PhraseKind) -> Clause {
-  if @own_clause(edit scope, kind) is some(clause) { return clause }
-  if @has_qualifier_ahead() and @literal_clause(edit scope, kind) is some(clause) { return clause }
-
-  subject = @term(edit scope, :anyone, kind == :event)
-  @predicate(edit scope, kind, subject)
-}
-
-// Reads from the verb on.
-fn Reader.predicate(self, edit scope: Scope, kind: PhraseKind, subject: Term) -> Clause {
-  own = @own_reading(
-    edit scope,
-    (edit reader, edit after) => reader.predicate(edit after, kind, subject),
-  )
-  if own is some(clause) { return clause }
-
+// Reads from the verb on as a declared phrase, or else as a form that names a keyword.
+fn Reader.any_predicate(self, edit scope: Scope, kind: PhraseKind, subject: Term) -> Clause {
   var misses: Misses = []
-  if @has_qualifier_ahead()
-      and @literal().declared_clause(edit scope, kind, subject, edit misses) is some(clause) {
-    return clause
-  }
-
-  misses.clear()
-  if @declared_clause(edit scope, kind, subject, edit misses) is some(clause) { return clause }
+  if @fit_phrases(edit scope, kind, subject, edit misses) is some(clause) { return clause }
 
   if keyword_phrases.find(kind, @peek()) is some(form) {
     var attempt = Reader { ..self, at: @at + 1 }
-    if attempt.keyword_clause(edit scope, form, subject) is some(clause) { return clause }
+    if attempt.keyword_predicate(edit scope, form, subject) is some(clause) { return clause }
     if misses.is_empty() or subject.fits(:thing) {
       misses.insert(0, (attempt.at, attempt.expected("the name of a known keyword").message))
     }
@@ -430,4 +418,62 @@ fn Reader.predicate(self, edit scope: Scope, kind: PhraseKind, subject: Term) ->
 
   if misses.max_by(miss => miss.0) is some((_, message)) { fail @entry.mistake(message) }
   fail @expected("a known {kind} ({@verbs(kind).join(", ")})")
+}
+
+// Reads from the verb on. The readings start over here, since a deck's own words may follow a
+// subject that has `any target` or `with K`.
+fn Reader.predicate(self, edit scope: Scope, kind: PhraseKind, subject: Term) -> Clause {
+  @first_reading(
+    edit scope,
+    as_declared: (reader, edit after) => reader.declared_predicate(edit after, kind, subject),
+    in_full: (reader, edit after) => reader.any_predicate(edit after, kind, subject),
+  )
+}
+
+// Returns the subject, and a reader for what follows it.
+fn Reader.subject(self, edit scope: Scope, kind: PhraseKind) -> (Term, Reader) {
+  var rest = copy self
+  subject = rest.term(edit scope, :anyone, kind == :event)
+  (subject, rest)
+}
+
+// Reads a subject and a declared phrase, if the rest of the line is that.
+fn Reader.declared_clause(self, edit scope: Scope, kind: PhraseKind) -> Clause? {
+  (subject, rest) = @subject(edit scope, kind) catch _ { return none }
+  rest.declared_predicate(edit scope, kind, subject)
+}
+
+// Reads the rest of the line.
+pub fn Reader.clause(self, edit scope: Scope, kind: PhraseKind) -> Clause {
+  @first_reading(
+    edit scope,
+    as_declared: (reader, edit after) => reader.declared_clause(edit after, kind),
+    in_full: (reader, edit after) => {
+      (subject, rest) = reader.subject(edit after, kind)
+      rest.predicate(edit after, kind, subject)
+    },
+  )
+}
+
+// Whether the line's first reading is a subject with nothing after it.
+fn Reader.is_only_subject(self, edit scope: Scope, kind: PhraseKind) -> Bool {
+  @first_reading(
+    edit scope,
+    as_declared: (reader, edit after) => reader.declared_clause(edit after, kind).map(_ => false),
+    in_full: (reader, edit after) => {
+      (subject, rest) = reader.subject(edit after, kind)
+      if rest.peek().is_empty() { return true }
+
+      // `any` may be a label and "target" a verb, but only if the whole line fits that reading.
+      if reader.ignored.has(:any_target) { _ = rest.predicate(edit after, kind, subject) }
+      false
+    },
+  )
+}
+
+// Reads a line that only names a target. Any other line gives false, and leaves the scope alone.
+pub fn Reader.lone_target(self, edit scope: Scope, kind: PhraseKind) -> Bool {
+  if @peek() != "target" and not @is_at(:any_target) { return false }
+  scope.attempt((edit after) => if @is_only_subject(edit after, kind) { true } else { none })
+    else false
 }

@@ -2,8 +2,8 @@ fn read_line(line: Str, kind: PhraseKind = :action, declarations: Str = "") -> C
   var known = vocabulary.standard()
   known.learn(outline.parse(declarations))
   entries = outline.parse(line)
-  var reader = Reader { vocabulary: known, entry: entries[0] }, scope = Scope {}
-  reader.clause(edit scope, kind)
+  var scope = Scope {}
+  Reader { vocabulary: known, entry: entries[0] }.clause(edit scope, kind)
 }
 
 fn mistake_in_line(line: Str, declarations: Str = "") -> Text {
