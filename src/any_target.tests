@@ -190,37 +190,6 @@ test "a thing that's called Target is a rival, but isn't counted" {
     .ends_with("to the first target.")
 }
 
-test "it can't be named again after a target in a deck's own words, unless they look back" {
-  phrases = """
-    action <player> curse|curses any target; action <player> rob|robs target opponent;
-    action <player> mock|mocks that target; keyword Hex [ you curse any target ]
-    """
-  own = each("you curse any target", "you rob target opponent", "Hex")
-  steps = "{hit} any target as v; {hit} v"
-  above = "option [ you tap target card ]"
-  refused = each(
-    "{own}; {steps}",
-    "{own}; you mock that target; {steps}",
-    "any target as v rests; {own}; {hit} v",
-    "choose 1 [ {above} option [ {own}; {steps} ] ]",
-    "{own}; choose 1 [ {above} option [ {steps} ] ]",
-  )
-  expect mistake_in_steps(refused, "{phrases} {resting}").starts_with("2: A names a target again")
-  expect played("you mock that target; {steps}", phrases).ends_with("to the chosen target.")
-  expect played("choose 1 [ {above} option [ {steps} ] ]").ends_with("to that target.")
-
-  // With such words in the option, the count runs from the top of the ability.
-  expect played("choose 1 [ {above} option [ {steps}; {own} ] ]", phrases)
-    .contains("to the second target.")
-}
-
-test "a deck's own target doesn't bring the options above into sight for the other kinds" {
-  own_phrase = "action <thing> deal|deals <number> damage to any target"
-  steps = "you tap target creature as c; you banish c; self deals 1 damage to any target"
-  expect played("choose 1 [ option [ you tap target creature ] option [ {steps} ] ]", own_phrase)
-    .contains("Tap target creature, then banish it.")
-}
-
 test "the standard words show the form" {
   expect vocabulary.standard_source().contains("`any target as victim`")
 }

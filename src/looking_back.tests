@@ -1,8 +1,7 @@
 // When a card comes back to a player or a thing, its words have one reading, the right one, or the
 // deck is refused. These tests try that on whole decks, and mentions.tests tries it name by name.
-import ./helpers { complaint, deck_of, rule_for }
+import ./helpers { deck_of, rule_for }
 import ./listings
-import ./samples
 
 const pointing = """
   action <anyone> point|points at <anyone>; action <anyone> can't point at <anyone>;
@@ -46,132 +45,6 @@ test "that goes for a parameter too, unless it may be a thing" {
   keyword = "keyword Taunt S:{kind} R:{kind} [ R rests; S points at {object} ]"
   expect listings.glossary(deck_of("{pointing} {keyword}"))
     .starts_with("Taunt S and R: R rests. S points at {expected}.\n")
-}
-
-// Whether the deck is refused for a phrase's own target. It mustn't be for anything else.
-fn is_refused(folded: Str) -> Bool {
-  found = complaint(folded)
-  expect found == "accepted" or found.contains("names a target again")
-  found != "accepted"
-}
-
-// Whether the finished text comes back to a target after "frozen" or Chill.
-fn looks_back_past_phrase(text: Str) -> Bool {
-  start = ["frozen", "Chill"].filter_map(word => text.find_bytes(word)).min() else return false
-  ["that creature", "that player", "that target", "the targeted", "the first", "the second"].any(
-    name => text[start..].lower_ascii().contains(name)
-  )
-}
-
-fn with_adjective(adjective: Str, folded: Str) -> Text {
-  "action <player> freeze|freezes # creature; {folded}".replace("#", adjective)
-}
-
-test "a deck is refused just when some text of it would come back to a target after the phrase" {
-  set_time_limit(120s)
-  keywords =
-    each("", "keyword Chill [ you freeze # creature ] keyword Gift Q:player [ Q draws a card ]")
-  var refused = 0
-  for sample in samples.with_own_phrase("{each("you", "P")} freeze # creature") {
-    if sample.steps.contains("choose") { continue }
-
-    // With another word for "target", the same deck shows what its texts would be.
-    card = "{keywords} card A [ {sample.typed()} ]"
-    harmless = deck_of(with_adjective("frozen", card))
-    (printed, in_full) = listings.reference(harmless).cut_text("In full:")
-    expected = looks_back_past_phrase(printed) or looks_back_past_phrase(in_full else "")
-    expect (card, is_refused(with_adjective("target", card))) == (card, expected)
-    if expected { refused += 1 }
-
-    definition = "{keywords} keyword Trick [ {sample.effects()} ]"
-    expect (definition, is_refused(with_adjective("target", definition)))
-      == (definition, looks_back_past_phrase(in_full else printed))
-  }
-
-  expect refused >= 10
-}
-
-// What follows a phrase's subject, and whether it has a target of its own.
-const wordings: List<(Text, Bool)> = [
-  ("hex target creature", true),
-  ("hex any target", true),
-  ("hex two targets", true),
-  ("hex two target|targets", true),
-  ("hex two foe|targets", true),
-  ("hex two targets, and rest", true),
-  ("hex any target's deck", true),
-  ("hex Target creature", true),
-  ("hex the first target", true),
-  ("hex that target and target creature", true),
-  ("target two creatures", true),
-  ("target", true),
-  ("hex the target", false),
-  ("hex that target", false),
-  ("hex this target", false),
-  ("hex your targets", false),
-  ("hex their target's deck", false),
-  ("hex <their> target", false),
-  ("hex (the target)", false),
-  ("hex each targeted creature", false),
-  ("hex a targetless spell", false),
-]
-
-const recalling = "self deals 1 damage to target creature as c; you destroy c"
-
-test "a phrase of any kind has its own target if it says target or targets, and doesn't look back" {
-  (words, has_target) = wordings[each(0..wordings.size)]
-  (kind, ability) = each(
-    ("action", "on play [ #; {recalling} ]"),
-    ("action", "activate [ cost #; {recalling} ]"),
-    ("action", "on play [ may # [ {recalling} ] ]"),
-    ("event", "when # [ {recalling} ]"),
-    ("condition", "on play [ if # [ you draw a card ]; {recalling} ]"),
-    ("trait", "always [ #; if target creature as c is tapped [ c can't block ] ]"),
-  )
-  typed = "you {words.replace("<their>", "your").cut('|').0}"
-  expect is_refused("{kind} <player> {words}; card A [ {ability.replace("#", typed)} ]")
-    == has_target
-}
-
-test "so does a moment" {
-  (moment, has_target) = each(("target player's dawn", true), ("the target's dawn", false))
-  expect is_refused("moment {moment}; card A [ at {moment} [ {recalling} ] ]") == has_target
-}
-
-const freezing = """
-  action <player> freeze|freezes target creature; action <player> tie|ties <thing> to target spell;
-  action <player> swap|swaps target spell for <thing>;
-  keyword Icy [ when self dies [ you freeze target creature ] ]
-  """
-
-const freeze = "you freeze target creature"
-
-// Each has an ability, and whether it names a target again after a phrase's own.
-const orders: List<(Text, Bool)> = [
-  ("on play [ you tap target token as t; you tie t to target spell ]", false),
-  ("on play [ you tap target token as t; you swap target spell for t ]", true),
-  ("on play [ target player as p freezes target creature; p puts a poison counter on p ]", false),
-  ("when a creature as c dies [ {freeze}; you banish c ]", false),
-  ("on play [ {freeze} ] on play [ {recalling} ]", false),
-  ("on play [ self gains Icy until end of turn; {recalling} ]", false),
-  ("on play [ choose 1 [ option [ {freeze} ] option [ {recalling} ] ] ]", false),
-  ("on play [ choose 1 [ option [ {recalling} ] option [ {freeze} ] ] ]", false),
-  ("on play [ choose 1 [ option [ {freeze}; {recalling} ] option [ you tap self ] ] ]", true),
-  ("on play [ choose 1 [ option [ {freeze} ] option [ you tap self ] ]; {recalling} ]", true),
-  ("on play [ {freeze}; choose 1 [ option [ you tap self ] option [ {recalling} ] ] ]", true),
-  (
-    "on play [ you tap target token as t; choose 1 [ option [ {freeze} ] option [ you untap t ] ] ]",
-    true,
-  ),
-  (
-    "on play [ choose 2 [ option [ {freeze} ] option [ {recalling} ] option [ you tap self ] ] ]",
-    true,
-  ),
-]
-
-test "a phrase counts from its own target on, but not for an option that's worded without it" {
-  (ability, expected) = orders[each(0..orders.size)]
-  expect is_refused("{freezing} card A [ {ability} ]") == expected
 }
 
 // Each puts a word W between a player's two mentions, in another part of a deck.

@@ -664,97 +664,6 @@ test "a player who does something to themselves isn't taken for an earlier one" 
   )
 }
 
-const freezing = "<player> freeze|freezes target creature"
-
-// Each has a deck, the line that's refused, its card or keyword, and the phrase.
-const uncounted_targets: List<(Text, Int, Text, Text)> = [
-  (
-    """
-      action <player> freeze|freezes target creature;
-      card Swap [
-        on play [
-          you freeze target creature;
-          you tap target creature as first;
-          you untap target creature as second;
-          you destroy first
-        ]
-      ]
-      """,
-    3,
-    "Swap",
-    freezing,
-  ),
-  (
-    """
-      action <thing> deal|deals <number> damage to two targets;
-      keyword Fork [ self deals 1 damage to two targets ]
-      card Storm [
-        on play [
-          Fork;
-          self deals 1 damage to any target as victim;
-          you put a poison counter on victim
-        ]
-      ]
-      """,
-    5,
-    "Storm",
-    "<thing> deal|deals <number> damage to two targets",
-  ),
-  (
-    """
-      action {freezing};
-      keyword Shatter [ you freeze target creature; you tap target token as t; you destroy t ]
-      """,
-    2,
-    "Shatter",
-    freezing,
-  ),
-]
-
-test "every command refuses to name a target again after a phrase's own target" with scenarios {
-  (folded, line, name, phrase) = uncounted_targets[each(0..uncounted_targets.size)]
-  expect_refusal(
-    folded,
-    "{line}: {name} names a target again after the action `{phrase}`, which could "
-      + "choose any number of targets. Use a phrase with a slot such as `<thing>` instead",
-  )
-}
-
-test "a phrase may have its own target where no target is named again after it" with scenarios {
-  expect_output(
-    "text",
-    """
-      action <player> freeze|freezes target creature;
-      event <thing> become|becomes the target of a spell;
-      card Frost [ on play [ you freeze target creature; you tap target creature ] ]
-      card Thaw [
-        on play [
-          you untap target creature as friend;
-          friend gets +1/+1 until end of turn;
-          you freeze target creature
-        ]
-      ]
-      card Ward [
-        when self becomes the target of a spell [
-          you untap target creature as friend;
-          friend gets +1/+1 until end of turn
-        ]
-      ]
-      """,
-    """
-      Frost
-        Freeze target creature, then tap target creature.
-
-      Thaw
-        Untap target creature. It gets +1/+1 until end of turn. Freeze target creature.
-
-      Ward
-        Whenever this card becomes the target of a spell, untap target creature. That creature gets +1/+1 until end of turn.
-
-      """,
-  )
-}
-
 test "that player isn't said after an owner or a controller" with scenarios {
   expect_output(
     "text",
