@@ -6,6 +6,7 @@ import ./clashes { Clash }
 import ./keywords { Keyword }
 import ./lookalikes
 import ./outline { Entry }
+import ./own_targets
 import ./vocabulary { Vocabulary }
 import ./wording { Wording }
 
@@ -25,11 +26,6 @@ pub data Card {
 
 pub data Deck { keywords: List<Frozen<Keyword>>, cards: List<Card> }
 
-fn unclear_target(name: Str, phrase: Str) -> Text {
-  "{name} names a target again after {phrase}, which could choose any number of targets. "
-    + "Use a phrase with a slot such as `<thing>` instead"
-}
-
 fn read_card(entry: Entry, known: Vocabulary, defined: [Frozen<Keyword>]) -> Card {
   if entry.rest().is_empty() { fail entry.mistake("a card needs a name") }
   var card = Card { name: entry.rest().join(" ") }, given = Set<Text>()
@@ -38,7 +34,7 @@ fn read_card(entry: Entry, known: Vocabulary, defined: [Frozen<Keyword>]) -> Car
       for ability in abilities.read_abilities(line, known, defined) {
         rule = wording.rules_text(ability, defined)
         if rule.unclear_after is some(phrase) {
-          fail line.mistake(unclear_target(card.name, phrase))
+          fail line.mistake(own_targets.refusal(card.name, phrase))
         }
 
         card.rules.push(rule)
@@ -90,7 +86,7 @@ fn keyword_problem(keyword: Keyword, known: Vocabulary, defined: [Frozen<Keyword
   }
 
   definition = wording.definition(keywords.blank_use(Frozen.of(keyword)))
-  definition.unclear_after.map(phrase => unclear_target(keyword.name, phrase))
+  definition.unclear_after.map(phrase => own_targets.refusal(keyword.name, phrase))
 }
 
 fn read_keywords(entries: [Entry], known: Vocabulary) -> List<Frozen<Keyword>> {

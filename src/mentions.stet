@@ -2,7 +2,7 @@
 import unicode
 import ./effects { Description, Entity, Term }
 import ./english
-import ./vocabulary { OwnTarget }
+import ./own_targets { Seen }
 
 pub type Mention =
   | spoken(Term)
@@ -97,7 +97,7 @@ fn Mention.answers_to(self, description: Description) -> Bool {
 pub type Context {
   mentions: List<Mention>,     // in order of first mention
   pub loops: List<Term> = [],  // what each heading that covers this point is over, outermost first
-  pub own_targets: List<OwnTarget> = [],
+  pub own_targets: Seen = Seen(),
 }
 
 pub fn Context.new() -> Context { Context { mentions: [] } }
@@ -132,12 +132,12 @@ fn Context.add(edit self, mention: Mention) {
 // Takes in what another context came to say after its start.
 pub fn Context.absorb(edit self, start: Context, end: Context) {
   for mention in end.mentions[start.mentions.size..] { @add(mention) }
-  @own_targets.extend(end.own_targets[start.own_targets.size..])
+  @own_targets.merge(end.own_targets)
 }
 
 // Takes in what a keyword's definition says, which can rule out "it" but never be what "it" means.
 pub fn Context.imply(edit self, definition: Context) {
-  @own_targets.extend(definition.own_targets)
+  @own_targets.merge(definition.own_targets)
   for mention in definition.mentions {
     match mention.term() {
       some(term) if term is not :any(_) and @has_spoken_of(term) => {}

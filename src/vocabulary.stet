@@ -1,8 +1,8 @@
 // The words and phrases that cards are made of. Each is declared once, so it has one wording.
-import unicode
 import ./english { Forms }
 import ./lookalikes
 import ./outline { Entry }
+import ./own_targets { OwnTarget }
 
 const standard_file: [u8] = embed "standard.cards"
 
@@ -39,13 +39,6 @@ pub type PhraseKind = action | trait | event | condition
 
 // What a card may have to do with a keyword. Taking one away counts as asking about it.
 pub type Relation = has | gives | asks
-
-// Words of a deck's own that choose targets, as "two targets" does. There's no telling how many.
-pub data OwnTarget {
-  source: Text,   // the phrase or the moment, for messages
-  at: Int,        // the first such word's place, where a phrase's verb is 0
-  is_bare: Bool,  // whether one is just "target", and follows a phrase's verb
-}
 
 // A sentence with gaps, such as `<player> draw|draws <count> card|cards`.
 pub data Phrase {
@@ -87,35 +80,6 @@ pub fn Phrase.allows_article(self, at: Int) -> Bool {
   }
 
   false
-}
-
-fn Part.says_target(self) -> Bool {
-  self is :fixed(word)
-    and [word.plain, word.inflected].any(
-      form => english.says(form, "target") or english.says(form, "targets")
-    )
-}
-
-// Whether a "target" just after this is one that has already been chosen.
-fn Part.looks_back(self) -> Bool {
-  :fixed(word) = self else return self is :their
-  (_, bare) = unicode.split_prefix_where(word.plain, c => unicode.is_punctuation_or_symbol(c))
-  bare.lower_ascii() is "the" | "that" | "this" | "your" | "their"
-}
-
-fn find_own_target(parts: [Part], source: Str) -> OwnTarget? {
-  var places = List<Int>()
-  for at, part in parts {
-    if part.says_target() and not (at > 0 and parts[at - 1].looks_back()) { places.push(at) }
-  }
-
-  is_bare = places.any(at => at > 0 and parts[at] is :fixed(word) and word.plain == "target")
-  OwnTarget { source, at: try places.first(), is_bare }
-}
-
-pub fn own_target_of_moment(moment: Str) -> OwnTarget? {
-  parts = moment.words().map(word => Part.fixed(Forms { plain: word, inflected: word }))
-  OwnTarget { ..try find_own_target(parts, "the moment `{moment}`"), is_bare: false }
 }
 
 pub type Vocabulary {
@@ -244,7 +208,7 @@ fn Vocabulary.add_phrase(edit self, entry: Entry, kind: PhraseKind) {
   pattern = entry.rest().join(" ")
   if @phrases.any(known => known.kind == kind and known.pattern == pattern) { return }
   var phrase = Phrase { kind, rank: @phrases.size, pattern, subject, verb, parts }
-  phrase.own_target = find_own_target(all_parts[1..], phrase.description())
+  phrase.own_target = own_targets.of_phrase(phrase)
   if lookalikes.phrase_like(phrase, self) is some(other) {
     fail entry.mistake("players could take this for {other}, so word it another way")
   }

@@ -8,7 +8,6 @@ import ./keywords { Keyword, Naming, Use }
 import ./mentions { Context }
 import ./prose { Line, Prose }
 import ./spotting { Step }
-import ./vocabulary
 
 // More steps than this in one sentence are hard to follow.
 const steps_per_sentence = 3
@@ -20,7 +19,7 @@ type Writer {
   prose: Prose = Prose(),
   context: Context = Context(),
   named: List<Naming> = [],
-  unclear_after: Text? = none,
+  unclear_after: Text? = none,  // as in Wording, but for this text alone
 }
 
 fn Writer.new(ability: Ability, defined: [Frozen<Keyword>]) -> Writer {
@@ -37,14 +36,20 @@ pub data Wording {
   unclear_after: Text?,
 }
 
-pub fn rules_text(ability: Ability, defined: [Frozen<Keyword>]) -> Wording {
+fn written(ability: Ability, defined: [Frozen<Keyword>]) -> Writer {
   var writer = Writer(ability, defined)
   writer.ability(ability)
+  writer
+}
+
+pub fn rules_text(ability: Ability, defined: [Frozen<Keyword>]) -> Wording {
+  writer = written(ability, defined)
+
+  // The reference list also prints the ability without keywords, and that text may name a target
+  // again where a keyword hides it in this one. It matters only if a phrase has its own target.
   var unclear_after = writer.unclear_after
-  if unclear_after is none and not writer.context.own_targets.is_empty() {
-    var in_full = Writer(ability, [])
-    in_full.ability(ability)
-    unclear_after = in_full.unclear_after
+  if unclear_after is none and writer.context.own_targets.first is not none {
+    unclear_after = written(ability, []).unclear_after
   }
 
   Wording { ability, lines: writer.prose.lines(), named: writer.named, unclear_after }
@@ -105,11 +110,7 @@ fn Writer.arguments(edit self, arguments: [Term]) {
 fn Writer.keyword(edit self, use: Use) {
   @named.push(Naming { relation: :has, name: use.keyword.name, arguments: use.arguments })
   @keyword_words(use)
-
-  meaning = use.ability()
-  var in_full = Writer(meaning, [])
-  in_full.ability(meaning)
-  @context.imply(in_full.context)
+  @context.imply(written(use.ability(), []).context)
 }
 
 // Whether the terms are certainly one and the same, which "a creature" and "a creature" aren't.
@@ -124,7 +125,7 @@ fn is_command(clause: Clause) -> Bool {
 fn Writer.words_for(edit self, term: Term) -> Text {
   if term.asked_keyword() is some(name) { @named.push(Naming { relation: :asks, name }) }
   if @unclear_after is none and term.has_role(:target) and @context.has_spoken_of(term) {
-    @unclear_after = @context.own_targets.first()?.source
+    @unclear_after = @context.own_targets.first
   }
 
   @context.name(term)
@@ -159,14 +160,9 @@ fn Writer.object(edit self, term: Term, subject: Term, is_singular: Bool) -> Tex
   @term(term, is_singular)
 }
 
-// Takes note of the phrase's own target, if it's at this place.
-fn Writer.hear_own_target(edit self, clause: Clause, at: Int) {
-  if clause.phrase.own_target is some(own) and own.at == at { @context.own_targets.push(own) }
-}
-
 // Writes what follows the verb. A noun agrees with the number before it, or else is plural.
 fn Writer.predicate(edit self, clause: Clause) {
-  @hear_own_target(clause, 0)
+  @context.own_targets.note_word(clause.phrase, :verb)
   if clause.phrase.keyword is some((relation, name)) {
     @named.push(Naming { relation, name, arguments: clause.objects })
     @prose.say(name)
@@ -180,7 +176,7 @@ fn Writer.predicate(edit self, clause: Clause) {
       :their => clause.subject.possessive()
       :fixed(word) => {
         @context.hear(word.plain)
-        @hear_own_target(clause, at + 1)
+        @context.own_targets.note_word(clause.phrase, :part(at))
         if english.is_article(word.plain) { is_singular = true }
         if clause.phrase.is_open_article(at) {
           owes_article = true
@@ -234,7 +230,7 @@ fn Writer.opening(edit self, opening: Opening) {
     }
     :at(moment) => {
       @context.hear(moment)
-      if vocabulary.own_target_of_moment(moment) is some(own) { @context.own_targets.push(own) }
+      @context.own_targets.note_moment(moment)
       @prose.say("at {moment}")
       @prose.comma()
     }
@@ -445,14 +441,9 @@ fn Writer.repetition(edit self, over: Term, body: [Effect], depth: Int) {
 }
 
 // Whether the option can be worded without the ones above it, after what came before the choice.
+// That takes at most one target in sight, and beside `any target` a phrase's own may be a second.
 fn can_stand_alone(option: [Effect], before: Context) -> Bool {
-  terms = effects.terms_in(option)
-
-  // Beside `any target`, a phrase's bare "target" counts as a second one in sight.
-  in_option = effects.clauses_in(option).filter_map(clause => clause.phrase.own_target)
-  has_second_target = terms.any(term => term.is_any_target())
-    and (before.own_targets + in_option).any(own => own.is_bare)
-  before.is_self_contained(terms) and not has_second_target
+  before.is_self_contained(effects.terms_in(option)) and not before.own_targets.is_crowded(option)
 }
 
 // A player may take just one option, but reads them all in order to choose.
