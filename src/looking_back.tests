@@ -1,7 +1,51 @@
 // When a card comes back to a player or a thing, its words have one reading, the right one, or the
 // deck is refused. These tests try that on whole decks, and mentions.tests tries it name by name.
-import ./helpers { deck_of, rule_for }
+import server/scenarios
+import ./helpers { deck_of, played, rule_for }
 import ./listings
+import ./main { expect_output }
+
+test "a player who does something to themselves isn't taken for an earlier one" with scenarios {
+  expect_output(
+    "text",
+    """
+      keyword Blight P:player [ P loses 2 life; P puts a poison counter on P ]
+      card Plague [
+        on play [ target player draws a card; each player as p puts a poison counter on p ]
+      ]
+      card Scapegoat [
+        on play [ target player as p draws a card; each player puts a poison counter on p ]
+      ]
+      card Cure [ when a player as p draws a card [ p removes a poison counter from p ] ]
+      card Bargain [
+        on play [ may target opponent as foe puts a poison counter on foe [ foe draws 2 cards ] ]
+      ]
+      card Curse [ on play [ Blight target player ] ]
+      card Penance [ on play [ you put a poison counter on you ] ]
+      """,
+    """
+      Plague
+        Target player draws a card. Each player puts a poison counter on themselves.
+
+      Scapegoat
+        Target player draws a card. Each player puts a poison counter on the targeted player.
+
+      Cure
+        Whenever a player draws a card, that player removes a poison counter from themselves.
+
+      Bargain
+        Target opponent may put a poison counter on themselves. If that opponent does, that opponent draws two cards.
+
+      Curse
+        Blight target player.
+        (Blight P: P loses 2 life, then puts a poison counter on themselves.)
+
+      Penance
+        Put a poison counter on yourself.
+
+      """,
+  )
+}
 
 const pointing = """
   action <anyone> point|points at <anyone>; action <anyone> can't point at <anyone>;
@@ -47,6 +91,55 @@ test "that goes for a parameter too, unless it may be a thing" {
     .starts_with("Taunt S and R: R rests. S points at {expected}.\n")
 }
 
+test "that player isn't said after an owner or a controller" with scenarios {
+  expect_output(
+    "text",
+    """
+      action <player> give|gives <thing> to the last controller;
+      card Recoil [
+        on play [
+          target player as friend draws a card;
+          you return target creature to the owner's hand;
+          friend gains 3 life
+        ]
+      ]
+      card Undertow [
+        when an opponent as foe draws a card [
+          you return target enemy creature to the owner's hand;
+          foe discards 2 cards
+        ]
+      ]
+      card Low Tide [
+        on play [
+          for each player as p [ you give each token to the last controller; p gains 3 life ]
+        ]
+      ]
+      card Gift [
+        on play [
+          target player as friend draws a card;
+          you gain 1 life;
+          friend gains 3 life;
+          you return target creature to the owner's hand
+        ]
+      ]
+      """,
+    """
+      Recoil
+        Target player draws a card. You return target creature to the owner's hand. The targeted player gains 3 life.
+
+      Undertow
+        Whenever an opponent draws a card, you return target enemy creature to the owner's hand. The triggering opponent discards two cards.
+
+      Low Tide
+        For each player, you give each token to the last controller, then the player in question gains 3 life.
+
+      Gift
+        Target player draws a card. You gain 1 life. That player gains 3 life. You return target creature to the owner's hand.
+
+      """,
+  )
+}
+
 // Each puts a word W between a player's two mentions, in another part of a deck.
 const interruptions: List<(Text, Text)> = [
   ("action <player> thank the W's friend", "you thank the W's friend"),
@@ -68,6 +161,51 @@ test "owner and controller rule out that player wherever the word player does" {
   card = ability.replace("#", "{step}; self deals 1 damage to p")
   written = rule_for(card.replace("W", word), declarations.replace("W", word)).lines[0].text
   expect written.ends_with(if word == "Keeper" { "to that {noun}." } else { "to {clear_name}." })
+}
+
+test "that creature isn't said after a token, nor that card after another thing" with scenarios {
+  expect_output(
+    "text",
+    """
+      card Muster [
+        on play [
+          you tap target creature as veteran;
+          you create a Soldier token;
+          veteran gets +1/+1 until end of turn
+        ]
+      ]
+      card Echo [
+        when you play a card as played [
+          you return target creature to the owner's hand;
+          you banish played
+        ]
+      ]
+      card Sift [ on play [ you tap target creature as prey; you draw 1 card; you destroy prey ] ]
+      card Toll [
+        when you play a card as played [ self gets +1/+1 until end of turn; you banish played ]
+      ]
+      card Cull [
+        on play [ you tap target creature as prey; you destroy target token; you banish prey ]
+      ]
+      """,
+    """
+      Muster
+        Tap target creature, then create a Soldier token. The targeted creature gets +1/+1 until end of turn.
+
+      Echo
+        Whenever you play a card, return target creature to the owner's hand, then banish the triggering card.
+
+      Sift
+        Tap target creature, then draw a card, then destroy that creature.
+
+      Toll
+        Whenever you play a card, this card gets +1/+1 until end of turn. Banish that card.
+
+      Cull
+        Tap target creature, then destroy target token, then banish the targeted creature.
+
+      """,
+  )
 }
 
 const summoning = """
@@ -114,4 +252,70 @@ test "a token that a parameter names counts too" {
   keyword = "keyword Rally T:token [ you tap target creature as c; you summon a T; you untap c ]"
   expect listings.glossary(deck_of("{summoning} {keyword}"))
     .contains("then summon a T, then untap the targeted creature.")
+}
+
+test "a loop's own isn't that creature once another that may be one is named again" with scenarios {
+  expect_output(
+    "text",
+    """
+      words adjective artifact;
+      card Drill [
+        on play [
+          target artifact creature as golem;
+          for each artifact as part [ you tap golem; you untap part ]
+        ]
+      ]
+      card Rally [
+        on play [
+          target token as ally;
+          for each creature as friend [ you tap ally; you untap friend ]
+        ]
+      ]
+      card Barrage [
+        on play [
+          any target as victim;
+          for each creature as friend [ friend deals 1 damage to victim; you tap friend ]
+        ]
+      ]
+      """,
+    """
+      Drill
+        Choose target artifact creature. For each artifact, tap that creature, then untap the artifact in question.
+
+      Rally
+        Choose target token. For each creature, tap that token, then untap the creature in question.
+
+      Barrage
+        Choose any target. For each creature, that creature deals 1 damage to that target, then you tap the creature in question.
+
+      """,
+  )
+}
+
+test "a loop's own gives way only to what may be of its type" {
+  (earlier, over, name) = each(
+    ("target artifact creature", "artifact", "the artifact in question"),
+    ("target token", "creature", "the creature in question"),
+    ("target creature", "card", "the card in question"),
+    ("any target", "opponent", "the opponent in question"),
+    ("target artifact", "artifact creature", "that creature"),
+    ("target creature", "token", "that token"),
+    ("target card", "creature", "that creature"),
+    ("target token", "opponent", "that opponent"),
+  )
+  between = each("x rests", "choose 1 [ option [ x rests ] option [ you win the game ] ]", "Lull x")
+  written = played(
+    "{earlier} as x; for each {over} as y [ {between}; self deals 1 damage to y ]",
+    "words adjective artifact; action <anyone> rest|rests; keyword Lull A:anyone [ A rests; A rests ]",
+  )
+  expect written.ends_with("damage to {name}.")
+}
+
+test "a loop's own whose type is also its adjective gives way to another loop of that type" {
+  (before, name) =
+    each(("", "that artifact"), ("you tap each artifact;", "the artifact in question"))
+  expect played(
+    "{before} for each artifact artifact as part [ self deals 1 damage to part; you tap part ]",
+    "words adjective artifact",
+  ).ends_with("tap {name}.")
 }

@@ -622,142 +622,6 @@ test "any target is a mistake where just a thing or a player is wanted" with sce
   })
 }
 
-test "a player who does something to themselves isn't taken for an earlier one" with scenarios {
-  expect_output(
-    "text",
-    """
-      keyword Blight P:player [ P loses 2 life; P puts a poison counter on P ]
-      card Plague [
-        on play [ target player draws a card; each player as p puts a poison counter on p ]
-      ]
-      card Scapegoat [
-        on play [ target player as p draws a card; each player puts a poison counter on p ]
-      ]
-      card Cure [ when a player as p draws a card [ p removes a poison counter from p ] ]
-      card Bargain [
-        on play [ may target opponent as foe puts a poison counter on foe [ foe draws 2 cards ] ]
-      ]
-      card Curse [ on play [ Blight target player ] ]
-      card Penance [ on play [ you put a poison counter on you ] ]
-      """,
-    """
-      Plague
-        Target player draws a card. Each player puts a poison counter on themselves.
-
-      Scapegoat
-        Target player draws a card. Each player puts a poison counter on the targeted player.
-
-      Cure
-        Whenever a player draws a card, that player removes a poison counter from themselves.
-
-      Bargain
-        Target opponent may put a poison counter on themselves. If that opponent does, that opponent draws two cards.
-
-      Curse
-        Blight target player.
-        (Blight P: P loses 2 life, then puts a poison counter on themselves.)
-
-      Penance
-        Put a poison counter on yourself.
-
-      """,
-  )
-}
-
-test "that player isn't said after an owner or a controller" with scenarios {
-  expect_output(
-    "text",
-    """
-      action <player> give|gives <thing> to the last controller;
-      card Recoil [
-        on play [
-          target player as friend draws a card;
-          you return target creature to the owner's hand;
-          friend gains 3 life
-        ]
-      ]
-      card Undertow [
-        when an opponent as foe draws a card [
-          you return target enemy creature to the owner's hand;
-          foe discards 2 cards
-        ]
-      ]
-      card Low Tide [
-        on play [
-          for each player as p [ you give each token to the last controller; p gains 3 life ]
-        ]
-      ]
-      card Gift [
-        on play [
-          target player as friend draws a card;
-          you gain 1 life;
-          friend gains 3 life;
-          you return target creature to the owner's hand
-        ]
-      ]
-      """,
-    """
-      Recoil
-        Target player draws a card. You return target creature to the owner's hand. The targeted player gains 3 life.
-
-      Undertow
-        Whenever an opponent draws a card, you return target enemy creature to the owner's hand. The triggering opponent discards two cards.
-
-      Low Tide
-        For each player, you give each token to the last controller, then the player in question gains 3 life.
-
-      Gift
-        Target player draws a card. You gain 1 life. That player gains 3 life. You return target creature to the owner's hand.
-
-      """,
-  )
-}
-
-test "that creature isn't said after a token, nor that card after another thing" with scenarios {
-  expect_output(
-    "text",
-    """
-      card Muster [
-        on play [
-          you tap target creature as veteran;
-          you create a Soldier token;
-          veteran gets +1/+1 until end of turn
-        ]
-      ]
-      card Echo [
-        when you play a card as played [
-          you return target creature to the owner's hand;
-          you banish played
-        ]
-      ]
-      card Sift [ on play [ you tap target creature as prey; you draw 1 card; you destroy prey ] ]
-      card Toll [
-        when you play a card as played [ self gets +1/+1 until end of turn; you banish played ]
-      ]
-      card Cull [
-        on play [ you tap target creature as prey; you destroy target token; you banish prey ]
-      ]
-      """,
-    """
-      Muster
-        Tap target creature, then create a Soldier token. The targeted creature gets +1/+1 until end of turn.
-
-      Echo
-        Whenever you play a card, return target creature to the owner's hand, then banish the triggering card.
-
-      Sift
-        Tap target creature, then draw a card, then destroy that creature.
-
-      Toll
-        Whenever you play a card, this card gets +1/+1 until end of turn. Banish that card.
-
-      Cull
-        Tap target creature, then destroy target token, then banish the targeted creature.
-
-      """,
-  )
-}
-
 const mixed_traits = """
   keyword Elusive [ always [ self can't be blocked ] ]
   keyword Statue [ always [ self can't attack; self can't block ] ]

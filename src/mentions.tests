@@ -209,7 +209,22 @@ fn check_names(context: Context, choices: [Cue], said: [Cue], length: Int) -> In
 
 test "a name that looks back can only be read as the one that it's for" {
   set_time_limit(120s)
-  choices = Cue.all.filter(cue => Int(cue) < Int(Cue.first_artifact))
+  choices: List<Cue> = [
+    :first_creature,
+    :second_creature,
+    :visitor,
+    :each_creature,
+    :some_thing,
+    :capitalized,
+    :possessive,
+    :target_player,
+    :first_opponent,
+    :second_opponent,
+    :each_player,
+    :each_opponent,
+    :some_player,
+    :someone,
+  ]
   expect check_names(Context(), choices, [], 5) > 50_000
 }
 
