@@ -195,8 +195,8 @@ fn Reader.description(edit self, starts_with_another: Bool) -> Description {
 
   if description.is_player() { return description }
   is_card = unicode.name_key(description.noun) == "card"
-  covers = if is_card { Frozen.of(@vocabulary.spellings("type")) } else { none }
-  Description { ..description, qualifier: @qualifier(), covers }
+  deck_types = if is_card { Frozen.of(@vocabulary.spellings("type")) } else { none }
+  Description { ..description, qualifier: @qualifier(), deck_types }
 }
 
 fn Reader.entity(edit self, edit scope: Scope, role: Role, is_other: Bool = false) -> Term {

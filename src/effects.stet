@@ -14,7 +14,8 @@ pub data Description {
   noun: Text,
   also_types: List<Text> = [],           // the adjectives that are types too, as "artifact" may be
   qualifier: Frozen<Qualifier>? = none,  // behind a pointer, since terms are often copied
-  covers: Frozen<List<Text>>? = none,    // for a card, the deck's types, since any thing may be one
+  // Only for a card: every type that the deck has, since "that card" could mean a thing of any.
+  deck_types: Frozen<List<Text>>? = none,
 }
 
 // Adjectives that are types too stay next to the noun, as in "enemy artifact creature".

@@ -3,12 +3,14 @@ import unicode
 import ./effects { Description, Entity, Term }
 import ./english
 import ./own_targets { Seen }
+import ./vocabulary { Slot }
 
 pub type Mention =
   | spoken(Term)
   | implied(Term)    // by a keyword, so that only a player who knows the keyword has it in mind
   | noun(Text)       // any other word that may name something, such as the card in "draw a card"
   | adjective(Text)  // no rival for "it", but "is artifact" is one for "that artifact"
+  | token            // whatever fills a `<token>` slot, such as a Soldier
 
 // Words that "it" can't be taken to mean. Any other word might name a thing, since a deck can
 // bring in its own.
@@ -23,7 +25,7 @@ const player_words: List<Text> = ["player", "opponent", "owner", "controller"]
 fn Mention.term(self) -> Term? {
   match self {
     :spoken(term) | :implied(term) => term
-    :noun(_) | :adjective(_) => none
+    :noun(_) | :adjective(_) | :token => none
   }
 }
 
@@ -32,64 +34,82 @@ fn Mention.is_rival_of(self, term: Term) -> Bool {
   other != term and other.kind() is :thing | :anyone
 }
 
-// Whether the adjective is the description's type, in any case.
-fn is_type_of(adjective: Str, description: Description) -> Bool {
-  not description.is_player() and unicode.name_key(adjective) == unicode.name_key(description.noun)
-}
-
-// Whether an adjective puts the first among the second's type, as with an artifact creature.
-fn is_also(own: Description, other: Description) -> Bool {
-  own.adjectives.any(word => is_type_of(word, other))
-}
-
-// An opponent counts among the players, and an artifact creature among the artifacts, but not the
-// reverse.
-fn counts_among(own: Description, other: Description) -> Bool {
-  own.noun == other.noun or (other.noun == "player" and own.is_player()) or is_also(own, other)
-}
-
-// Whether the first thing may be of the second's type, though it isn't counted among those. A token
-// may be of any type, and any thing may be a card.
-fn may_also_be(own: Description, other: Description) -> Bool {
-  is_token = is_type_of("token", own) or own.adjectives.any(word => word.lower_ascii() == "token")
-  own.kind() == :thing and other.kind() == :thing and (is_token or is_type_of("card", other))
-}
-
-// The same for a word, which may name a token or a thing of one of the deck's types.
-fn may_also_name(word: Str, other: Description) -> Bool {
-  other.kind() == :thing
-    and (english.says(word, "token")
-      or english.says(word, "tokens")
-      or (other.covers is some(types) and types.any(noun => english.says(word, noun))))
-}
-
 fn Mention.is_target(self) -> Bool { @term() is some(term) and term.has_role(:target) }
 
-// Whether "that NOUN" could be taken to mean this. Any target may be of every type, and every
-// target may be "that target".
-fn Mention.answers_to(self, description: Description) -> Bool {
-  if description.is_any_target() and @is_target() { return true }
-  noun = match (self, @term()) {
-    (:noun(word), _) if may_also_name(word, description) => return true
-    (:noun(word), _) => word
-    (:adjective(word), _) => return is_type_of(word, description)
-    (_, some(:entity(Entity { description: own, .. }) | :any(own))) => {
-      if own.is_any_target() or is_also(own, description) or may_also_be(own, description) {
-        return true
-      }
+fn Mention.description(self) -> read Description? {
+  :spoken(term) | :implied(term) = self else return none
+  :entity(Entity { description, .. }) | :any(description) = term else return none
+  description
+}
 
-      own.noun
-    }
-    (_, some(:parameter(_, _))) if description.is_any_target() => return false
-    (_, some(:parameter(_, slot))) =>
-      return slot == :anyone or slot == (if description.is_player() { :player } else { :thing })
-    else => return false
+// Whether the word is the description's type, in any case.
+fn is_type_of(word: Str, description: Description) -> Bool {
+  not description.is_player() and unicode.name_key(word) == unicode.name_key(description.noun)
+}
+
+fn Mention.is_token(self) -> Bool {
+  match self {
+    :token => true
+    :noun(word) => english.says(word, "token") or english.says(word, "tokens")
+    :spoken(_) | :implied(_) => @description() is some(own)
+      and own.kind() == :thing
+      and (is_type_of("token", own) or own.adjectives.any(word => word.lower_ascii() == "token"))
+    :adjective(_) => false
+  }
+}
+
+// How something that was mentioned can be of a type. Those that are counted have a place in "the
+// second targeted artifact".
+table Overlap  | is_counted: Bool {
+  by_adjective | true   // an artifact creature is an artifact
+  by_type      | true   // a creature is a creature, and an opponent is a player
+  possible     | false  // nothing says so, but a token may be a creature
+}
+
+// How this can be of the wanted type, if it can. Every overlap of types is decided here.
+fn Mention.overlap(self, wanted: Description) -> Overlap? {
+  if @description() is some(own) {
+    if own.adjectives.any(word => is_type_of(word, wanted)) { return :by_adjective }
+    if own.noun == wanted.noun or (own.is_player() and wanted.noun == "player") { return :by_type }
   }
 
-  if description.is_player() {
+  is_possible = match (self, wanted.kind()) {
+    // Every target may be "that target".
+    (_, :anyone) => @is_target()
+
+    // `any target` may be of every type, and a parameter of every type of its kind.
+    (:spoken(term) | :implied(term), _) if term.is_any_target() => true
+    (:spoken(:parameter(_, slot)) | :implied(:parameter(_, slot)), kind) =>
+      slot == :anyone or slot == kind
+    (_, :player) => false
+
+    // A token may be a thing of every type, and any thing but this card may be "that card".
+    _ if @is_token() => true
+    (:noun(word), _) =>
+      wanted.deck_types is some(types) and types.any(noun => english.says(word, noun))
+    else => @description() is some(own) and own.kind() == :thing and is_type_of("card", wanted)
+  }
+
+  if is_possible { :possible } else { none }
+}
+
+fn Mention.counts_among(self, wanted: Description) -> Bool {
+  @overlap(wanted) is some(overlap) and overlap.is_counted
+}
+
+// Whether "that NOUN" could be taken to mean this, by what it can be or just by how it's worded.
+fn Mention.answers_to(self, wanted: Description) -> Bool {
+  if @overlap(wanted) is not none { return true }
+  noun = match self {
+    :noun(word) => word
+    :adjective(word) => return is_type_of(word, wanted)
+    else => @description()?.noun else return false
+  }
+
+  if wanted.is_player() {
     player_words.any(word => english.says(noun, word))
   } else {
-    english.says(noun, description.noun)
+    english.says(noun, wanted.noun)
   }
 }
 
@@ -98,6 +118,7 @@ pub type Context {
   mentions: List<Mention>,     // in order of first mention
   pub loops: List<Term> = [],  // what each heading that covers this point is over, outermost first
   pub own_targets: Seen = Seen(),
+  displaced: Set<Int> = Set(),  // each loop's own that's no longer the nearest of its type, by id
 }
 
 pub fn Context.new() -> Context { Context { mentions: [] } }
@@ -133,11 +154,13 @@ fn Context.add(edit self, mention: Mention) {
 pub fn Context.absorb(edit self, start: Context, end: Context) {
   for mention in end.mentions[start.mentions.size..] { @add(mention) }
   @own_targets.merge(end.own_targets)
+  @displaced.add_all(end.displaced)
 }
 
 // Takes in what a keyword's definition says, which can rule out "it" but never be what "it" means.
 pub fn Context.imply(edit self, definition: Context) {
   @own_targets.merge(definition.own_targets)
+  @displaced.add_all(definition.displaced)
   for mention in definition.mentions {
     match mention.term() {
       some(term) if term is not :any(_) and @has_spoken_of(term) => {}
@@ -156,6 +179,11 @@ pub fn Context.hear(edit self, text: Str) {
 }
 
 pub fn Context.hear_adjective(edit self, word: Str) { @add(:adjective(word)) }
+
+// Takes note of what a slot says about whatever fills it. A Soldier is a token, by any name.
+pub fn Context.hear_slot(edit self, slot: Slot) {
+  if slot is :word("token") { @add(:token) }
+}
 
 fn Context.has_rival(self, term: Term) -> Bool {
   @mentions.any(mention => mention.is_rival_of(term))
@@ -214,8 +242,8 @@ pub fn Context.name(edit self, term: Term) -> Text {
     :you => "you"
     :this_card => "this card"
     :parameter(name, _) => name
-    :entity(_) if term.is_any_target() => if @has_spoken_of(term) {
-      @recall_any_target(term)
+    :entity(entity) if term.is_any_target() => if @has_spoken_of(term) {
+      @recall_any_target(entity)
     } else {
       "any target"
     }
@@ -253,51 +281,43 @@ fn Context.introduce(edit self, determiner: Determiner, description: Description
   "{words} other than this card"
 }
 
-fn Context.has_had_loop_over(self, word: Str, besides: Entity) -> Bool {
-  @mentions.any(
-    mention => mention is :spoken(:entity(other))
-      and other.role == :each
-      and other != besides
-      and is_type_of(word, other.description)
-  )
-}
+// An entity is listed only where it's first named. Naming it again puts it nearer than each loop's
+// own that it could be taken for, as "that token" does for a loop's creature.
+fn Context.displace_loops(edit self, entity: Entity) {
+  named = Mention.spoken(:entity(entity))
+  for mention in @mentions {
+    :spoken(:entity(over)) = mention else continue
+    if over.role != :each or over.id == entity.id { continue }
+    overlap = named.overlap(over.description) else continue
 
-// What each loop so far has been over.
-fn Context.looped(self) -> List<Description> {
-  @mentions.filter_map(mention => {
-    :spoken(:entity(Entity { role: :each, description, .. })) = mention else return none
-    description
-  })
+    // A loop over a thing's own type is left to `recall`, which hears the noun that it prints. But
+    // an "artifact artifact" is one by its adjective too, and then neither of the two is nearest.
+    own = entity.description
+    if own.kind() != :thing or not is_type_of(own.noun, over.description) {
+      @displaced.add(over.id)
+    } else if overlap == :by_adjective {
+      @displaced.extend([over.id, entity.id])
+    }
+  }
 }
 
 // Names an entity again, in the fewest words that tell it from the others.
 fn Context.recall(edit self, entity: Entity) -> Text {
+  @displace_loops(entity)
   noun = entity.description.noun
-
-  // "That creature" makes an artifact creature nearer than a loop's artifact.
-  for word in entity.description.adjectives {
-    if @has_had_loop_over(word, entity) { @hear_adjective(word) }
-  }
-
-  // So does "that token" for a loop's creature, and "that creature" for a loop's card.
-  for over in @looped() {
-    if may_also_be(entity.description, over) and not is_type_of(noun, over) {
-      @hear_adjective(over.noun)
-    }
-  }
-
   alike = @mentions.filter(mention => mention.answers_to(entity.description))
   own = Mention.spoken(:entity(entity))
-  if alike.size == 1 or (entity.role == :each and alike.last() == own) { return "that {noun}" }
+  is_nearest = alike.last() == own and not @displaced.has(entity.id)
+  if is_nearest and (alike.size == 1 or entity.role == :each) { return "that {noun}" }
 
   // From here on, "that creature" could be taken for this one, and not for a loop's.
   @add(:noun(noun))
   if entity.role == :each { return @in_question(entity) }
 
   peers = alike.filter(
-    mention => mention.term() is some(:entity(peer))
-      and peer.role == entity.role
-      and counts_among(peer.description, entity.description)
+    mention => mention.term() is some(term)
+      and term.has_role(entity.role)
+      and mention.counts_among(entity.description)
   )
   role = if entity.role == :target { "targeted" } else { "triggering" }
   if peers.size == 1 { return "the {role} {noun}" }
@@ -306,16 +326,14 @@ fn Context.recall(edit self, entity: Entity) -> Text {
 }
 
 // Names an `any target` again. It has no type to tell it by, so targets of every kind are counted.
-fn Context.recall_any_target(edit self, term: Term) -> Text {
-  // From here on, "that creature" could be taken for this one, and not for a loop's.
-  for over in @looped() { @add(:noun(over.noun)) }
-
+fn Context.recall_any_target(edit self, entity: Entity) -> Text {
+  @displace_loops(entity)
   alike = @mentions.filter(mention => mention.answers_to(effects.any_target))
   if alike.size == 1 { return "that target" }
 
   peers = alike.filter(mention => mention.is_target())
   if peers.size == 1 { return "the chosen target" }
-  position = peers.find(:spoken(term)) else panic("a recalled target has been mentioned")
+  position = peers.find(:spoken(:entity(entity))) else panic("a recalled target has been mentioned")
   "the {english.ordinal(position + 1)} target"
 }
 
@@ -323,9 +341,7 @@ fn Context.recall_any_target(edit self, term: Term) -> Text {
 // over players and one over opponents.
 fn Context.in_question(self, entity: Entity) -> Text {
   noun = entity.description.noun
-  peers = @loops.filter(
-    over => over is :entity(peer) and counts_among(peer.description, entity.description)
-  )
+  peers = @loops.filter(over => Mention.spoken(over).counts_among(entity.description))
   if peers.size > 1 and peers.find(:entity(entity)) is some(position) {
     return "the {english.ordinal(position + 1)} {noun} in question"
   }

@@ -188,7 +188,7 @@ fn Writer.predicate(edit self, clause: Clause) {
       :slot(slot) => {
         term = clause.objects[next_object]
         next_object += 1
-        if slot == :word("token") { @context.hear("token") }  // A Soldier is one, by any name.
+        @context.hear_slot(slot)
         if slot is :number | :count { is_singular = term == :number(1) }
         if slot is :count and is_singular and clause.phrase.allows_article(at) {
           owes_article = true
