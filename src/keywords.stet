@@ -98,8 +98,11 @@ pub fn Naming.general_use(self, defined: [Frozen<Keyword>]) -> Use {
 pub fn renumbered(ability: Ability) -> Ability {
   used = ability.terms().filter_map(term => if term is :entity(entity) { entity } else { none })
   entities = Set.of(used).keys()
+
+  // Filling in a keyword swaps each of its locals for another term, at every depth. So the ability
+  // is taken as the definition of a keyword, which is never printed and needs no name.
   Ability { opening, effects: body } = ability
-  as_typed = Keyword { name: "", parameters: [], locals: entities, opening, effects: body }
+  stand_in = Keyword { name: "", parameters: [], locals: entities, opening, effects: body }
   locals = List.filled_by(entities.size, id => Term.entity(Entity { ..entities[id], id }))
-  Use { keyword: Frozen.of(as_typed), arguments: [], locals }.ability()
+  Use { keyword: Frozen.of(stand_in), arguments: [], locals }.ability()
 }

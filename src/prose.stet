@@ -17,17 +17,26 @@ pub fn Line.indented(self) -> Text {
   "{"  ".repeat(@depth - 1)}{mark} {@text}"
 }
 
-pub type Prose { finished: List<Line>, line: Line, starts_sentence: Bool }
+pub type Prose {
+  finished: List<Line>,
+  line: Line,
+  starts_sentence: Bool,
+  owes_article: Bool = false,
+}
 
 pub fn Prose.new() -> Prose {
   Prose { finished: [], line: Line { text: "" }, starts_sentence: true }
 }
 
 pub fn Prose.say(edit self, words: Str) {
+  if replace(edit @owes_article, false) { return @say(english.with_article(words)) }
   if not @line.text.is_empty() { @line.text += " " }
   @line.text += if @starts_sentence { english.capitalized(words) } else { words }
   @starts_sentence = false
 }
+
+// Puts "a" or "an" before whatever is said next.
+pub fn Prose.article(edit self) { @owes_article = true }
 
 pub fn Prose.comma(edit self) { @line.text += "," }
 

@@ -61,27 +61,6 @@ pub fn Phrase.is_open_article(self, at: Int) -> Bool {
     and english.is_article(word.plain)
 }
 
-// Whether a count of one in this part can be "a", as in "draw a card". "One" is never wrong, so
-// it's left for anything doubtful, such as "the top one card" and "one or more cards".
-pub fn Phrase.allows_article(self, at: Int) -> Bool {
-  for part in @parts[..at] {
-    if part is :their or (part is :fixed(word) and english.is_determiner(word.plain)) {
-      return false
-    }
-  }
-
-  for part in @parts[at + 1..] {
-    match part {
-      :fixed(word) if english.refuses_article(word.plain) => return false
-      :fixed(word) => if word.plain != word.inflected { return true }
-      :slot(:word(_) | :bonus) => return true
-      :slot(_) | :their => return false
-    }
-  }
-
-  false
-}
-
 pub type Vocabulary {
   lists: Map<Text, List<Forms>> = Map(),
   pub readonly phrases: List<Frozen<Phrase>> = [],

@@ -2,12 +2,14 @@
 //
 // A reader has to see where a nested effect ends. So whatever a heading such as "If …" covers is
 // either the rest of that one sentence, or an indented list.
+import ./agreement
 import ./effects { Ability, Clause, Effect, Opening, Term }
 import ./english
 import ./keywords { Keyword, Naming, Use }
 import ./mentions { Context }
 import ./prose { Line, Prose }
 import ./spotting { Step }
+import ./vocabulary { Phrase }
 
 // More steps than this in one sentence are hard to follow.
 const steps_per_sentence = 3
@@ -160,51 +162,38 @@ fn Writer.object(edit self, term: Term, subject: Term, is_singular: Bool) -> Tex
   @term(term, is_singular)
 }
 
-// Writes what follows the verb. A noun agrees with the number before it, or else is plural.
+// Writes the keyword that the clause gives or asks about, if it has one.
+fn Writer.keyword_after_verb(edit self, clause: Clause) {
+  (relation, name) = clause.phrase.keyword else return
+  @named.push(Naming { relation, name, arguments: clause.objects })
+  @prose.say(name)
+  @context.hear(name)
+  @arguments(clause.objects)
+}
+
+// Takes note of what a part of the phrase itself tells the reader, whatever fills its slots.
+fn Writer.hear_part(edit self, phrase: Phrase, at: Int) {
+  @context.own_targets.note_word(phrase, :part(at))
+  match phrase.parts[at] {
+    :fixed(word) => @context.hear(word.plain)
+    :slot(slot) => @context.hear_slot(slot)
+    :their => {}
+  }
+}
+
+// Writes what follows the verb. Each part is heard as it's written, since an object's name depends
+// on the words before it.
 fn Writer.predicate(edit self, clause: Clause) {
   @context.own_targets.note_word(clause.phrase, :verb)
-  if clause.phrase.keyword is some((relation, name)) {
-    @named.push(Naming { relation, name, arguments: clause.objects })
-    @prose.say(name)
-    @context.hear(name)
-    @arguments(clause.objects)
-  }
-
-  var next_object = 0, is_singular = false, owes_article = false
-  for at, part in clause.phrase.parts {
-    words: Text = match part {
-      :their => clause.subject.possessive()
-      :fixed(word) => {
-        @context.hear(word.plain)
-        @context.own_targets.note_word(clause.phrase, :part(at))
-        if english.is_article(word.plain) { is_singular = true }
-        if clause.phrase.is_open_article(at) {
-          owes_article = true
-          continue
-        }
-
-        word.pick(is_singular)
-      }
-      :slot(slot) => {
-        term = clause.objects[next_object]
-        next_object += 1
-        @context.hear_slot(slot)
-        if slot is :number | :count { is_singular = term == :number(1) }
-        if slot is :count and is_singular and clause.phrase.allows_article(at) {
-          owes_article = true
-          continue
-        }
-
-        if (slot, term) is (:count, :number(count)) {
-          english.cardinal(count)
-        } else {
-          @object(term, clause.subject, is_singular)
-        }
-      }
+  @keyword_after_verb(clause)
+  for at, piece in agreement.pieces(clause) {
+    @hear_part(clause.phrase, at)
+    match piece {
+      :words(words) => @prose.say(words)
+      :article => @prose.article()
+      :object(index, is_singular) =>
+        @prose.say(@object(clause.objects[index], clause.subject, is_singular))
     }
-
-    @prose.say(if owes_article { english.with_article(words) } else { words })
-    owes_article = false
   }
 }
 
