@@ -15,11 +15,20 @@ pub fn Keyword.terms(self) -> List<Term> {
   (@opening else Opening.on_play).terms() + effects.terms_in(@effects)
 }
 
+fn starts_with_name(words: [Text], name: Str) -> Bool {
+  var at = 0
+  for word in name.words() {
+    if at == words.size or words[at] != word { return false }
+    at += 1
+  }
+
+  true
+}
+
 // The keyword with the longest name that the words start with.
 pub fn at_start(words: [Text], defined: [Frozen<Keyword>]) -> Frozen<Keyword>? {
-  line = "{words.join(" ")} "
   defined
-    .filter(keyword => line.starts_with("{keyword.name} "))
+    .filter(keyword => starts_with_name(words, keyword.name))
     .max_by(keyword => keyword.name.size)
 }
 
