@@ -1,4 +1,6 @@
+import server/scenarios { run_command }
 import ./helpers { complaint, played, text, unfold_outline }
+import ./main { expect_output, with_deck }
 import ./vocabulary
 
 // The steps start on line 3.
@@ -7,6 +9,51 @@ fn mistake_in_steps(steps: Str, declarations: Str = "") -> Text {
 }
 
 const resting = "action <anyone> rest|rests"
+
+test "a card deals damage to any target" with scenarios {
+  expect_output(
+    "text",
+    """
+      card Bolt [ on play [ self deals 3 damage to any target ] ]
+      card Imp [ when self enters [ self deals 1 damage to any target; you draw 1 card ] ]
+      """,
+    """
+      Bolt
+        This card deals 3 damage to any target.
+
+      Imp
+        Whenever this card enters, it deals 1 damage to any target. You draw a card.
+
+      """,
+  )
+}
+
+test "the text comes back to that target" with scenarios {
+  expect_output(
+    "text",
+    """
+      card Sting [
+        on play [ you put 1 poison counter on any target as victim; self deals 1 damage to victim ]
+      ]
+      card Volley [ on play [ any target as victim; repeat 3 [ self deals 1 damage to victim ] ] ]
+      card Finish [
+        on play [ self deals 2 damage to any target as victim;
+        if you have at most 5 life [ self deals 2 damage to victim ] ]
+      ]
+      """,
+    """
+      Sting
+        Put a poison counter on any target. This card deals 1 damage to that target.
+
+      Volley
+        Choose any target. Three times in a row, this card deals 1 damage to that target.
+
+      Finish
+        This card deals 2 damage to any target. If you have at most 5 life, this card deals 2 damage to that target.
+
+      """,
+  )
+}
 
 test "any target can fill an anyone slot in every kind of phrase" {
   expect played("any target as v rests; v rests", resting) == "Any target rests, then rests."
@@ -111,10 +158,69 @@ test "it goes only where anyone can, directly, by a label or through keywords" {
   }
 }
 
+test "any target is a mistake where just a thing or a player is wanted" with scenarios {
+  steps = each(
+    "self deals 1 damage to any target; you destroy any target",
+    "self deals 1 damage to any target as victim; victim discards 1 card",
+  )
+  with_deck("card Doom [ on play [ {steps} ] ]", () => {
+    ran = run_command("text deck")
+    expect ran.exit_code == 1 and ran.stdout == "" and ran.stderr.starts_with("deck:4: ")
+  })
+}
+
 test "the mistake says why" {
   expect mistake_in_steps("you destroy any target")
     == "3: expected a thing, such as `self`, `target creature` or a label, "
       + "but `any target` may be a player or a thing. The phrase is `<player> destroy|destroys <thing>`"
+}
+
+const aimed = """
+  keyword Zap N:number V:anyone [ self deals N damage to V; you gain N life ]
+  keyword Ping [ activate [ cost you tap self; self deals 1 damage to any target ] ]
+  keyword Singe [ self deals 3 damage to target creature ]
+  card Leech [ on play [ self deals 2 damage to any target; you gain 2 life ] ]
+  card Tick [ on play [ Zap 1 any target ] ]
+  card Mage [ activate [ cost you tap self; self deals 1 damage to any target ] ]
+  card Archer [ activate [ cost you tap self; self deals 1 damage to target creature ] ]
+  card Bolt [ on play [ self deals 3 damage to any target ] ]
+  """
+
+test "any target is a keyword's argument, or a part of its definition" with scenarios {
+  expect_output("text", aimed, """
+    Leech
+      Zap 2 any target.
+      (Zap 2 V: This card deals 2 damage to V. You gain 2 life.)
+
+    Tick
+      Zap 1 any target.
+      (Zap 1 V: This card deals 1 damage to V. You gain 1 life.)
+
+    Mage
+      Ping.
+      (Ping: Tap this card: It deals 1 damage to any target.)
+
+    Archer
+      Tap this card: It deals 1 damage to target creature.
+
+    Bolt
+      This card deals 3 damage to any target.
+
+    """)
+}
+
+test "the glossary keeps any target apart from target creature" with scenarios {
+  expect_output("glossary", aimed, """
+    Ping: Tap this card: It deals 1 damage to any target.
+      On: Mage
+
+    Singe: This card deals 3 damage to target creature.
+      Not on any card.
+
+    Zap N V: This card deals N damage to V. You gain N life.
+      On: Leech; Tick
+
+    """)
 }
 
 test "to a keyword it's a description of its own" {

@@ -1,5 +1,7 @@
+import server/scenarios { CommandResult, run_command }
 import ./effects { Ability }
 import ./helpers { complaint, deck_of }
+import ./main { expect_refusal, with_deck }
 
 fn abilities_of(folded: Str) -> List<Ability> {
   deck_of("card A [ {folded} ]").cards[0].rules.map(rule => rule.ability)
@@ -8,6 +10,21 @@ fn abilities_of(folded: Str) -> List<Ability> {
 test "a card's fields are kept as typed" {
   expect deck_of("card Ember Imp [ type Creature - Imp; cost 2; stats 2/1; copies 3 ]").cards
     == [Card { name: "Ember Imp", type_line: "Creature - Imp", cost: "2", stats: "2/1", copies: 3 }]
+}
+
+test "a card may have 999 copies" with scenarios {
+  with_deck("card Coin [ copies 999; on play [ you gain 1 gold ] ]", () => {
+    expect run_command("reference deck")
+      == CommandResult { stdout: "Coin (999 copies)\n  Rules:\n    Gain 1 gold.\n" }
+  })
+}
+
+test "more copies are a mistake for every command" with scenarios {
+  copies = each("1000", "99999999999999999999")
+  expect_refusal(
+    "card Coin [ copies {copies}; on play [ you gain 1 gold ] ]",
+    "2: expected a number of copies, from 1 to 999",
+  )
 }
 
 test "a target is the same whatever its label, and wherever it's declared" {

@@ -1,4 +1,6 @@
+import server/scenarios { CommandResult, read_file, run_command }
 import ./helpers { complaint, played, text }
+import ./main { expect_output, expect_refusal, printed_words, with_deck }
 
 // These take up lines 1 to 12.
 const defined = """
@@ -182,4 +184,217 @@ test "a description takes one keyword, by name alone, and only for a thing" {
     .contains("but found `with`, and `Flying` isn't a known keyword")
   expect mistake_in_ability("on play [ target with Elusive deals 1 damage to you ]")
     == "15: expected a known adjective or type, but found `with`"
+}
+
+// The whole decks below start with these, on lines 1 to 6.
+const abilities = """
+  keyword Elusive [ always [ self can't be blocked ] ]
+  keyword Salvage N:number [ when self dies [ you draw N cards ] ]
+  """
+
+test "cards give keywords" with scenarios {
+  expect_output(
+    "text",
+    """
+      {abilities}
+      card Cloak [
+        on play [ target creature as friend gets +2/+2 until end of turn;
+        friend gains Elusive until end of turn; you untap friend ]
+      ]
+      card Captain [
+        Elusive; always [ for each other friendly creature as ally [ ally gets +1/+1;
+        ally has Elusive ] ]
+      ]
+      card Last Will [ on play [ each friendly creature gains Salvage 2 until end of turn ] ]
+      card Thief [ always [ if you control an artifact [ self has Elusive ] ] ]
+      card Sprite [ when self attacks [ self gains Elusive until end of turn ] ]
+      card Fog [ always [ each friendly creature can't be blocked ] ]
+      """,
+    """
+      Cloak
+        Target creature gets +2/+2 until end of turn, then gains Elusive until end of turn. Untap that creature.
+        (A card with Elusive has "This card can't be blocked.")
+
+      Captain
+        Elusive.
+        (Elusive: This card can't be blocked.)
+        Each other friendly creature gets +1/+1 and has Elusive.
+
+      Last Will
+        Each friendly creature gains Salvage 2 until end of turn.
+        (A card with Salvage 2 has "Whenever this card dies, draw two cards.")
+
+      Thief
+        As long as you control an artifact, this card has Elusive.
+        (A card with Elusive has "This card can't be blocked.")
+
+      Sprite
+        Whenever this card attacks, it gains Elusive until end of turn.
+        (A card with Elusive has "This card can't be blocked.")
+
+      Fog
+        Each friendly creature can't be blocked.
+
+      """,
+  )
+}
+
+test "cards ask about keywords" with scenarios {
+  expect_output(
+    "text",
+    """
+      {abilities}
+      card Quake [ on play [ self deals 2 damage to each creature without Elusive ] ]
+      card Broker [
+        when another friendly creature with Salvage as newcomer enters [ you untap newcomer ]
+      ]
+      card Ground [ on play [ target creature loses Salvage until end of turn ] ]
+      card Snipe [
+        on play [ if target creature as prey has Elusive [ you destroy prey ] else [ you tap prey ]
+        ]
+      ]
+      card Altar [
+        activate [ cost you sacrifice a creature with Salvage;
+        you tap target enemy creature with Elusive ] Elusive
+      ]
+      """,
+    """
+      Quake
+        This card deals 2 damage to each creature without Elusive.
+        (A card with Elusive has "This card can't be blocked.")
+
+      Broker
+        Whenever another friendly creature with Salvage enters, untap that creature.
+        (A card with Salvage N has "Whenever this card dies, draw N cards.")
+
+      Ground
+        Target creature loses Salvage until end of turn.
+        (A card with Salvage N has "Whenever this card dies, draw N cards.")
+
+      Snipe
+        If target creature has Elusive, destroy that creature. Otherwise, tap that creature.
+        (A card with Elusive has "This card can't be blocked.")
+
+      Altar
+        Sacrifice a creature with Salvage: Tap target enemy creature with Elusive.
+        (A card with Salvage N has "Whenever this card dies, draw N cards.")
+        (A card with Elusive has "This card can't be blocked.")
+        Elusive.
+
+      """,
+  )
+}
+
+const passed_on = """
+  keyword Bequeath N:number [ target creature gains Salvage N until end of turn ]
+  keyword Shoot [ you destroy target creature with Elusive ]
+  card Heirloom [ on play [ target creature gains Salvage 3 until end of turn ] ]
+  card Arrow [ on play [ you destroy target creature with Elusive ] ]
+  card Pit [ on play [ you destroy target creature without Elusive ] ]
+  card Doom [ on play [ you destroy target creature ] ]
+  card Wisp [ Elusive; always [ each other creature has Elusive ] ]
+  """
+
+test "keywords give and ask about other keywords" with scenarios {
+  expect_output(
+    "text",
+    "{abilities} {passed_on}",
+    """
+      Heirloom
+        Bequeath 3.
+        (Bequeath 3: Target creature gains Salvage 3 until end of turn.)
+        (A card with Salvage 3 has "Whenever this card dies, draw three cards.")
+
+      Arrow
+        Shoot.
+        (Shoot: Destroy target creature with Elusive.)
+        (A card with Elusive has "This card can't be blocked.")
+
+      Pit
+        Destroy target creature without Elusive.
+        (A card with Elusive has "This card can't be blocked.")
+
+      Doom
+        Destroy target creature.
+
+      Wisp
+        Elusive.
+        (Elusive: This card can't be blocked.)
+        Each other creature has Elusive.
+
+      """,
+  )
+}
+
+test "the glossary says which cards give a keyword, and which ask about it" with scenarios {
+  expect_output(
+    "glossary",
+    "{abilities} {passed_on}",
+    """
+      Bequeath N: Target creature gains Salvage N until end of turn.
+        On: Heirloom
+
+      Elusive: This card can't be blocked.
+        On: Wisp
+        Given by: Wisp
+        Asked about by: Arrow; Pit
+
+      Salvage N: Whenever this card dies, draw N cards.
+        Given by: Heirloom
+
+      Shoot: Destroy target creature with Elusive.
+        On: Arrow
+
+      """,
+  )
+}
+
+test "the reference keeps a keyword that's given or asked about by name" with scenarios {
+  with_deck("{abilities} {passed_on}", () => {
+    reference = run_command("reference deck").stdout
+    expect reference.contains("Shoot.\n  In full:\n    Destroy target creature with Elusive.\n")
+    expect reference.contains("In full:\n    Target creature gains Salvage 3 until end of turn.\n")
+    expect reference.ends_with(
+      "In full:\n    This card can't be blocked.\n    Each other creature has Elusive.\n"
+    )
+  })
+}
+
+test "the sheets have these reminders too, and drop them for room" with scenarios {
+  gift = "always [ each token has Elusive ] "
+  with_deck("{abilities} card A [ {gift} ] card B [ {gift.repeat(13)} ]", () => {
+    expect run_command("sheets deck out")
+      == CommandResult { stderr: "note: B had no room for 1 reminder\n" }
+    expect printed_words(read_file("out") else "").replace("&quot;", "\"").replace("&#39;", "'")
+      == "A Each token has Elusive. (A card with Elusive has \"This card can't be blocked.\") B"
+        + " Each token has Elusive.".repeat(13)
+  })
+}
+
+// Each is the rest of a deck, and what's wrong with it.
+const keyword_mistakes: List<(Text, Text)> = [
+  (
+    """
+      keyword Drain N:number [ each opponent loses N life; you gain N life ]
+      card Fangs [ on play [ target creature gains Drain 2 until end of turn ] ]
+      """,
+    "12: Drain stands for effects, and not for a whole ability, so no card can have it",
+  ),
+  (
+    "card Wisp [ always [ self has Elusive ] ]",
+    "9: this card always has Elusive, so put Elusive on a line of its own",
+  ),
+  (
+    """
+      keyword Scavenge [ Salvage 1 ]
+      card Rat [ Salvage 1 ]
+      card Purge [ on play [ you banish target creature with Salvage ] ]
+      """,
+    "11: asking about Salvage on Purge would miss Scavenge on Rat, which fits its definition",
+  ),
+]
+
+test "a keyword that's misused is a mistake for every command" with scenarios {
+  (rest, message) = keyword_mistakes[each(0..keyword_mistakes.size)]
+  expect_refusal("{abilities} {rest}", message)
 }

@@ -1,6 +1,93 @@
 // Where an `always` can be split, a card is the same whether its traits are below one or several.
+import server/scenarios
 import ./helpers { complaint, deck_of, deck_with_cards }
 import ./listings
+import ./main { expect_output }
+
+const mixed_traits = """
+  keyword Elusive [ always [ self can't be blocked ] ]
+  keyword Statue [ always [ self can't attack; self can't block ] ]
+  card Wisp [ always [ self can't be blocked; self can't block ] ]
+  card Twin [ Elusive; always [ self can't block ] ]
+  card Idol [
+    always [
+      self gets +0/+2;
+      self can't be targeted;
+      self can't attack;
+      self can't block;
+      self can't be blocked
+    ]
+  ]
+  card Thief [ always [ if you control an artifact [ self can't be blocked; self can't block ] ] ]
+  card Arrow [ on play [ you destroy target creature with Elusive ] ]
+  """
+
+test "a keyword is found among the other traits below one always" with scenarios {
+  expect_output("text", mixed_traits, """
+    Wisp
+      Elusive.
+      (Elusive: This card can't be blocked.)
+      This card can't block.
+
+    Twin
+      Elusive.
+      (Elusive: This card can't be blocked.)
+      This card can't block.
+
+    Idol
+      This card gets +0/+2 and can't be targeted.
+      Statue.
+      (Statue: This card can't attack and can't block.)
+      Elusive.
+      (Elusive: This card can't be blocked.)
+
+    Thief
+      As long as you control an artifact, this card can't be blocked and can't block.
+
+    Arrow
+      Destroy target creature with Elusive.
+      (A card with Elusive has "This card can't be blocked.")
+
+    """)
+}
+
+test "the glossary lists such a card" with scenarios {
+  expect_output("glossary", mixed_traits, """
+    Elusive: This card can't be blocked.
+      On: Idol; Twin; Wisp
+      Asked about by: Arrow
+
+    Statue: This card can't attack and can't block.
+      On: Idol
+
+    """)
+}
+
+test "an always is split, but two are never joined" with scenarios {
+  expect_output(
+    "reference",
+    """
+      keyword Statue [ always [ self can't attack; self can't block ] ]
+      card Gargoyle [ always [ self gets +0/+2; self can't attack; self can't block ] ]
+      card Pillar [ always [ self can't attack ] always [ self can't block ] ]
+      """,
+    """
+      Gargoyle (1 copy)
+        Rules:
+          This card gets +0/+2.
+          Statue.
+        In full:
+          This card gets +0/+2.
+          This card can't attack and can't block.
+
+      Pillar (1 copy)
+        Rules:
+          This card can't attack.
+          This card can't block.
+
+      """,
+  )
+}
 
 const traits: List<Text> = [
   "self can't attack",
