@@ -56,3 +56,8 @@ pub fn text(ability: Str, declarations: Str = "") -> Text {
 pub fn played(steps: Str, declarations: Str = "") -> Text {
   text("on play [ {steps} ]", declarations)
 }
+
+// A `choose one` between these two runs of steps.
+pub fn either(first: Str, second: Str) -> Text {
+  "choose 1 [ option [ {first} ] option [ {second} ] ]"
+}

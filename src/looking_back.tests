@@ -1,9 +1,38 @@
 // When a card comes back to a player or a thing, its words have one reading, the right one, or the
 // deck is refused. These tests try that on whole decks, and mentions.tests tries it name by name.
 import server/scenarios
-import ./helpers { deck_of, played, rule_for }
+import ./helpers { deck_of, either, played, rule_for, text }
+import ./keywords
 import ./listings
 import ./main { expect_output }
+import ./wording
+
+test "it is used for the only thing in sight" {
+  expect text("when self enters [ self deals 2 damage to target creature ]")
+    == "Whenever this card enters, it deals 2 damage to target creature."
+  expect text("when another creature as c enters [ you tap c ]")
+    == "Whenever another creature enters, tap it."
+}
+
+test "it isn't used once a second thing is in sight" {
+  expect played("self deals 2 damage to target creature as c; you tap c")
+    == "This card deals 2 damage to target creature. Tap that creature."
+  expect text("when self dies [ you create a Spirit token; you banish self ]")
+    == "Whenever this card dies, create a Spirit token, then banish this card."
+  expect played("you tap target card as c; you draw a card; you banish c")
+    == "Tap target card, then draw a card, then banish the targeted card."
+}
+
+test "a noun in a moment is a rival for it" {
+  expect text("at the dragon's feast [ you tap self; you untap self ]", "moment the dragon's feast")
+    == "At the dragon's feast, tap this card, then untap this card."
+}
+
+test "a subject that's also the object is reflexive" {
+  expect played("target creature as c deals 1 damage to c")
+    == "Target creature deals 1 damage to itself."
+  expect played("you put a poison counter on you") == "Put a poison counter on yourself."
+}
 
 test "a player who does something to themselves isn't taken for an earlier one" with scenarios {
   expect_output(
@@ -79,8 +108,8 @@ test "a phrase's object is themselves just when it's the player who is the subje
 
   (object, other) = each(("S", ""), ("R", "target player as R;"), ("R", "target opponent as R;"))
   typed = with_player(ability, source).replace("#", other).replace("O", object)
-  text = listings.texts(deck_of("{pointing} card A [ {typed} ]"))
-  expect (text, text.ends_with(" at themselves.\n")) == (text, object == "S")
+  written = listings.texts(deck_of("{pointing} card A [ {typed} ]"))
+  expect (written, written.ends_with(" at themselves.\n")) == (written, object == "S")
 }
 
 test "that goes for a parameter too, unless it may be a thing" {
@@ -89,6 +118,27 @@ test "that goes for a parameter too, unless it may be a thing" {
   keyword = "keyword Taunt S:{kind} R:{kind} [ R rests; S points at {object} ]"
   expect listings.glossary(deck_of("{pointing} {keyword}"))
     .starts_with("Taunt S and R: R rests. S points at {expected}.\n")
+}
+
+test "that creature isn't said where a parameter or a deck's word could be the one" {
+  trade =
+    "keyword Trade P:player [ target player as q draws a card; P discards a card; q loses 1 life ]"
+  expect wording.definition(keywords.blank_use(deck_of(trade).keywords[0])).lines()[0].text
+    == "Trade P: Target player draws a card. P discards a card. The targeted player loses 1 life."
+  expect played(
+    "you tap target soldier as s; you create a Soldier token; you untap s",
+    "words type soldier",
+  ) == "Tap target soldier, then create a Soldier token, then untap the targeted soldier."
+  expect played(
+    "you tap target creature as c; you guess a creature's name; you untap c",
+    "action <player> guess|guesses a creature's name",
+  ).ends_with("then untap the targeted creature.")
+}
+
+test "a lone target opponent isn't called the second" {
+  expect played(
+    "target player draws a card; target opponent as o taps self; you tap self; o wins the game"
+  ).ends_with("The targeted opponent wins the game.")
 }
 
 test "that player isn't said after an owner or a controller" with scenarios {
@@ -254,6 +304,42 @@ test "a token that a parameter names counts too" {
     .contains("then summon a T, then untap the targeted creature.")
 }
 
+test "a loop's own creature is told from other creatures" {
+  expect text(
+    "when a creature as c dies [ for each enemy creature as e [ c deals 1 damage to e; you tap e ] ]"
+  )
+    == "Whenever a creature dies, for each enemy creature, the triggering creature deals 1 damage to "
+      + "the creature in question, then you tap the creature in question."
+  expect played("for each enemy creature as e [ you sacrifice a creature; you tap e ]")
+    == "For each enemy creature, sacrifice a creature, then tap the creature in question."
+}
+
+test "a noun that comes up again inside a loop is a new rival" {
+  expect played("you draw a card; for each enemy card as c [ you draw a card; you tap c ]")
+    == "Draw a card. For each enemy card, draw a card, then tap the card in question."
+}
+
+test "that player isn't said just after an outer loop's opponent" {
+  expect played(
+    "for each opponent as o [ for each player as p [ o draws a card; p loses 1 life ] ]"
+  )
+    .ends_with(
+      "the opponent in question draws a card, then the second player in question loses 1 life."
+    )
+}
+
+test "the player in question is numbered only under a loop over opponents too" {
+  expect played(
+    "for each player as host [ for each opponent as foe [ host draws 1 card; foe discards 1 card ] ]"
+  ) == """
+    For each player:
+    – For each opponent, the first player in question draws a card, then the opponent in question discards a card.
+    """
+  expect played(
+    "for each opponent [ you draw a card ]; for each player as p [ self deals 1 damage to an opponent; p draws a card ]"
+  ).ends_with("then the player in question draws a card.")
+}
+
 test "a loop's own isn't that creature once another that may be one is named again" with scenarios {
   expect_output(
     "text",
@@ -303,7 +389,7 @@ test "a loop's own gives way only to what may be of its type" {
     ("target card", "creature", "that creature"),
     ("target token", "opponent", "that opponent"),
   )
-  between = each("x rests", "choose 1 [ option [ x rests ] option [ you win the game ] ]", "Lull x")
+  between = each("x rests", either("x rests", "you win the game"), "Lull x")
   written = played(
     "{earlier} as x; for each {over} as y [ {between}; self deals 1 damage to y ]",
     "words adjective artifact; action <anyone> rest|rests; keyword Lull A:anyone [ A rests; A rests ]",

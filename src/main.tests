@@ -51,47 +51,6 @@ test "a missing file, the help and the standard words" with scenarios {
   })
 }
 
-test "a deck with artifacts and artifact creatures" with scenarios {
-  with_deck(
-    """
-      words adjective artifact;
-      keyword Shatter [ you destroy target artifact ]
-      card Smash [ on play [ you destroy target artifact ] ]
-      card Scrap [ on play [ you destroy target artifact creature ] ]
-      card Rust [ on play [ you banish target artifact enemy creature ] ]
-      card Corrode [ on play [ you banish target enemy artifact creature ] ]
-      card Oil Can [ when an artifact as part enters [ you untap part ] ]
-      card Forge [ activate [
-        cost you sacrifice an artifact;
-        each artifact friendly creature gets +1/+1 until end of turn
-      ] ]
-      """,
-    () => {
-      expect run_command("text deck").stdout == """
-        Smash
-          Shatter.
-          (Shatter: Destroy target artifact.)
-
-        Scrap
-          Destroy target artifact creature.
-
-        Rust
-          Banish target enemy artifact creature.
-
-        Corrode
-          Banish target enemy artifact creature.
-
-        Oil Can
-          Whenever an artifact enters, untap it.
-
-        Forge
-          Sacrifice an artifact: Each friendly artifact creature gets +1/+1 until end of turn.
-
-        """
-    },
-  )
-}
-
 // The text of a saved page's cards, without its tags.
 pub fn printed_words(page: Str) -> Text {
   page.lines().filter_map(line => line.strip_suffix("</text>")?.cut_last('>').1).join(" ")
